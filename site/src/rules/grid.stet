@@ -1,0 +1,45 @@
+// The apartment block is a grid of homes, with the elevator's shaft up the middle.
+
+pub const column_count = 19
+pub const floor_count = 9
+pub const shaft_column = 9
+pub const cell_count = column_count * floor_count
+
+pub type Column = Int where 0 <= it < column_count
+pub type Floor = Int where 0 <= it < floor_count
+pub type Side = left | right
+
+pub data Cell { column: Column, floor: Floor }
+
+// A cell that someone can live in.
+pub type Room = Cell where it.column != shaft_column
+
+pub fn Side.opposite(self) -> Side {
+  if self == :left { :right } else { :left }
+}
+
+pub fn Cell.is_room(self) -> Bool { @column != shaft_column }
+
+// The cell's position in a list that has an item for every cell.
+pub fn Cell.index(self) -> Int { @floor * column_count + @column }
+
+// Whether the two cells share a wall or a corner.
+pub fn Cell.is_beside(self, other: Cell) -> Bool {
+  max((@column - other.column).abs(), (@floor - other.floor).abs()) == 1
+}
+
+// Every room, from left to right and then from the ground up.
+pub const rooms: List<Room> = list_rooms()
+
+fn list_rooms() -> List<Room> {
+  var found = List<Room>()
+  for floor in 0..floor_count {
+    for column in 0..column_count {
+      if column != shaft_column { found.push(Cell { column, floor }) }
+    }
+  }
+
+  found
+}
+
+expect rooms.size == 162
