@@ -1,4 +1,4 @@
-fn room(column: Int, floor: Int) -> Room { Cell { column, floor } }
+import ./helpers { room }
 
 test "a slanted pleat lines up its knots, and leaves the overhang with no neighbor" {
   pleat = Pleat { left: room(2, 1), right: room(6, 3) }
