@@ -1,0 +1,97 @@
+// Where one resident is, and how they get home. Journeys move in beats, and in one beat someone
+// walks past a room, or the elevator goes to its next stop.
+import ./elevator { Stop, stop_count }
+import ./grid { Cell, Column, Floor, Room, shaft_column }
+
+pub const longest_stay = 14
+
+// Nobody is ever more than this many beats from home.
+pub const longest_way_home = 125
+
+pub type Stay = Int where 0 <= it <= longest_stay
+
+// No place is "in a fold". A fold hides part of the cloth, and whoever is there is still in a room.
+pub type Place = inside(Room) | leaving(Room) | queuing(Floor) | riding | arriving(Column)
+
+pub data Resident {
+  home: Room,
+  place: Place,
+  // Where their latest journey ends.
+  goal: Room,
+  // How many more beats they'll stay, if they're in someone else's room.
+  stay: Stay = 0,
+}
+
+pub fn Resident.new(home: Room) -> Resident { Resident { home, place: :inside(home), goal: home } }
+
+pub fn Resident.is_home(self) -> Bool { @place == :inside(@home) }
+
+pub fn Resident.room(self) -> Room? {
+  if @place is :inside(room) { room } else { none }
+}
+
+// An upper limit on the beats that it will take them to get home, when the elevator is at `stop`.
+pub spec fn beats_from_home(resident: Resident, stop: Stop) -> Int {
+  claim 0 <= result <= longest_way_home
+  claim (result == 0) == resident.is_home()
+
+  after_ride = shaft_column + 1
+  after_queue = stop_count + after_ride
+  after_walk = stop_count + after_queue
+  whole_trip = 1 + shaft_column + after_walk
+  detour = if resident.goal == resident.home { 0 } else { longest_stay + whole_trip }
+  match resident.place {
+    :inside(room) => if room == resident.home { 0 } else { resident.stay + whole_trip }
+    :leaving(room) => (room.column - shaft_column).abs() + after_walk + detour
+    :queuing(floor) => elevator.wait(stop, elevator.pickup(floor)) + after_queue + detour
+    :riding => elevator.wait(stop, elevator.drop_off(resident.goal.floor)) + after_ride + detour
+    :arriving(column) => (column - resident.goal.column).abs() + 1 + detour
+  }
+}
+
+// One beat's walk along the gallery, which needs no elevator.
+pub fn Resident.walked(self) -> Resident {
+  claim result.home == @home
+  claim if @place is :inside(_) { result == self }
+
+  match @place {
+    :leaving(room) => {
+      ahead = Cell { column: step_toward(room.column, shaft_column), floor: room.floor }
+      Resident {
+        ..self,
+        place: if ahead.is_room() { :leaving(ahead) } else { :queuing(room.floor) },
+      }
+    }
+    :arriving(column) if column == @goal.column => Resident {
+      ..self,
+      place: :inside(@goal),
+      stay: longest_stay,
+    }
+    :arriving(column) => Resident { ..self, place: :arriving(step_toward(column, @goal.column)) }
+    :inside(_) | :queuing(_) | :riding => self
+  }
+}
+
+// One beat, in which the elevator goes on from `stop`.
+pub fn Resident.traveled(self, stop: Stop) -> Resident {
+  claim result.home == @home
+  claim beats_from_home(result, elevator.next(stop)) <= max(0, beats_from_home(self, stop) - 1)
+
+  // The only way out of a room is by its own front door.
+  claim if @place is :inside(room) { result.place == @place or result.place == :leaving(room) }
+
+  reached = elevator.next(stop)
+  match @place {
+    :inside(_) if @is_home() => self
+    :inside(_) if @stay > 0 => Resident { ..self, stay: @stay - 1 }
+    :inside(room) => Resident { ..self, place: :leaving(room), goal: @home }
+    :queuing(floor) if reached == elevator.pickup(floor) => Resident { ..self, place: :riding }
+    :riding if reached == elevator.drop_off(@goal.floor) => Resident {
+      ..self,
+      place: :arriving(shaft_column),
+    }
+    else => @walked()
+  }
+}
+
+fn step_toward(from: Column, to: Column) -> Column { from + (to - from).clamp(-1, 1) }
