@@ -1,0 +1,163 @@
+// Everyone who lives in the block. Only the functions in this file can move them.
+import ./cloth { Cloth, are_touching }
+import ./elevator { Stop }
+import ./friendships { Friendships, are_kept }
+import ./grid { Cell, Room, Side }
+import ./resident { Resident, beats_from_home, longest_way_home }
+
+// Someone who's stranded looks around for this many beats before setting off.
+const stranded_stay = 1
+
+// A resident's id is their position in `residents`.
+pub type Block {
+  pub readonly residents: List<Resident>,
+  pub readonly friendships: Friendships,
+  pub readonly stop: Stop,
+}
+  claim @friendships.circles.size == @residents.size
+
+// Moves in one resident for each item of `homes`.
+pub fn Block.new(homes: [Room]) -> Block {
+  Block {
+    residents: homes.map(home => Resident(home)),
+    friendships: Friendships(homes.size),
+    stop: elevator.pickup(6),
+  }
+}
+
+// Every resident is still there, with the same home and all the friends that they had.
+spec fn loses_nothing(before: Block, after: Block) -> Bool {
+  after.residents.size == before.residents.size
+    and (every id in 0..before.residents.size {
+      after.residents[id].home == before.residents[id].home
+    })
+    and are_kept(before.friendships, after.friendships)
+}
+
+// Takes a resident through the wall on one side of their room, and makes them friends with whoever
+// is in the room beyond. Returns that room, or none if there's no way through.
+pub fn Block.cross(edit self, id: Int, side: Side, cloth: Cloth) -> Room? {
+  require 0 <= id < @residents.size
+  claim every to: Cell {
+    (result == to)
+      == (old @residents[id].place is :inside(from) and are_touching(cloth, from, side, to))
+  }
+
+  claim if result is some(to) {
+    @residents[id].place == :inside(to)
+  } else {
+    identical(self, old self)
+  }
+
+  claim every other in 0..@residents.size {
+    other == id or @residents[other] == (old @residents)[other]
+  }
+
+  claim if result is some(to) {
+    every other in 0..@residents.size {
+      if @residents[other].place == :inside(to) and @residents[other].home != @residents[id].home {
+        @friendships.has(id, other)
+      }
+    }
+  }
+
+  claim loses_nothing(old self, self)
+
+  to = try cloth.doorway(try @residents[id].room(), side)
+  @residents[id] = Resident { ..@residents[id], place: :inside(to), stay: stranded_stay }
+  for other in 0..@residents.size {
+    if @residents[other].place == :inside(to) { @befriend(id, other) }
+  }
+
+  to
+}
+
+// Does nothing unless these are two residents from different homes.
+pub fn Block.befriend(edit self, a: Int, b: Int) {
+  claim @residents == old @residents
+  claim loses_nothing(old self, self)
+
+  are_residents = 0 <= a < @residents.size and 0 <= b < @residents.size
+  if are_residents and @residents[a].home != @residents[b].home { @friendships.add(a, b) }
+}
+
+// Starts someone who's at home on a visit. They'll come back by themselves.
+pub fn Block.set_out(edit self, id: Int, goal: Room) {
+  require 0 <= id < @residents.size
+
+  // Nobody who's away is ever sent further.
+  claim every other in 0..@residents.size {
+    (old @residents)[other].is_home() or @residents[other] == (old @residents)[other]
+  }
+
+  claim loses_nothing(old self, self)
+
+  home = @residents[id].home
+  if @residents[id].is_home() and goal != home {
+    @residents[id] = Resident { home, place: :leaving(home), goal }
+  }
+}
+
+// Moves every journey on by a beat. The elevator doesn't run while it's being a needle.
+pub fn Block.beat(edit self, cloth: Cloth) {
+  claim loses_nothing(old self, self)
+  claim if not cloth.is_sewn() {
+    every id in 0..@residents.size {
+      beats_from_home(@residents[id], @stop)
+        <= max(0, beats_from_home((old @residents)[id], old @stop) - 1)
+    }
+  }
+
+  if cloth.is_sewn() {
+    @residents = @residents.map(resident => resident.walked())
+  } else {
+    stop = @stop
+    @residents = @residents.map(resident => resident.traveled(stop))
+    @stop = elevator.next(stop)
+  }
+}
+
+spec fn after_beats(block: Block, beats: Int) -> Block {
+  if beats <= 0 { return block }
+  var later = after_beats(block, beats - 1)
+  later.beat(Cloth())
+  later
+}
+
+proof fn each_beat_counts(block: Block, beats: Int) {
+  require beats >= 0
+
+  spec later = after_beats(block, beats)
+  claim every id in 0..later.residents.size {
+    beats_from_home(later.residents[id], later.stop) <= max(0, longest_way_home - beats)
+  }
+
+  if beats > 0 { each_beat_counts(block, beats - 1) }
+}
+
+// Wherever they've all been left, everyone gets home once the elevator is back in its shaft.
+pub proof fn everyone_gets_home(block: Block) {
+  claim every resident in after_beats(block, longest_way_home).residents { resident.is_home() }
+
+  each_beat_counts(block, longest_way_home)
+}
+
+pub data Headcount { at_home: Int = 0, visiting: Int = 0, traveling: Int = 0 }
+
+pub fn Block.headcount(self) -> Headcount {
+  claim result.at_home + result.visiting + result.traveling == @residents.size
+  claim result.at_home == @residents.count(resident => resident.is_home())
+
+  var count = Headcount {}
+  for resident in @residents {
+    if resident.is_home() {
+      count.at_home += 1
+    } else if resident.place is :inside(_) {
+      count.visiting += 1
+    } else {
+      count.traveling += 1
+    }
+  }
+
+  count
+}

@@ -1,0 +1,44 @@
+// Who has met whom. There's a way to make a friendship, and none to end one.
+
+// Each resident's friends, in the order that they met.
+pub type Friendships { pub readonly circles: List<List<Int>> }
+  // Friendship is always mutual.
+  claim every a in 0..@circles.size {
+    every b: Int {
+      if @circles[a].has(b) { 0 <= b < @circles.size and @circles[b].has(a) }
+    }
+  }
+
+pub fn Friendships.new(population: Size) -> Friendships {
+  claim result.circles.size == population
+
+  Friendships { circles: List.filled(population, List<Int>()) }
+}
+
+pub fn Friendships.has(self, a: Int, b: Int) -> Bool {
+  0 <= a < @circles.size and @circles[a].has(b)
+}
+
+pub fn Friendships.count(self) -> Int { @circles.sum(circle => circle.size) / 2 }
+
+pub fn Friendships.add(edit self, a: Int, b: Int) {
+  require 0 <= a < @circles.size and 0 <= b < @circles.size and a != b
+  claim @circles.size == old @circles.size
+  claim every x: Int {
+    every y: Int {
+      @has(x, y) == ((old self).has(x, y) or (x == a and y == b) or (x == b and y == a))
+    }
+  }
+
+  if @has(a, b) { return }
+  @circles[a].push(b)
+  @circles[b].push(a)
+}
+
+pub spec fn are_kept(before: Friendships, after: Friendships) -> Bool {
+  every a: Int {
+    every b: Int {
+      if before.has(a, b) { after.has(a, b) }
+    }
+  }
+}
