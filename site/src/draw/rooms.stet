@@ -1,0 +1,44 @@
+// Prints one cell of the building, with its top left corner at the origin.
+import browser
+import ../life/households { address, household_in }
+import ../life/layout { headroom, room_height, room_width }
+import ../life/patterns { pattern_of }
+import ../rules/grid { Floor, Room }
+import ./dyes { blue, cream, dyes_of, gold, indigo, ink, orange }
+import ./furniture
+import ./motifs
+import ./tools { Pen, box, dot, line, write }
+
+pub fn draw_room(pen: Pen, room: Room) {
+  pattern = pattern_of(room)
+  dyes = dyes_of(pattern.colorway)
+  pen.clip(Path2D("M0 0H{room_width}V{room_height}H0Z"), :nonzero)
+  box(pen, dyes.wall, 0.0, 0.0, room_width, room_height)
+  motifs.repeat(pen, pattern.motif, dyes.tone, room_width, headroom, 24.0)
+  furniture.draw(pen, household_in(room))
+  draw_walls(pen)
+  box(pen, ink, 49.0, headroom + 2.0, 22.0, 11.0)
+  write(pen, cream, 9.0, address(room), 60.0, headroom + 7.5)
+}
+
+pub fn draw_landing(pen: Pen, floor: Floor) {
+  box(pen, cream, 0.0, 0.0, room_width, room_height)
+  for y in 6..80 by 12 { line(pen, orange, 3.5, "M7 {y}l9 6 9-6M95 {y}l9 6 9-6") }
+
+  draw_walls(pen)
+  box(pen, ink, 31.0, 0.0, 58.0, room_height)
+  line(pen, indigo, 2.5, "M36 2L84 98M84 2L36 98")
+  line(pen, blue, 2.0, "M35 0V100M85 0V100")
+  dot(pen, indigo, 60.0, 50.0, 13.0)
+  write(pen, gold, 17.0, "{floor + 1}", 60.0, 51.0)
+}
+
+fn draw_walls(pen: Pen) {
+  box(pen, ink, 0.0, headroom, room_width, room_height - headroom)
+  box(pen, ink, 0.0, 0.0, 2.5, room_height)
+  box(pen, ink, room_width - 2.5, 0.0, 2.5, room_height)
+  line(pen, cream, 1.0, "M3 .5H117V{headroom}H3Z")
+  for x in 5..120 by 10 {
+    dot(pen, if x % 20 == 5 { orange } else { cream }, F64(x), headroom + 7.0, 1.6)
+  }
+}
