@@ -41,6 +41,10 @@ pub fn is_in_building(point: Point) -> Bool {
   margin <= point.x < cloth_width - margin and roof_y < point.y <= street_y
 }
 
+pub fn within_building(point: Point) -> Point {
+  Point(point.x.clamp(margin, cloth_width - margin), point.y.clamp(roof_y, street_y))
+}
+
 pub fn nearest_cell(point: Point) -> Cell {
   Cell {
     column: ((point.x - margin) / room_width).floor().to_int_clamped(0, column_count - 1),

@@ -1,0 +1,155 @@
+// The elevator as a needle: steering it, putting it down, pulling its cable and winding it back in.
+import math { pi, tau }
+import ../rules/cloth { Cloth }
+import ../rules/pleats { full_tension }
+import ./layout { Point, easing, eyelet, nearest_cell, room_height, room_width }
+
+// After this many seconds without a hand on it, the cable slips and winds back, so that nobody is
+// left without an elevator for good.
+pub const patience = 40.0
+
+// These are in units of cloth a second.
+const sewing_speed = 2400.0
+const shaft_speed = 600.0
+
+// A step this short can't jump over a room.
+const longest_step = 30.0
+
+// These are in full pulls a second.
+const gathering_rate = 0.6
+const falling_rate = 1.8
+
+pub type Phase = in_shaft | steered(goal: Point) | settling(goal: Point) | resting | rewinding
+
+pub type Needle {
+  pub readonly cloth: Cloth = Cloth(),
+  pub readonly phase: Phase = :in_shaft,
+  pub readonly position: Point,
+  // The way that it points, in radians clockwise from the right.
+  pub readonly heading: F64 = pi / 2.0,
+  // How far the hand has pulled, from 0 to 1. The cloth takes a moment to follow.
+  pub readonly effort: F64 = 0.0,
+  has_joined_rooms: Bool = false,
+  unattended: F64 = 0.0,
+}
+
+pub fn Needle.new(position: Point) -> Needle { Needle { position } }
+
+pub fn Needle.can_steer(self) -> Bool {
+  @cloth.is_flat() and @effort == 0.0 and @phase != :rewinding
+}
+
+pub fn Needle.can_pull(self) -> Bool { @cloth.can_gather() and @phase != :rewinding }
+
+// Notes that someone is still there.
+pub fn Needle.attend(edit self) { @unattended = 0.0 }
+
+pub fn Needle.steer(edit self, goal: Point) {
+  // A quick hand can pick the needle up again before it has tied its knot.
+  if @phase is :settling(knot) {
+    @sew_toward(knot, F64.infinity())
+    @settle()
+  }
+
+  if not @can_steer() { return }
+  if not @cloth.is_sewn() { @cloth.sew(nearest_cell(@position)) }
+  @phase = :steered(layout.within_building(goal))
+  @attend()
+}
+
+// Steers by whole rooms, to the right and down.
+pub fn Needle.nudge(edit self, across: F64, down: F64) {
+  from = if @phase is :steered(goal) | :settling(goal) { goal } else { @position }
+  @steer(eyelet(nearest_cell(from + Point(across * room_width, down * room_height))))
+}
+
+// The needle ties a knot if it's put down in a home, and goes back to work if it's in the shaft.
+pub fn Needle.put_down(edit self) {
+  if @phase is :steered(goal) { @phase = :settling(eyelet(nearest_cell(goal))) }
+}
+
+pub fn Needle.pull(edit self, effort: F64) {
+  if not @can_pull() { return }
+  @put_down()
+  @effort = effort.clamp(0.0, 1.0)
+  @attend()
+}
+
+// The stitches come out if they've done their work. After a halfhearted pull they stay for another.
+pub fn Needle.let_go(edit self) {
+  @effort = 0.0
+  if @has_joined_rooms { @rewind() }
+}
+
+pub fn Needle.rewind(edit self) {
+  @effort = 0.0
+  @has_joined_rooms = false
+  if @phase != :in_shaft { @phase = :rewinding }
+}
+
+// `car` is where the elevator's timetable would have it.
+pub fn Needle.advance(edit self, seconds: F64, car: Point) {
+  @unattended += seconds
+  if @unattended > patience { @rewind() }
+
+  match @phase {
+    :in_shaft => {
+      @position = @position.toward(car, shaft_speed * seconds)
+      @turn(Point(0.0, 1.0), easing(8.0, seconds))
+    }
+    :steered(goal) => @sew_toward(goal, sewing_speed * seconds)
+    :settling(goal) => {
+      @sew_toward(goal, sewing_speed * seconds)
+      if @position == goal { @settle() }
+    }
+    :resting => @follow_effort(seconds)
+    :rewinding => if @cloth.is_flat() { @wind_in(seconds) } else { @follow_effort(seconds) }
+  }
+}
+
+fn Needle.sew_toward(edit self, goal: Point, reach: F64) {
+  var left = reach
+  while left > 0.0 and @position != goal {
+    next = @position.toward(goal, min(left, longest_step))
+    @turn(next - @position, min(1.0, (next - @position).length() / 45.0))
+    @position = next
+    @cloth.sew(nearest_cell(next))
+    left -= longest_step
+  }
+}
+
+fn Needle.settle(edit self) {
+  if not nearest_cell(@position).is_room() { return @rewind() }
+  @cloth.tie()
+  @phase = :resting
+  if not @cloth.can_gather() { @effort = 0.0 }
+}
+
+fn Needle.follow_effort(edit self, seconds: F64) {
+  // It lies along the ceiling, where it doesn't hide anyone.
+  @turn(Point(@heading.cos(), 0.0), easing(8.0, seconds))
+  now = F64(@cloth.tension) / F64(full_tension)
+  next = @effort.clamp(now - falling_rate * seconds, now + gathering_rate * seconds)
+  @cloth.pull((next * F64(full_tension)).round().to_int_clamped(0, full_tension))
+  if @cloth.is_tight() { @has_joined_rooms = true }
+}
+
+// A longer cable winds in faster, so that none takes more than a few seconds.
+fn Needle.wind_in(edit self, seconds: F64) {
+  var reach = (700.0 + 150.0 * F64(@cloth.stitches.size)) * seconds
+  while @cloth.stitches.last() is some(stitch) {
+    hole = eyelet(stitch.cell)
+    distance = (hole - @position).length()
+    if distance > 0.0 { @turn(@position - hole, easing(20.0, seconds)) }
+    @position = @position.toward(hole, reach)
+    if distance > reach { return }
+    reach -= distance
+    @cloth.unpick()
+  }
+
+  @phase = :in_shaft
+}
+
+fn Needle.turn(edit self, direction: Point, share: F64) {
+  @heading += share * ((direction.y.atan2(direction.x) - @heading + pi).floor_mod(tau) - pi)
+}

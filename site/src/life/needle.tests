@@ -1,0 +1,79 @@
+import ../rules/helpers { room }
+import ./layout { middle, shaft_x }
+
+const car = Point(shaft_x, layout.top_of(4) + 50.0)
+
+fn run(edit needle: Needle, seconds: Int) {
+  for _ in 0..seconds * 20 { needle.advance(0.05, car) }
+}
+
+fn resting_in(column: Int) -> Needle {
+  var needle = Needle(car)
+  needle.steer(middle(room(column, 4)))
+  needle.put_down()
+  run(edit needle, 1)
+  needle
+}
+
+test "a flick across the block stitches every home on the way, and ties the last" {
+  stitches = resting_in(14).cloth.stitches
+  expect stitches.map(stitch => Int(stitch.cell.column)) == [9, 10, 11, 12, 13, 14]
+  expect stitches.filter(stitch => stitch.is_tied).map(stitch => stitch.cell) == [room(14, 4)]
+}
+
+test "the stitches stay after half a pull, and come out after a whole one" {
+  var needle = resting_in(14)
+  needle.pull(0.5)
+  run(edit needle, 2)
+  expect needle.cloth.tension == 500
+  needle.let_go()
+  run(edit needle, 2)
+  expect needle.cloth.is_flat() and needle.phase == :resting
+
+  needle.pull(1.0)
+  run(edit needle, 2)
+  expect needle.cloth.is_tight()
+  needle.let_go()
+  run(edit needle, 2)
+  expect not needle.cloth.is_sewn() and needle.position == car
+}
+
+test "a needle that's put down in the shaft goes back to work" {
+  var needle = resting_in(14)
+  needle.steer(car)
+  needle.put_down()
+  run(edit needle, 2)
+  expect needle.phase == :in_shaft and not needle.cloth.is_sewn()
+}
+
+test "a knot is tied even if the needle is steered on before it has got there" {
+  var needle = Needle(car)
+  needle.nudge(3.0, 0.0)
+  needle.put_down()
+  needle.nudge(5.0, 0.0)
+  run(edit needle, 1)
+  expect needle.cloth.stitches.filter(stitch => stitch.is_tied).map(stitch => stitch.cell)
+    == [room(12, 4)]
+}
+
+type Frames = Int where 0 <= it < 50
+type Handling = steer(i16, i16) | put_down | pull(u8) | let_go | rewind | wait(Frames)
+
+test "however it's handled, the elevator goes back to work once it's left alone" (
+  steps: List<Handling>,
+) {
+  var needle = Needle(car)
+  for step in steps {
+    match step {
+      :steer(x, y) => needle.steer(Point(F64(x), F64(y)))
+      :put_down => needle.put_down()
+      :pull(effort) => needle.pull(F64(effort) / 100.0)
+      :let_go => needle.let_go()
+      :rewind => needle.rewind()
+      :wait(frames) => for _ in 0..frames { needle.advance(0.05, car) }
+    }
+  }
+
+  run(edit needle, 46)
+  expect not needle.cloth.is_sewn() and needle.position == car
+}
