@@ -18,6 +18,7 @@ main {
   grid-template: auto minmax(0, 1fr) auto / minmax(0, 1fr);
   height: 100dvh;
   color: var(--cream);
+  background: var(--night);
 }
 
 main > header {
@@ -32,3 +33,17 @@ h1 em { color: var(--gold); font-weight: 400 }
 
 .stage { position: relative; background: radial-gradient(closest-side, #3a2542, var(--night) 150%) }
 .stage > canvas { display: block; width: 100%; height: 100%; touch-action: none; user-select: none }
+.can-grab { cursor: grab }
+.grabbing { cursor: grabbing }
+
+main > footer {
+  display: flex;
+  align-items: center;
+  gap: 0.25rem 2rem;
+  padding: 0.6rem 1.5rem;
+  border-top: 2px dashed #ff335566;
+}
+
+.controls { display: flex; flex: 1; align-items: center; gap: 0.75rem }
+.controls .primary { min-width: 6.5rem; min-height: 2.9rem; font: bold 1.15rem var(--font-heading) }
+.hint { flex: 1; margin: 0; color: var(--gold); font: italic 1.15rem/1.2 var(--font-heading); text-align: end }

@@ -1,24 +1,89 @@
 // The page's state, and the ways to change it.
 import extra/gestures { Motion }
 import ./life/camera { Camera }
-import ./life/drape { Drape }
-import ./life/layout { Point }
-import ./rules/cloth { Cloth }
+import ./life/hand { Grip, Hand, grip_at }
+import ./life/layout { Point, middle, room_width }
+import ./life/world { World }
 
-var time = 0.0
+pub var world = World()
 pub var camera = Camera(Point(1200.0, 600.0))
-pub live drape = Drape(Cloth(), @time, 2.5)
 
-pub fn start(size: Point) { @camera = Camera(size) }
+// The pointer that has hold of the needle or the tassel.
+pub var hand: Hand? = none
+
+// For someone who prefers reduced motion, there's no breeze and the camera doesn't move by itself.
+var is_still = false
+
+pub live drape = @world.drape(@is_still)
+pub live is_pulling = @world.needle.effort > 0.0
+
+pub fn start(size: Point, prefers_stillness: Bool) {
+  @camera = Camera(size)
+  @is_still = prefers_stillness
+}
 
 pub fn advance(seconds: F64, size: Point) {
-  @time += seconds
   @camera.size = size
+  if @hand is some(hand) {
+    if hand.scrolling(size) is some(speed) {
+      @camera.follow(Motion { x: 0.0, y: 0.0, dx: speed.x * seconds, dy: speed.y * seconds })
+    }
+
+    hand.work(edit @world.needle, @camera)
+  }
+
+  was_tight = @world.needle.cloth.is_tight()
+  @world.advance(seconds)
+  if @world.needle.cloth.is_tight() and not was_tight and not @is_still { look_at_knots() }
+  if not @is_pulling { @camera.end_close_up() }
   @camera.advance(seconds)
 }
 
-pub fn move_camera(motion: Motion) { @camera.follow(motion) }
+fn look_at_knots() {
+  pleats = @world.needle.cloth.pleats
+  left = @drape.place(middle(pleats[0].left))
+  right = @drape.place(middle(pleats[pleats.size - 1].right))
+  @camera.close_up((left + right) / 2.0, right.x - left.x + 1.2 * room_width)
+}
+
+pub fn move_camera(motion: Motion) {
+  @camera.follow(motion)
+  @world.needle.attend()
+}
 
 pub fn zoom(scale: F64) {
   move_camera(Motion { x: @camera.size.x / 2.0, y: @camera.size.y / 2.0, scale })
+}
+
+pub fn grip_under(pixel: Point) -> Grip? { grip_at(pixel, @world.needle, @drape, @camera) }
+
+// Returns false if there's nothing there to take hold of.
+pub fn grab(pointer: Int, at: Point) -> Bool {
+  grip = grip_under(at) else return false
+  @hand = Hand { grip, pointer, start: at, at }
+  true
+}
+
+pub fn drag(pointer: Int, to: Point) {
+  if edit @hand is some(hand) and hand.pointer == pointer {
+    hand.move(to)
+    hand.work(edit @world.needle, @camera)
+  }
+}
+
+pub fn release(is_canceled: Bool) {
+  if @hand.take() is some(held) { held.release(edit @world.needle, is_canceled) }
+}
+
+pub fn nudge(across: F64, down: F64) { @world.needle.nudge(across, down) }
+pub fn tie() { @world.needle.put_down() }
+
+pub fn pull_or_let_go() {
+  @hand = none
+  if @is_pulling { @world.needle.let_go() } else { @world.needle.pull(1.0) }
+}
+
+pub fn unpick() {
+  @hand = none
+  @world.needle.rewind()
 }

@@ -6,14 +6,18 @@ import ./draw/scene { Scene }
 import ./life/layout { Point }
 import ./play
 
+// The pointers that are panning and zooming.
 var pointers = gestures.Pointers.new()
+var hover: Point? = none
+
+live can_grab = @hover is some(pixel) and play.grip_under(pixel) is not none
 
 fn animate(canvas: HTMLCanvasElement) {
   var scene = Scene(canvas.get_context("2d") else return)
-  play.start(size_of(canvas))
+  play.start(size_of(canvas), window.match_media("(prefers-reduced-motion: reduce)").matches)
   var last_frame = await Window.next_frame()
   loop {
-    scene.draw(play.drape, play.camera)
+    scene.draw(play.world, play.drape, play.camera, play.hand)
     now = await Window.next_frame()
 
     // A hidden tab gets no frames, so a long gap counts as a short one.
@@ -26,16 +30,49 @@ fn size_of(canvas: HTMLCanvasElement) -> Point {
   Point(F64(canvas.client_width), F64(canvas.client_height))
 }
 
+fn press(event: PointerEvent) {
+  if event.button != 0 or play.hand is not none { return }
+  has_grabbed = @pointers.count() == 0 and play.grab(event.id, Point(event.x, event.y))
+  if not has_grabbed { @pointers.press(event) }
+}
+
+fn move(event: PointerEvent) {
+  @hover = if event.touch { none } else { Point(event.x, event.y) }
+  play.drag(event.id, Point(event.x, event.y))
+  if @pointers.move(event) is some(motion) { play.move_camera(motion) }
+}
+
+fn lift(event: PointerEvent) {
+  if play.hand?.pointer == event.id { play.release(is_canceled: false) }
+  @pointers.lift(event)
+}
+
+fn cancel(event: PointerEvent) {
+  if play.hand?.pointer == event.id { play.release(is_canceled: true) }
+  @pointers.cancel(event)
+}
+
+// A button that's let go in another window is never reported.
+task release_on_blur {
+  loop {
+    await Window.wait_for(["blur"])
+    play.release(is_canceled: true)
+  }
+}
+
 pub view Stage() {
   <div class="stage">
     <canvas
       role="img"
       aria-label="An apartment block, printed on cloth"
       on.mount={await animate(element)}
-      on.pointerdown={@pointers.press(event)}
-      on.pointermove={if @pointers.move(event) is some(motion) { play.move_camera(motion) }}
-      on.pointerup={@pointers.lift(event)}
-      on.pointercancel={@pointers.cancel(event)}
+      class.can-grab={@can_grab}
+      class.grabbing={play.hand is not none}
+      on.pointerdown={press(event)}
+      on.pointermove={move(event)}
+      on.pointerup={lift(event)}
+      on.pointercancel={cancel(event)}
+      on.pointerleave={@hover = none}
       on.wheel.prevent={play.move_camera(gestures.wheel(event, always_zooms: true))}
     ></canvas>
     <buttons.Buttons

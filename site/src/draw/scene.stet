@@ -3,6 +3,11 @@ import browser
 import ../life/camera { Camera }
 import ../life/drape { Drape, strip_count }
 import ../life/layout { Point }
+import ../life/hand { Hand, tassel }
+import ../life/world { World }
+import ./cable
+import ./car
+import ./labels
 import ./fabric
 import ./print { Print }
 import ./tools { Pen, placed }
@@ -11,13 +16,17 @@ pub type Scene { pen: Pen, print: Print }
 
 pub fn Scene.new(pen: Pen) -> Scene { Scene { pen, print: Print() } }
 
-pub fn Scene.draw(edit self, drape: Drape, camera: Camera) {
+pub fn Scene.draw(edit self, world: World, drape: Drape, camera: Camera, hand: Hand?) {
   @clear(camera.size)
   origin = camera.to_screen(Point {})
   placed(@pen, origin.x, origin.y, camera.scale(), () => {
-    @draw_layer(drape, camera, is_folded: true)
-    @draw_layer(drape, camera, is_folded: false)
+    @draw_layer(world, drape, camera, is_folded: true)
+    @draw_layer(world, drape, camera, is_folded: false)
+    cable.draw_end(@pen, world.needle.cloth, drape, car.eye(world.needle, drape))
+    car.draw(@pen, world.needle, drape, () => {})
   })
+
+  @draw_prompts(world, drape, camera, hand)
 }
 
 // Also fits the canvas's pixels to the screen's.
@@ -39,9 +48,33 @@ fn Scene.clear(self, size: Point) {
 }
 
 // The folds are one layer, and the cloth that stays in front of them is another.
-fn Scene.draw_layer(self, drape: Drape, camera: Camera, is_folded: Bool) {
+fn Scene.draw_layer(self, world: World, drape: Drape, camera: Camera, is_folded: Bool) {
   strips = List.filled_by(strip_count, i => i).filter(strip => drape.is_folded(strip) == is_folded)
   for strip in strips.sorted_by(strip => -drape.depth(strip)) {
     fabric.draw_strip(@pen, @print, drape, strip, 1.0 / camera.scale())
+  }
+
+  if not is_folded { cable.draw_pleats(@pen, world.needle.cloth, drape) }
+  cable.draw_stitches(@pen, world.needle.cloth, drape, is_folded)
+}
+
+// The tassel, and the labels that show a newcomer what to take hold of.
+fn Scene.draw_prompts(self, world: World, drape: Drape, camera: Camera, hand: Hand?) {
+  needle = camera.to_screen(drape.place(world.needle.position))
+  is_newcomer = world.block.friendships.count() == 0
+  if hand is some(holding) and holding.grip == :tassel {
+    cable.draw_tassel(@pen, needle, holding.at)
+  } else if tassel(world.needle, drape, camera) is some(at) {
+    cable.draw_tassel(@pen, needle, at + Point(3.0 * (3.0 * world.time).sin(), 0.0))
+    if is_newcomer {
+      labels.draw(@pen, "Pull me", at + Point(0.0, 46.0), camera.size.x)
+    }
+  } else if is_newcomer and world.needle.phase == :in_shaft {
+    labels.draw(
+      @pen,
+      "← Drag me sideways →",
+      needle + Point(0.0, 20.0 + 96.0 * camera.scale()),
+      camera.size.x,
+    )
   }
 }

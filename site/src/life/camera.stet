@@ -6,7 +6,7 @@ const largest_scale = 3.0
 
 // Below this scale the residents are too small to make out, so a phone starts with part of the
 // cloth.
-const legible_scale = 0.5
+const legible_scale = 0.35
 
 // `zoom` is 1 when the whole cloth just fits.
 pub data Shot { center: Point = Point(cloth_width / 2.0, cloth_height / 2.0), zoom: F64 = 1.0 }
@@ -21,8 +21,10 @@ pub type Camera {
 
 pub fn Camera.new(size: Point) -> Camera {
   var camera = Camera { size }
-  camera.shot.zoom =
-    max(1.0, min(legible_scale, 0.94 * size.y / cloth_height) / camera.fitting_scale())
+  if camera.fitting_scale() < legible_scale {
+    camera.shot.zoom = max(legible_scale, 0.94 * size.y / cloth_height) / camera.fitting_scale()
+  }
+
   camera
 }
 

@@ -84,6 +84,11 @@ pub fn Cloth.doorway(self, from: Cell, side: Side) -> Room? {
   none
 }
 
+// Each pair of rooms that share a doorway, with the left one first.
+pub fn Cloth.doorways(self) -> List<(Room, Room)> {
+  grid.rooms.filter_map(left => @doorway(left, :right).map(right => (left, right)))
+}
+
 // Whoever goes through a doorway can come straight back.
 pub proof fn doorways_open_both_ways(cloth: Cloth, from: Room, side: Side) {
   claim if cloth.doorway(from, side) is some(to) { cloth.doorway(to, side.opposite()) == from }

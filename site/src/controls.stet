@@ -1,0 +1,59 @@
+// The line that says what to do next, and the buttons and keys that do it.
+import widgets/shortcuts { Command }
+import ./play
+
+pub type Action = left | right | up | down | tie | pull | unpick
+
+pub const commands: List<Command<Action>> = [
+  Command { id: :left, label: "Steer left", keys: "left" },
+  Command { id: :right, label: "Steer right", keys: "right" },
+  Command { id: :up, label: "Steer up", keys: "up" },
+  Command { id: :down, label: "Steer down", keys: "down" },
+  Command { id: :tie, label: "Tie a knot", keys: "k" },
+  Command { id: :pull, label: "Pull, or let go", keys: "p" },
+  Command { id: :unpick, label: "Unpick the cable", keys: "escape" },
+]
+
+pub fn run(action: Action) {
+  match action {
+    :left => play.nudge(-1.0, 0.0)
+    :right => play.nudge(1.0, 0.0)
+    :up => play.nudge(0.0, -1.0)
+    :down => play.nudge(0.0, 1.0)
+    :tie => play.tie()
+    :pull => play.pull_or_let_go()
+    :unpick => play.unpick()
+  }
+}
+
+fn hint() -> Text {
+  needle = play.world.needle
+  match needle.phase {
+    :in_shaft => "Drag the elevator sideways, out of its shaft."
+    :rewinding => "The cloth falls flat, and the cable winds back in."
+    _ if needle.cloth.is_tight() => {
+      doorways = needle.cloth.doorways().size.with_noun("doorway is", "doorways are")
+      "{doorways} open. Let go to strand everyone where they stand."
+    }
+    _ if play.is_pulling => "Tighter… nobody can cross until the sides touch."
+    _ if not needle.can_pull() => "Keep going sideways. A pleat takes three homes."
+    :resting => "Pull the tassel! Or drag the needle on, and knot this home to another."
+    else => "Put the needle down in a home to tie a knot there."
+  }
+}
+
+pub view Controls() {
+  <div class="controls">
+    <p class="hint" role="status">{hint()}</p>
+    <button class="ghost" disabled={not play.world.needle.cloth.is_sewn()} on.click={play.unpick()}>
+      "Unpick"
+    </button>
+    <button
+      class="primary"
+      disabled={not play.world.needle.can_pull()}
+      on.click={play.pull_or_let_go()}
+    >
+      if play.is_pulling { "Let go" } else { "Pull" }
+    </button>
+  </div>
+}

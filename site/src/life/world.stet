@@ -1,0 +1,68 @@
+// Everything that goes on in the block, from one frame to the next.
+import ../rules/block { Block }
+import ../rules/elevator
+import ../rules/pleats { full_tension }
+import ./census { people }
+import ./drape { Drape }
+import ./layout { Point, easing, room_height, shaft_x, top_of }
+import ./needle { Needle }
+
+pub const beat_seconds = 1.1
+
+// A slow frame is played out in steps that are no longer than this.
+const longest_step = 0.1
+
+const calm_breeze = 2.5
+
+pub type World {
+  pub readonly block: Block,
+  pub needle: Needle,
+  pub readonly time: F64 = 0.0,
+  since_beat: F64 = 0.0,
+  // The extra ripple in a cloth that has just been let go.
+  flutter: F64 = 0.0,
+}
+
+pub fn World.new() -> World {
+  block = Block(people.map(person => person.home))
+  World { needle: Needle(landing(block.stop)), block }
+}
+
+pub fn World.advance(edit self, seconds: F64) {
+  steps = (seconds / longest_step).ceil().to_int_clamped(0)
+  for _ in 0..steps { @step(seconds / F64(steps)) }
+}
+
+fn World.step(edit self, seconds: F64) {
+  @time += seconds
+  @move_needle(seconds)
+  @since_beat += seconds
+  if @since_beat >= beat_seconds {
+    @since_beat -= beat_seconds
+    @beat()
+  }
+}
+
+fn World.beat(edit self) { @block.beat(@needle.cloth) }
+
+fn World.move_needle(edit self, seconds: F64) {
+  before: Int = @needle.cloth.tension
+  @needle.advance(seconds, @car())
+  slackening = F64(max(0, before - @needle.cloth.tension)) / F64(full_tension)
+  @flutter += 22.0 * slackening - @flutter * easing(1.8, seconds)
+}
+
+// The elevator waits at each stop for the first part of a beat, and then goes on to the next.
+fn World.car(self) -> Point {
+  (from, to) = (landing(@block.stop), landing(elevator.next(@block.stop)))
+  share = ((@since_beat / beat_seconds - 0.25) / 0.75).clamp(0.0, 1.0)
+  from + (to - from) * (share * share * (3.0 - 2.0 * share))
+}
+
+fn landing(stop: elevator.Stop) -> Point {
+  Point(shaft_x, top_of(elevator.floor_at(stop)) + room_height * 0.55)
+}
+
+pub fn World.drape(self, is_still: Bool) -> Drape {
+  Drape(@needle.cloth, @time, if is_still { 0.0 } else { calm_breeze + @flutter })
+}

@@ -1,0 +1,60 @@
+import test_tabs { wait }
+import ./steps { canvas, hint, is_spread_out, open_page, point_at_room, room_pixel, sew }
+
+with test_tabs
+
+const open_doors = "9 doorways are open. Let go to strand everyone where they stand."
+
+test "dragging the tassel gathers the cloth, and letting go drops it" {
+  tab = open_page()
+  expect tab.is_disabled("Pull") and is_spread_out(tab)
+  sew(tab, 9, 14)
+  point_at_room(tab, 14, 4, below: 62.0)
+  tab.pointer_down()
+  point_at_room(tab, 14, 4, below: 120.0)
+  wait(3s)
+  expect hint(tab).starts_with("Tighter") and not is_spread_out(tab)
+  point_at_room(tab, 14, 4, below: 200.0)
+  wait(2s)
+  expect hint(tab) == open_doors
+  tab.pointer_up()
+  wait(3s)
+  expect is_spread_out(tab) and tab.is_disabled("Unpick")
+}
+
+test "a seam that's too short says so, and can be carried on" {
+  tab = open_page()
+  sew(tab, 9, 10)
+  expect hint(tab) == "Keep going sideways. A pleat takes three homes." and tab.is_disabled("Pull")
+  sew(tab, 10, 12)
+  tab.click("Pull")
+  wait(3s)
+  expect hint(tab) == open_doors
+}
+
+test "the keys sew a slanted pleat, which has fewer doorways" {
+  tab = open_page()
+  for key in ["right", "k", "right", "right", "right", "down", "down"] { tab.press(key) }
+  wait(1s)
+  tab.press("p")
+  wait(3s)
+  expect hint(tab).starts_with("7 doorways are open.")
+  tab.press("escape")
+  wait(3s)
+  expect is_spread_out(tab) and tab.is_disabled("Pull")
+}
+
+test "a second finger can't take the tassel, and an interrupted touch lets go" {
+  tab = open_page()
+  sew(tab, 9, 14)
+  (x, y) = room_pixel(tab, 14, 4)
+  tab.finger_down(canvas(), x, y + 62.0)
+  tab.finger_move(canvas(), x, y + 200.0)
+  tab.finger_down(canvas(), x, y + 62.0, finger: 2)
+  tab.finger_up(finger: 2)
+  wait(3s)
+  expect hint(tab) == open_doors
+  tab.cancel_touch()
+  wait(3s)
+  expect is_spread_out(tab)
+}

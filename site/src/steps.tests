@@ -1,0 +1,52 @@
+// Steps that the page tests share.
+import test_tabs { BrowserTab, css, open_blank_tab, wait }
+
+pub fn canvas() -> Text { css("canvas") }
+
+// Opens the page with no breeze and a fixed camera, so that each room has a known place.
+pub fn open_page(is_still: Bool = true) -> BrowserTab {
+  tab = open_blank_tab()
+  tab.resize(1000, 720)
+  tab.set_reduced_motion(is_still)
+  tab.set_frame_rate(1)
+  tab.add_touch_screen()
+  tab.visit("/")
+  wait(2s)
+  tab
+}
+
+// Where a point of the flat cloth is on the canvas. The cloth is 2400 by 1200, and takes 97% of the
+// width.
+pub fn pixel(tab: BrowserTab, x: F64, y: F64) -> (F64, F64) {
+  stage = tab.bounding_box(canvas())
+  scale = 0.97 * stage.width / 2400.0
+  (stage.width / 2.0 + (x - 1200.0) * scale, stage.height / 2.0 + (y - 600.0) * scale)
+}
+
+// A pixel near the ceiling of a room, where the cable runs.
+pub fn room_pixel(tab: BrowserTab, column: Int, floor: Int) -> (F64, F64) {
+  pixel(tab, 120.0 + 120.0 * F64(column), 987.0 - 100.0 * F64(floor))
+}
+
+pub fn point_at_room(tab: BrowserTab, column: Int, floor: Int, below: F64 = 0.0) {
+  (x, y) = room_pixel(tab, column, floor)
+  tab.point_at(canvas(), x, y + below)
+}
+
+// Drags the needle along the fifth floor.
+pub fn sew(tab: BrowserTab, from: Int, to: Int) {
+  point_at_room(tab, from, 4)
+  tab.pointer_down()
+  wait(1s)
+  point_at_room(tab, to, 4)
+  tab.pointer_up()
+  wait(1s)
+}
+
+pub fn hint(tab: BrowserTab) -> Text { tab.texts(css(".hint"))[0] }
+
+// Whether the cloth reaches as far to the left as it does when it's flat.
+pub fn is_spread_out(tab: BrowserTab) -> Bool {
+  (x, y) = pixel(tab, 30.0, 600.0)
+  tab.color_at(canvas(), x, y).a == 255
+}
