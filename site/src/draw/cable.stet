@@ -4,7 +4,6 @@ import ../life/drape { Drape, strip_at }
 import ../life/layout { Point, cloth_height, corner, eyelet, left_of, room_width, shaft_x }
 import ../rules/cloth { Cloth }
 import ../rules/grid { Cell }
-import ../rules/pleats { full_tension }
 import ./dyes { cream, gold, ink, scarlet }
 import ./fabric { on_cloth }
 import ./surround { spool_y }
@@ -64,9 +63,7 @@ pub fn draw_pleats(pen: Pen, cloth: Cloth, drape: Drape) {
       )
     }
 
-    for knot in [pleat.left, pleat.right] {
-      draw_knot(pen, drape, knot, F64(cloth.tension) / F64(full_tension))
-    }
+    for knot in [pleat.left, pleat.right] { draw_knot(pen, drape, knot, cloth.tightness()) }
   }
 }
 

@@ -4,14 +4,13 @@ import math { pi }
 import ../life/drape { Drape }
 import ../life/layout { Point }
 import ../life/needle { Needle }
-import ../rules/pleats { full_tension }
 import ./dyes { gold, ink, scarlet }
 import ./tools { Pen, line, placed, stamp }
 
 const steel = "#e9eef7"
 
 // It shrinks as the cloth gathers, to leave the knotted rooms in view.
-fn size(needle: Needle) -> F64 { 1.0 - 0.5 * F64(needle.cloth.tension) / F64(full_tension) }
+fn size(needle: Needle) -> F64 { 1.0 - 0.5 * needle.cloth.tightness() }
 
 pub fn eye(needle: Needle, drape: Drape) -> Point {
   drape.place(needle.position)

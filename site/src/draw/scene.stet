@@ -1,7 +1,7 @@
 // Draws one frame.
 import browser
 import ../life/camera { Camera }
-import ../life/drape { Drape, strip_count }
+import ../life/drape { Drape }
 import ../life/layout { Point }
 import ../life/hand { Hand, tassel }
 import ../life/world { World }
@@ -49,11 +49,7 @@ fn Scene.clear(self, size: Point) {
 
 // The folds are one layer, and the cloth that stays in front of them is another.
 fn Scene.draw_layer(self, world: World, drape: Drape, camera: Camera, is_folded: Bool) {
-  strips = List.filled_by(strip_count, i => i).filter(strip => drape.is_folded(strip) == is_folded)
-  for strip in strips.sorted_by(strip => -drape.depth(strip)) {
-    fabric.draw_strip(@pen, @print, drape, strip, 1.0 / camera.scale())
-  }
-
+  fabric.draw(@pen, @print, drape, is_folded, 1.0 / camera.scale())
   if not is_folded { cable.draw_pleats(@pen, world.needle.cloth, drape) }
   cable.draw_stitches(@pen, world.needle.cloth, drape, is_folded)
 }

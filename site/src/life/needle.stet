@@ -128,7 +128,7 @@ fn Needle.settle(edit self) {
 fn Needle.follow_effort(edit self, seconds: F64) {
   // It lies along the ceiling, where it doesn't hide anyone.
   @turn(Point(@heading.cos(), 0.0), easing(8.0, seconds))
-  now = F64(@cloth.tension) / F64(full_tension)
+  now = @cloth.tightness()
   next = @effort.clamp(now - falling_rate * seconds, now + gathering_rate * seconds)
   @cloth.pull((next * F64(full_tension)).round().to_int_clamped(0, full_tension))
   if @cloth.is_tight() { @has_joined_rooms = true }

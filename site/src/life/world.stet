@@ -1,7 +1,6 @@
 // Everything that goes on in the block, from one frame to the next.
 import ../rules/block { Block }
 import ../rules/elevator
-import ../rules/pleats { full_tension }
 import ./census { people }
 import ./drape { Drape }
 import ./layout { Point, easing, room_height, shaft_x, top_of }
@@ -46,9 +45,9 @@ fn World.step(edit self, seconds: F64) {
 fn World.beat(edit self) { @block.beat(@needle.cloth) }
 
 fn World.move_needle(edit self, seconds: F64) {
-  before: Int = @needle.cloth.tension
+  before = @needle.cloth.tightness()
   @needle.advance(seconds, @car())
-  slackening = F64(max(0, before - @needle.cloth.tension)) / F64(full_tension)
+  slackening = max(0.0, before - @needle.cloth.tightness())
   @flutter += 22.0 * slackening - @flutter * easing(1.8, seconds)
 }
 
@@ -64,5 +63,6 @@ fn landing(stop: elevator.Stop) -> Point {
 }
 
 pub fn World.drape(self, is_still: Bool) -> Drape {
-  Drape(@needle.cloth, @time, if is_still { 0.0 } else { calm_breeze + @flutter })
+  pucker = 4.0 * @needle.cloth.tightness()
+  Drape(@needle.cloth, @time, if is_still { 0.0 } else { calm_breeze + pucker + @flutter })
 }

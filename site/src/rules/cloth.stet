@@ -22,6 +22,9 @@ pub fn Cloth.is_flat(self) -> Bool { @tension == 0 }
 pub fn Cloth.is_tight(self) -> Bool { @tension == full_tension }
 pub fn Cloth.can_gather(self) -> Bool { @is_sewn() and not @pleats.is_empty() }
 
+// The tension as a share, from 0 to 1.
+pub fn Cloth.tightness(self) -> F64 { F64(@tension) / F64(full_tension) }
+
 // Takes the needle into a neighboring cell. Going straight back unpicks the last stitch, unless
 // it's tied. Gathered cloth can't be sewn.
 pub fn Cloth.sew(edit self, cell: Cell) {

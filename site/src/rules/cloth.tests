@@ -6,6 +6,7 @@ fn columns(cloth: Cloth) -> List<(Int, Int)> {
 
 test "a plain run gathers every fourth room, counting back from the needle" {
   expect columns(sewn_through([room(18, 4)])) == [(10, 14), (14, 18)]
+  expect columns(sewn_through([room(17, 4)])) == [(10, 13), (13, 17)]
   expect columns(sewn_through([room(2, 4)])) == [(2, 6)]
 }
 

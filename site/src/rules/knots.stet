@@ -1,7 +1,7 @@
 // Chooses which of the stitched rooms stay in view and meet when the cable is pulled.
 import ./grid { Cell, Room }
 
-// A plain run of stitches gathers into pleats this many columns wide.
+// A plain run of stitches gathers into pleats this many columns wide. The last may be narrower.
 const gather_width = 4
 
 // A stitch is tied if the needle was put down there.
@@ -17,6 +17,7 @@ pub fn choose(stitches: [Stitch]) -> List<Room> {
   }
 
   gather(edit knots, stitches, gather_width)
+  gather(edit knots, stitches, gather_width - 1)
 
   // Even a short seam should make one pleat.
   if knots.size < 2 { gather(edit knots, stitches, 2) }
