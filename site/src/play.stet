@@ -5,7 +5,7 @@ import ./life/hand { Grip, Hand, grip_at }
 import ./life/layout { Point, middle, room_width }
 import ./life/world { World }
 
-pub var world = World()
+pub var world = World(Random.below(1_000_000))
 pub var camera = Camera(Point(1200.0, 600.0))
 
 // The pointer that has hold of the needle or the tassel.

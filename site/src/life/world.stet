@@ -1,4 +1,7 @@
 // Everything that goes on in the block, from one frame to the next.
+import random { Rng }
+import ./figures { Figure }
+import ./outings
 import ../rules/block { Block }
 import ../rules/elevator
 import ./census { people }
@@ -16,15 +19,17 @@ const calm_breeze = 2.5
 pub type World {
   pub readonly block: Block,
   pub needle: Needle,
+  pub readonly figures: List<Figure> = figures.at_home(),
+  rng: Rng,
   pub readonly time: F64 = 0.0,
   since_beat: F64 = 0.0,
   // The extra ripple in a cloth that has just been let go.
   flutter: F64 = 0.0,
 }
 
-pub fn World.new() -> World {
+pub fn World.new(seed: Int) -> World {
   block = Block(people.map(person => person.home))
-  World { needle: Needle(landing(block.stop)), block }
+  World { needle: Needle(landing(block.stop)), block, rng: random.new(seed) }
 }
 
 pub fn World.advance(edit self, seconds: F64) {
@@ -40,9 +45,18 @@ fn World.step(edit self, seconds: F64) {
     @since_beat -= beat_seconds
     @beat()
   }
+
+  figures.walk(edit @figures, @block.residents, @needle.position, seconds)
 }
 
-fn World.beat(edit self) { @block.beat(@needle.cloth) }
+fn World.beat(edit self) {
+  @block.beat(@needle.cloth)
+  if @needle.cloth.is_sewn() { return }
+  if outings.pick_errand(edit @rng) is some((id, shop)) { @block.set_out(id, shop) }
+  if outings.pick_visit(@block, edit @rng) is some((id, friend)) {
+    @block.set_out(id, people[friend].home)
+  }
+}
 
 fn World.move_needle(edit self, seconds: F64) {
   before = @needle.cloth.tightness()

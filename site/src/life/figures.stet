@@ -1,0 +1,131 @@
+// The rules say which room or landing a resident is in. A figure is just where they stand there,
+// and it walks to wherever the rules have put them.
+import ../rules/grid { Floor, Side }
+import ../rules/resident { Resident }
+import ./census { people }
+import ./layout { Point, corner, headroom, left_of, room_height, room_width, shaft_x, top_of }
+
+// These are in units of cloth a second.
+const strolling_speed = 48.0
+const gallery_speed = 112.0
+const boarding_speed = 800.0
+
+const queue_start = 42.0
+const queue_spacing = 17.0
+
+pub data Figure {
+  feet: Point,
+  facing: Side,
+  is_walking: Bool = false,
+  is_aboard: Bool = false,
+  // How far across someone else's room they stand.
+  guest_spot: F64,
+  // The doorway that they're walking to.
+  heading_for: Side? = none,
+}
+
+pub fn at_home() -> List<Figure> {
+  List.filled_by(people.size, id => Figure {
+    feet: corner(people[id].home) + Point(home_spot(id), headroom),
+    facing: home_facing(id),
+    guest_spot: room_width / 2.0 + scatter(id),
+  })
+}
+
+fn home_spot(id: Int) -> F64 { F64(people[id].spot) / 100.0 * room_width }
+
+fn home_facing(id: Int) -> Side {
+  if people[id].spot < 55 { :right } else { :left }
+}
+
+// A resident's own offset, which keeps a group from walking in a heap.
+fn scatter(id: Int) -> F64 { F64(id * 34 % 89 - 44) }
+
+// `car` is where the elevator is.
+pub fn walk(edit figures: [Figure], residents: [Resident], car: Point, seconds: F64) {
+  queue_places = line_up(figures, residents)
+  for id, resident in residents {
+    edit figure = figures[id]
+    if resident.place != :riding { figure.is_aboard = false }
+    match resident.place {
+      :inside(room) => {
+        figure.step(
+          corner(room) + Point(figure.spot(id, resident), headroom),
+          strolling_speed,
+          seconds,
+        )
+        if resident.is_home() and not figure.is_walking { figure.facing = home_facing(id) }
+      }
+      :leaving(room) => {
+        reached = F64((room.column - grid.shaft_column).abs()) * room_width + scatter(id)
+        figure.approach_shaft(room.floor, max(reached, queue_places[id]), seconds)
+      }
+      :queuing(floor) => figure.approach_shaft(floor, queue_places[id], seconds)
+      :riding => figure.ride(car, seconds)
+      :arriving(column) => {
+        x = left_of(column) + room_width / 2.0 + scatter(id)
+        figure.step(Point(x, gallery_y(resident.goal.floor)), gallery_speed, seconds)
+      }
+    }
+  }
+}
+
+fn gallery_y(floor: Floor) -> F64 { top_of(floor) + room_height - 1.0 }
+
+fn Figure.spot(self, id: Int, resident: Resident) -> F64 {
+  match @heading_for {
+    some(:left) => 0.0
+    some(:right) => room_width
+    none => if resident.is_home() { home_spot(id) } else { @guest_spot }
+  }
+}
+
+// How far from the shaft each resident's place in the queue is. Each floor has a queue on each
+// side.
+fn line_up(figures: [Figure], residents: [Resident]) -> List<F64> {
+  var waiting = List<(Int, Floor)>()
+  for id, resident in residents {
+    if resident.place is :leaving(room) { waiting.push((id, room.floor)) }
+    if resident.place is :queuing(floor) { waiting.push((id, floor)) }
+  }
+
+  var places = List.filled(figures.size, 0.0)
+  var tails = Map<(Floor, Bool), F64>()
+  for (id, floor) in waiting.sorted_by(entry => (figures[entry.0].feet.x - shaft_x).abs()) {
+    edit tail = tails.get_or_insert((floor, figures[id].feet.x < shaft_x), queue_start)
+    places[id] = tail
+
+    // A very long queue bunches up at the end of the building.
+    tail = min(tail + queue_spacing, shaft_x - left_of(0))
+  }
+
+  places
+}
+
+fn Figure.approach_shaft(edit self, floor: Floor, distance: F64, seconds: F64) {
+  @step(
+    Point(shaft_x + distance.copysign(@feet.x - shaft_x), gallery_y(floor)),
+    gallery_speed,
+    seconds,
+  )
+  if not @is_walking {
+    @facing = if @feet.x < shaft_x { :right } else { :left }
+  }
+}
+
+fn Figure.ride(edit self, car: Point, seconds: F64) {
+  cabin_floor = car + Point(0.0, 40.0)
+  if @is_aboard { @feet = cabin_floor } else { @step(cabin_floor, boarding_speed, seconds) }
+  @is_aboard = @feet == cabin_floor
+}
+
+// Someone who has fallen behind hurries.
+fn Figure.step(edit self, goal: Point, speed: F64, seconds: F64) {
+  @is_walking = @feet != goal
+  if not @is_walking { return }
+  if goal.x != @feet.x {
+    @facing = if goal.x < @feet.x { :left } else { :right }
+  }
+
+  @feet = @feet.toward(goal, max(speed, 0.7 * (goal - @feet).length()) * seconds)
+}
