@@ -30,9 +30,11 @@ pub fn draw(pen: Pen, household: Household) {
       (rust, "M100 46h12v22h-12Z"),
     ])
     :committee => stamp(pen, [
-      (cream, "M45 26h30v22h-30Z"),
-      (rust, "M49 45v-6h5v6ZM57 45v-10h5v10ZM65 45v-15h5v15Z"),
-      (brown, "M26 64h68v4h-4v18h-3v-18h-54v18h-3v-18h-4Z"),
+      (cream, "M45 18h30v22h-30Z"),
+      (rust, "M49 37v-6h5v6ZM57 37v-10h5v10ZM65 37v-15h5v15Z"),
+      (brown, "M12 86v-8h4v8ZM104 86v-8h4v8Z"),
+      (green, "M7 64h106v15h-106Z"),
+      (cream, "M13 66h12v7h-12ZM38 66h12v7h-12ZM70 66h12v7h-12ZM95 66h12v7h-12Z"),
     ])
     :hens => stamp(pen, [
       (brown, "M40 86V60h3v26ZM77 86V60h3v26Z"),

@@ -10,11 +10,12 @@ import ./car
 import ./labels
 import ./fabric
 import ./print { Print }
+import ./residents { Troupe }
 import ./tools { Pen, placed }
 
-pub type Scene { pen: Pen, print: Print }
+pub type Scene { pen: Pen, print: Print, troupe: Troupe }
 
-pub fn Scene.new(pen: Pen) -> Scene { Scene { pen, print: Print() } }
+pub fn Scene.new(pen: Pen) -> Scene { Scene { pen, print: Print(), troupe: Troupe() } }
 
 pub fn Scene.draw(edit self, world: World, drape: Drape, camera: Camera, hand: Hand?) {
   @clear(camera.size)
@@ -23,7 +24,7 @@ pub fn Scene.draw(edit self, world: World, drape: Drape, camera: Camera, hand: H
     @draw_layer(world, drape, camera, is_folded: true)
     @draw_layer(world, drape, camera, is_folded: false)
     cable.draw_end(@pen, world.needle.cloth, drape, car.eye(world.needle, drape))
-    car.draw(@pen, world.needle, drape, () => {})
+    car.draw(@pen, world.needle, drape, () => @troupe.draw_riders(@pen, world))
   })
 
   @draw_prompts(world, drape, camera, hand)
@@ -52,6 +53,7 @@ fn Scene.draw_layer(self, world: World, drape: Drape, camera: Camera, is_folded:
   fabric.draw(@pen, @print, drape, is_folded, 1.0 / camera.scale())
   if not is_folded { cable.draw_pleats(@pen, world.needle.cloth, drape) }
   cable.draw_stitches(@pen, world.needle.cloth, drape, is_folded)
+  @troupe.draw(@pen, world, drape, is_folded)
 }
 
 // The tassel, and the labels that show a newcomer what to take hold of.

@@ -4,6 +4,8 @@ import ./households { Household, household_in }
 
 pub type Body = adult | child | hen | goat
 
+pub fn Body.is_animal(self) -> Bool { self is :hen | :goat }
+
 pub type Pastime =
   | stir
   | pound
@@ -13,6 +15,7 @@ pub type Pastime =
   | sing
   | bathe
   | argue
+  | vote
   | sit
   | dance
   | dine
@@ -39,7 +42,7 @@ fn cast(household: Household) -> List<Part> {
     :nap => [adult(:sleep, 50)]
     :band => [adult(:drum, 18), adult(:sing, 53), adult(:trumpet, 84)]
     :bath => [adult(:bathe, 42)]
-    :committee => [adult(:argue, 16), adult(:sit, 39), adult(:sit, 61), adult(:argue, 84)]
+    :committee => [16, 37, 63, 84].map(spot => adult(:vote, spot))
     :hens => [16, 33, 49, 67, 84].map(spot => animal(:hen, spot))
     :dance => [adult(:dance, 18), child(:dance, 39), adult(:dance, 61), child(:dance, 82)]
     :diner => [adult(:dine, 24)]
@@ -72,6 +75,8 @@ const goat_names: List<Text> = [
 // A person's position in this list is their id in the block.
 pub const people: List<Person> = take_census()
 
+pub const ids: List<Int> = List.filled_by(people.size, id => id)
+
 fn take_census() -> List<Person> {
   var found = List<Person>()
   for home in grid.rooms {
@@ -95,14 +100,7 @@ fn name_for(body: Body, id: Int) -> Text {
 pub fn Person.household(self) -> Household { household_in(@home) }
 
 pub fn Person.full_name(self) -> Text {
-  if @body is :hen | :goat { "{@name} the {@body.name}" } else { @name }
+  if @body.is_animal() { "{@name} the {@body.name}" } else { @name }
 }
 
-pub fn living_in(room: Room) -> List<Int> {
-  var ids = List<Int>()
-  for id, person in people {
-    if person.home == room { ids.push(id) }
-  }
-
-  ids
-}
+pub fn living_in(room: Room) -> List<Int> { ids.filter(id => people[id].home == room) }

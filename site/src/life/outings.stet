@@ -10,12 +10,13 @@ const visit_chance = 0.008
 const most_visits = 0.6
 const errand_chance = 0.4
 
-const shops: List<Room> = grid.rooms.filter(room => household_in(room) is :kitchen | :tailor | :salon | :dance)
+const shops: List<Room> =
+  grid.rooms.filter(room => household_in(room) is :kitchen | :tailor | :salon | :dance)
 
 // Who's going to see which friend, if anyone is.
 pub fn pick_visit(block: Block, edit rng: Rng) -> (Int, Int)? {
   circles = block.friendships.circles
-  free = List.filled_by(people.size, id => id).filter(id => circles[id].size > 0 and block.residents[id].is_home())
+  free = census.ids.filter(id => circles[id].size > 0 and block.residents[id].is_home())
   if not rng.chance(min(most_visits, visit_chance * F64(free.size))) { return none }
   visitor = try rng.choice(free)
   (visitor, try rng.choice(circles[visitor].filter(friend => block.residents[friend].is_home())))

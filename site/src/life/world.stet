@@ -4,7 +4,7 @@ import ./figures { Figure }
 import ./outings
 import ../rules/block { Block }
 import ../rules/elevator
-import ./census { people }
+import ./census { Pastime, people }
 import ./drape { Drape }
 import ./layout { Point, easing, room_height, shaft_x, top_of }
 import ./needle { Needle }
@@ -79,4 +79,18 @@ fn landing(stop: elevator.Stop) -> Point {
 pub fn World.drape(self, is_still: Bool) -> Drape {
   pucker = 4.0 * @needle.cloth.tightness()
   Drape(@needle.cloth, @time, if is_still { 0.0 } else { calm_breeze + pucker + @flutter })
+}
+
+// What a resident is doing, or none if they're walking.
+pub fn World.pastime(self, id: Int) -> Pastime? {
+  if @figures[id].is_walking { return none }
+  if @block.residents[id].is_home() or people[id].body.is_animal() { return people[id].pastime }
+  if @block.residents[id].room() is none { :gaze } else { :argue }
+}
+
+// Whether a resident is on the way to a friend's home.
+pub fn World.is_sneaking(self, id: Int) -> Bool {
+  resident = @block.residents[id]
+  resident.room() is none
+    and @block.friendships.circles[id].any(friend => people[friend].home == resident.goal)
 }

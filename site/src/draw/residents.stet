@@ -1,0 +1,108 @@
+// Draws the residents, wherever they are.
+import browser
+import ../life/census { Body, people }
+import ../life/drape { Drape, strip_at }
+import ../life/layout { Point }
+import ../life/patterns { pattern_of }
+import ../life/world { World }
+import ./dolls { Doll, skin }
+import ./dyes { cream, gold, ink, orange }
+import ./fabric { on_cloth }
+import ./poses { Pose }
+import ./tools { Pen, dot, line, placed, stamp, stroke }
+
+pub type Troupe { dolls: List<Doll> }
+
+pub fn Troupe.new() -> Troupe {
+  troupe = Troupe { dolls: List.filled_by(people.size, id => Doll(id)) }
+  for id, doll in troupe.dolls { doll.dress([pattern_of(people[id].home)]) }
+  troupe
+}
+
+// Draws those who are in the folds, or else those who aren't. Whoever is lower is in front.
+pub fn Troupe.draw(self, pen: Pen, world: World, drape: Drape, is_folded: Bool) {
+  var ids = List<Int>()
+  for id, figure in world.figures {
+    if not figure.is_aboard and drape.is_folded(strip_at(figure.feet.x)) == is_folded {
+      ids.push(id)
+    }
+  }
+
+  for id in ids.sorted_by(id => world.figures[id].feet.y) {
+    on_cloth(pen, drape, world.figures[id].feet, () => @draw_resident(pen, world, id))
+  }
+}
+
+fn Troupe.draw_resident(self, pen: Pen, world: World, id: Int) {
+  body = people[id].body
+  pose = pose_of(world, id)
+  size = size_of(body)
+  pen.scale(if world.figures[id].facing == :left { -size } else { size }, size)
+  pen.translate(pose.shift.x, pose.shift.y)
+  pen.rotate(if body == :goat { 0.3 * pose.lean } else { pose.lean })
+  draw_limbs(pen, id, pose)
+  @dolls[id].draw(pen, pose.sunk)
+  if body.is_animal() { return }
+
+  if world.pastime(id) == :sleep { close_eyes(pen, id) }
+  if pose.prop is some(outline) {
+    placed(pen, pose.front_hand.x, pose.front_hand.y, 1.0, () => stamp(pen, [(gold, outline)]))
+  }
+}
+
+table size_of(body: Body) -> F64 {
+  :child          => 0.72
+  :hen            => 0.85
+  :adult or :goat => 1.0
+}
+
+fn pose_of(world: World, id: Int) -> Pose {
+  own_time = world.time * (0.85 + F64(id % 7) / 20.0) + F64(id) * 1.7
+  match world.pastime(id) {
+    // Dancers keep time with each other.
+    some(:dance) => poses.of(:dance, world.time)
+    some(pastime) => poses.of(pastime, own_time)
+    none => if world.is_sneaking(id) { poses.sneaking(own_time) } else { poses.walking(own_time) }
+  }
+}
+
+fn draw_limbs(pen: Pen, id: Int, pose: Pose) {
+  body = people[id].body
+  pen.begin_path()
+  if pose.sunk == 0.0 {
+    for i, hip in hips(body) {
+      pen.move_to(hip, -14)
+      pen.line_to(hip + (if i % 2 == 0 { pose.stride } else { -pose.stride }), -1.5)
+    }
+  }
+
+  if not body.is_animal() {
+    for (shoulder, hand) in [(-7.0, pose.back_hand), (7.0, pose.front_hand)] {
+      pen.move_to(shoulder, -36)
+      pen.quadratic_curve_to(0.8 * hand.x + 0.5 * shoulder, -31, hand.x, hand.y)
+    }
+  }
+
+  stroke(pen, cream, 5.0)
+  stroke(pen, if body == :hen { orange } else { skin(id) }, 3.2)
+}
+
+fn hips(body: Body) -> List<F64> {
+  if body == :goat { [-14.0, -9.0, 5.0, 10.0] } else { [-3.5, 3.5] }
+}
+
+fn close_eyes(pen: Pen, id: Int) {
+  for x in [-1.0, 4.5] { dot(pen, skin(id), x, -47.5, 2.3) }
+  line(pen, ink, 1.0, "M-3-47.5q2 2 4 0M2.5-47.5q2 2 4 0")
+}
+
+// Fills the elevator's window with faces, however many there are.
+pub fn Troupe.draw_riders(self, pen: Pen, world: World) {
+  riders = census.ids.filter(id => world.figures[id].is_aboard)
+  across = F64(riders.size).sqrt().ceil().to_int_clamped(1)
+  spacing = 38.0 / F64(across)
+  for i, id in riders {
+    center = Point(F64(i % across) + 0.5, F64(i / across) + 0.5) * spacing - Point(19.0, 19.0)
+    @dolls[id].draw_face(pen, center, min(34.0, 1.3 * spacing))
+  }
+}
