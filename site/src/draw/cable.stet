@@ -72,7 +72,7 @@ fn dim(pen: Pen, drape: Drape, from: F64, to: F64) {
   pen.begin_path()
   for rib in ribs { pen.line_to(rib.top.x, rib.top.y) }
   for rib in reverse ribs { pen.line_to(rib.top.x, rib.top.y + cloth_height) }
-  pen.fill_style = "rgb(8 6 36 / 0.33)"
+  pen.fill_style = dyes.shadow(0.4)
   pen.fill()
 }
 

@@ -23,7 +23,7 @@ pub fn draw(pen: Pen, needle: Needle, drape: Drape, draw_riders: fn()) {
   placed(pen, at.x, at.y, size(needle), () => {
     pen.rotate(needle.heading - pi / 2.0)
     body = "M0-76Q12-76 11-56L9-40Q25-38 25-26V26Q25 36 10 38L0 96L-10 38Q-25 36-25 26V-26Q-25-38-9-40L-11-56Q-12-76 0-76Z"
-    line(pen, "rgb(8 6 36 / 0.55)", 10.0, body)
+    line(pen, dyes.shadow(0.55), 10.0, body)
     stamp(pen, [
       (steel, body),
       (ink, "M0-69a4 11 0 1 0 .1 0Z"),

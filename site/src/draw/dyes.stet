@@ -13,6 +13,8 @@ pub const green = "#1c7f6a"
 pub const brown = "#7b421f"
 pub const scarlet = "#ff3355"
 
+pub fn shadow(opacity: F64) -> Text { "rgb(8 6 36 / {opacity.round_to(3)})" }
+
 // A room's wall and the quiet tone of its wallpaper, and then its clothes and their bold motif.
 pub data Dyes { wall: Literal, tone: Literal, ground: Literal, figure: Literal }
 

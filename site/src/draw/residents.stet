@@ -1,5 +1,6 @@
 // Draws the residents, wherever they are.
 import browser
+import ../life/camera { Camera }
 import ../life/census { Body, people }
 import ../life/drape { Drape, strip_at }
 import ../life/layout { Point }
@@ -20,12 +21,11 @@ pub fn Troupe.new() -> Troupe {
 }
 
 // Draws those who are in the folds, or else those who aren't. Whoever is lower is in front.
-pub fn Troupe.draw(self, pen: Pen, world: World, drape: Drape, is_folded: Bool) {
+pub fn Troupe.draw(self, pen: Pen, world: World, drape: Drape, camera: Camera, is_folded: Bool) {
   var ids = List<Int>()
   for id, figure in world.figures {
-    if not figure.is_aboard and drape.is_folded(strip_at(figure.feet.x)) == is_folded {
-      ids.push(id)
-    }
+    if figure.is_aboard or not camera.sees(drape.place(figure.feet), 80.0) { continue }
+    if drape.is_folded(strip_at(figure.feet.x)) == is_folded { ids.push(id) }
   }
 
   for id in ids.sorted_by(id => world.figures[id].feet.y) {

@@ -21,8 +21,8 @@ pub fn Scene.draw(edit self, world: World, drape: Drape, camera: Camera, hand: H
   @clear(camera.size)
   origin = camera.to_screen(Point {})
   placed(@pen, origin.x, origin.y, camera.scale(), () => {
-    @draw_layer(world, drape, camera, is_folded: true)
-    @draw_layer(world, drape, camera, is_folded: false)
+    @draw_folds(world, drape, camera)
+    @draw_front(world, drape, camera)
     cable.draw_end(@pen, world.needle.cloth, drape, car.eye(world.needle, drape))
     car.draw(@pen, world.needle, drape, () => @troupe.draw_riders(@pen, world))
   })
@@ -48,12 +48,17 @@ fn Scene.clear(self, size: Point) {
   @pen.image_smoothing_quality = :medium
 }
 
-// The folds are one layer, and the cloth that stays in front of them is another.
-fn Scene.draw_layer(self, world: World, drape: Drape, camera: Camera, is_folded: Bool) {
-  fabric.draw(@pen, @print, drape, is_folded, 1.0 / camera.scale())
-  if not is_folded { cable.draw_pleats(@pen, world.needle.cloth, drape) }
-  cable.draw_stitches(@pen, world.needle.cloth, drape, is_folded)
-  @troupe.draw(@pen, world, drape, is_folded)
+fn Scene.draw_folds(self, world: World, drape: Drape, camera: Camera) {
+  fabric.draw_folds(@pen, @print, drape, 1.0 / camera.scale())
+  cable.draw_stitches(@pen, world.needle.cloth, drape, is_folded: true)
+  @troupe.draw(@pen, world, drape, camera, is_folded: true)
+}
+
+fn Scene.draw_front(self, world: World, drape: Drape, camera: Camera) {
+  fabric.draw_front(@pen, @print, drape, 1.0 / camera.scale())
+  cable.draw_pleats(@pen, world.needle.cloth, drape)
+  @troupe.draw(@pen, world, drape, camera, is_folded: false)
+  cable.draw_stitches(@pen, world.needle.cloth, drape, is_folded: false)
 }
 
 // The tassel, and the labels that show a newcomer what to take hold of.

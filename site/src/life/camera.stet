@@ -44,6 +44,12 @@ pub fn Camera.from_screen(self, pixel: Point) -> Point {
   (pixel - @size / 2.0) / @scale() + @shot.center
 }
 
+// Whether a point is on the screen, or within `reach` units of it.
+pub fn Camera.sees(self, point: Point, reach: F64) -> Bool {
+  (offset, half) = (point - @shot.center, @size / (2.0 * @scale()))
+  offset.x.abs() < half.x + reach and offset.y.abs() < half.y + reach
+}
+
 // Keeps what was under a gesture under it.
 pub fn Camera.follow(edit self, motion: Motion) {
   held = @from_screen(Point(motion.x - motion.dx, motion.y - motion.dy))

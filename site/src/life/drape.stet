@@ -49,8 +49,10 @@ fn Rib.gather(edit self, x: F64, pleat: Pleat, tension: Tension) {
   // disturb the next seam.
   curl = pull * (1.0 - (max(start - x, x - end) / 60.0).clamp(0.0, 1.0)).powi(3)
   @top.y -= 7.0 * curl
-  @shade += 0.3 * curl
-  if x <= start or x >= end { return }
+  if x <= start or x >= end {
+    @shade += 0.3 * curl
+    return
+  }
 
   // Between them it first buckles, once for each room, and then bags out behind the seam.
   slack = min(end - start, 480.0)
