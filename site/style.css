@@ -47,3 +47,8 @@ main > footer {
 .controls { display: flex; flex: 1; align-items: center; gap: 0.75rem }
 .controls .primary { min-width: 6.5rem; min-height: 2.9rem; font: bold 1.15rem var(--font-heading) }
 .hint { flex: 1; margin: 0; color: var(--gold); font: italic 1.15rem/1.2 var(--font-heading); text-align: end }
+
+.tally { display: flex; gap: 1.5rem; margin: 0 }
+.tally div { display: flex; flex-direction: row-reverse; align-items: baseline; gap: 0.35rem }
+.tally dt { color: #c9b9a6; font-size: 0.85rem; font-weight: 400; white-space: nowrap }
+.tally dd { margin: 0; color: var(--gold); font-size: 1.15rem; font-weight: 700; font-variant-numeric: tabular-nums }

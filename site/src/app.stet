@@ -1,5 +1,6 @@
 import widgets/shortcuts
 import ./controls { Controls }
+import ./play
 import ./stage { Stage }
 
 var listener = shortcuts.Listener()
@@ -9,8 +10,22 @@ view Page() {
     class="dark"
     on.keydown={if @listener.press(event, controls.commands) is some(id) { controls.run(id) }}
   >
-    <header><h1>"The Elevator " <em>"is a"</em> " Needle"</h1></header>
+    <header>
+      <h1>"The Elevator " <em>"is a"</em> " Needle"</h1>
+      <Tally/>
+    </header>
     <Stage/>
     <footer><Controls/></footer>
   </main>
+}
+
+view Tally() {
+  live count = play.world.block.headcount()
+
+  <dl class="tally">
+    <div><dt>"at home"</dt><dd>"{@count.at_home}"</dd></div>
+    <div><dt>"visiting"</dt><dd>"{@count.visiting}"</dd></div>
+    <div><dt>"on the way"</dt><dd>"{@count.traveling}"</dd></div>
+    <div><dt>"friendships"</dt><dd>{play.world.block.friendships.count().with_commas()}</dd></div>
+  </dl>
 }

@@ -1,4 +1,5 @@
 import test_tabs { css, open_tab, wait }
+import ./steps { open_page, sew, tally }
 
 with test_tabs
 
@@ -10,4 +11,21 @@ test "the whole cloth is in view at first, and zooming in fills the stage with i
   tab.click("Zoom in")
   wait(1s)
   expect tab.is_enabled("Zoom out") and tab.color_at(css("canvas"), 4.0, 200.0).a == 255
+}
+
+test "the tally follows everyone out through the doorways and into the queue" {
+  set_time_limit(2m)
+  tab = open_page()
+  expect tally(tab)[1] == 0 and tally(tab)[3] == 0
+  sew(tab, 9, 14)
+  tab.click("Pull")
+  wait(10s)
+  [at_home, visiting, traveling, friendships] = tally(tab)[..] else panic("a figure is missing")
+  expect at_home + visiting + traveling == 431
+
+  // Five hens meet four dancers, and someone crosses each of the other eight doorways.
+  expect visiting >= 13 and friendships >= 28
+  tab.click("Let go")
+  wait(7s)
+  expect tally(tab)[1] == 0 and tally(tab)[2] >= visiting and tally(tab)[3] == friendships
 }

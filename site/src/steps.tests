@@ -50,3 +50,8 @@ pub fn is_spread_out(tab: BrowserTab) -> Bool {
   (x, y) = pixel(tab, 30.0, 600.0)
   tab.color_at(canvas(), x, y).a == 255
 }
+
+// How many are at home, visiting and on the way, and then the number of friendships.
+pub fn tally(tab: BrowserTab) -> List<Int> {
+  tab.texts(css(".tally dd")).filter_map(text => text.to_int())
+}

@@ -96,6 +96,10 @@ fn close_eyes(pen: Pen, id: Int) {
   line(pen, ink, 1.0, "M-3-47.5q2 2 4 0M2.5-47.5q2 2 4 0")
 }
 
+pub fn Troupe.draw_face(self, pen: Pen, id: Int, center: Point, size: F64) {
+  @dolls[id].draw_face(pen, center, size)
+}
+
 // Fills the elevator's window with faces, however many there are.
 pub fn Troupe.draw_riders(self, pen: Pen, world: World) {
   riders = census.ids.filter(id => world.figures[id].is_aboard)

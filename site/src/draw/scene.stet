@@ -11,6 +11,7 @@ import ./labels
 import ./fabric
 import ./print { Print }
 import ./residents { Troupe }
+import ./seams
 import ./tools { Pen, placed }
 
 pub type Scene { pen: Pen, print: Print, troupe: Troupe }
@@ -56,9 +57,13 @@ fn Scene.draw_folds(self, world: World, drape: Drape, camera: Camera) {
 
 fn Scene.draw_front(self, world: World, drape: Drape, camera: Camera) {
   fabric.draw_front(@pen, @print, drape, 1.0 / camera.scale())
-  cable.draw_pleats(@pen, world.needle.cloth, drape)
+  cloth = world.needle.cloth
+  seams.draw_doorways(@pen, cloth, drape)
   @troupe.draw(@pen, world, drape, camera, is_folded: false)
-  cable.draw_stitches(@pen, world.needle.cloth, drape, is_folded: false)
+  seams.draw_joined_tables(@pen, cloth, drape)
+  cable.draw_pleats(@pen, cloth, drape)
+  cable.draw_stitches(@pen, cloth, drape, is_folded: false)
+  seams.draw_faces(@pen, @troupe, world.figures, cloth, drape)
 }
 
 // The tassel, and the labels that show a newcomer what to take hold of.

@@ -1,6 +1,7 @@
 // The rules say which room or landing a resident is in. A figure is just where they stand there,
 // and it walks to wherever the rules have put them.
-import ../rules/grid { Floor, Side }
+import ../rules/grid { Floor, Room, Side }
+import ../rules/pleats { Pleat }
 import ../rules/resident { Resident }
 import ./census { people }
 import ./layout { Point, corner, headroom, left_of, room_height, room_width, shaft_x, top_of }
@@ -27,15 +28,15 @@ pub data Figure {
 pub fn at_home() -> List<Figure> {
   List.filled_by(people.size, id => Figure {
     feet: corner(people[id].home) + Point(home_spot(id), headroom),
-    facing: home_facing(id),
+    facing: facing_inward(home_spot(id)),
     guest_spot: room_width / 2.0 + scatter(id),
   })
 }
 
 fn home_spot(id: Int) -> F64 { F64(people[id].spot) / 100.0 * room_width }
 
-fn home_facing(id: Int) -> Side {
-  if people[id].spot < 55 { :right } else { :left }
+fn facing_inward(spot: F64) -> Side {
+  if spot < 0.55 * room_width { :right } else { :left }
 }
 
 // A resident's own offset, which keeps a group from walking in a heap.
@@ -48,14 +49,7 @@ pub fn walk(edit figures: [Figure], residents: [Resident], car: Point, seconds: 
     edit figure = figures[id]
     if resident.place != :riding { figure.is_aboard = false }
     match resident.place {
-      :inside(room) => {
-        figure.step(
-          corner(room) + Point(figure.spot(id, resident), headroom),
-          strolling_speed,
-          seconds,
-        )
-        if resident.is_home() and not figure.is_walking { figure.facing = home_facing(id) }
-      }
+      :inside(room) => figure.walk_indoors(id, resident, room, seconds)
       :leaving(room) => {
         reached = F64((room.column - grid.shaft_column).abs()) * room_width + scatter(id)
         figure.approach_shaft(room.floor, max(reached, queue_places[id]), seconds)
@@ -72,12 +66,32 @@ pub fn walk(edit figures: [Figure], residents: [Resident], car: Point, seconds: 
 
 fn gallery_y(floor: Floor) -> F64 { top_of(floor) + room_height - 1.0 }
 
-fn Figure.spot(self, id: Int, resident: Resident) -> F64 {
-  match @heading_for {
-    some(:left) => 0.0
-    some(:right) => room_width
-    none => if resident.is_home() { home_spot(id) } else { @guest_spot }
+// How far across their present room they stand.
+pub fn Figure.spot(self, id: Int, resident: Resident) -> F64 {
+  if resident.is_home() { home_spot(id) } else { @guest_spot }
+}
+
+// A point on the floor that's just inside one of a room's walls.
+pub fn threshold(room: Room, side: Side) -> Point {
+  corner(room) + Point(if side == :left { 0.1 } else { room_width - 0.1 }, headroom)
+}
+
+fn Figure.walk_indoors(edit self, id: Int, resident: Resident, room: Room, seconds: F64) {
+  spot = @spot(id, resident)
+  goal = @heading_for.map(side => threshold(room, side)) else (corner(room) + Point(spot, headroom))
+  @step(goal, strolling_speed, seconds)
+  if not @is_walking { @facing = facing_inward(spot) }
+}
+
+// For each floor, those who are inside the pleat's fold.
+pub fn tucked_in(figures: [Figure], pleat: Pleat) -> List<List<Int>> {
+  var floors = List.filled(grid.floor_count, List<Int>())
+  for id, figure in figures {
+    cell = layout.nearest_cell(figure.feet)
+    if pleat.folds(cell.column) and not figure.is_aboard { floors[cell.floor].push(id) }
   }
+
+  floors
 }
 
 // How far from the shaft each resident's place in the queue is. Each floor has a queue on each

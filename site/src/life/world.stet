@@ -7,6 +7,7 @@ import ../rules/elevator
 import ./census { Pastime, people }
 import ./drape { Drape }
 import ./layout { Point, easing, room_height, shaft_x, top_of }
+import ./mingling { Mingling }
 import ./needle { Needle }
 
 pub const beat_seconds = 1.1
@@ -20,6 +21,7 @@ pub type World {
   pub readonly block: Block,
   pub needle: Needle,
   pub readonly figures: List<Figure> = figures.at_home(),
+  mingling: Mingling,
   rng: Rng,
   pub readonly time: F64 = 0.0,
   since_beat: F64 = 0.0,
@@ -29,7 +31,12 @@ pub type World {
 
 pub fn World.new(seed: Int) -> World {
   block = Block(people.map(person => person.home))
-  World { needle: Needle(landing(block.stop)), block, rng: random.new(seed) }
+  World {
+    needle: Needle(landing(block.stop)),
+    block,
+    mingling: Mingling(random.stream(seed, 0)),
+    rng: random.stream(seed, 1),
+  }
 }
 
 pub fn World.advance(edit self, seconds: F64) {
@@ -47,6 +54,7 @@ fn World.step(edit self, seconds: F64) {
   }
 
   figures.walk(edit @figures, @block.residents, @needle.position, seconds)
+  _ = @mingling.advance(edit @block, edit @figures, @needle.cloth, seconds)
 }
 
 fn World.beat(edit self) {

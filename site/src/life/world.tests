@@ -1,3 +1,23 @@
+import ../rules/grid { Room }
+import ../rules/helpers { room }
+import ./census { living_in }
+import ./drape { strip_at }
+
+fn pulled(stops: [Room], effort: F64 = 1.0, seed: Int = 1) -> World {
+  var world = World(seed)
+  world.needle.steer(layout.middle(grid.Cell { column: grid.shaft_column, floor: stops[0].floor }))
+  for stop in stops {
+    world.advance(1.0)
+    world.needle.steer(layout.middle(stop))
+    world.needle.put_down()
+  }
+
+  world.advance(1.2)
+  world.needle.pull(effort)
+  world.advance(2.0)
+  world
+}
+
 test "left alone, the block keeps its elevator busy, but makes no friendships" {
   var world = World(1)
   var riders = Set<Int>()
@@ -9,4 +29,82 @@ test "left alone, the block keeps its elevator busy, but makes no friendships" {
   }
 
   expect riders.size >= 10 and world.block.friendships.count() == 0
+}
+
+test "every doorway is used, and the bather, the hens and the lonely all find company" {
+  var world = pulled([room(14, 4)], seed: each(1..4))
+  world.advance(8.0)
+  expect world.block.occupants(room(14, 4)).has(living_in(room(10, 4))[0])
+  expect living_in(room(10, 5)).all(hen => world.block.residents[hen].room() == room(14, 5))
+  world.advance(7.0)
+  expect world.block.friendships.has(living_in(room(10, 3))[0], living_in(room(14, 3))[0])
+  for floor in 0..9 {
+    (left, right) = (living_in(room(10, floor)), living_in(room(14, floor)))
+    expect left.any(a => right.any(b => world.block.friendships.has(a, b)))
+  }
+}
+
+test "nobody crosses while there's any slack" {
+  var world = pulled([room(14, 4)], effort: 0.99)
+  world.advance(20.0)
+  expect world.block.friendships.count() == 0
+}
+
+test "whenever the cloth is dropped, the stranded queue, ride and are drawn at home again" {
+  var world = pulled([room(0, 1), room(13, 3), room(18, 6)])
+  world.advance(each(2.5, 14.0))
+  world.needle.let_go()
+  var stranded = census.ids.filter(id => not world.block.residents[id].is_home())
+  var riders = Set<Int>()
+  friendships = copy world.block.friendships
+  expect stranded.size > 5
+
+  for _ in 0..400 {
+    world.advance(0.35)
+    for id in stranded {
+      if world.figures[id].is_aboard { riders.add(id) }
+    }
+
+    stranded.retain(
+      id => not (riders.has(id)
+        and world.block.residents[id].is_home()
+        and layout.nearest_cell(world.figures[id].feet) == people[id].home)
+    )
+  }
+
+  expect stranded.is_empty() and world.block.friendships == friendships
+}
+
+test "everyone is shown just once: on the front of the cloth, at a seam or in the elevator" {
+  var world = pulled([room(each(0, 5, 8), 1), room(each(10, 18), 6)])
+  for _ in 0..40 {
+    world.advance(0.3)
+    hanging = world.drape(is_still: false)
+    var shown = census.ids.filter(
+      id => world.figures[id].is_aboard or not hanging.is_folded(strip_at(world.figures[id].feet.x))
+    )
+    for pleat in world.needle.cloth.pleats {
+      for ids in figures.tucked_in(world.figures, pleat) { shown.extend(ids) }
+    }
+
+    expect shown.sorted() == census.ids
+  }
+}
+
+test "friends later sneak back to visit" {
+  var world = pulled([room(14, 4)])
+  world.advance(10.0)
+  world.needle.let_go()
+  var sneaking = Set<Int>(), visitors = Set<Int>()
+  for _ in 0..240 {
+    world.advance(1.0)
+    for id, resident in world.block.residents {
+      if world.is_sneaking(id) { sneaking.add(id) }
+      if sneaking.has(id) and resident.room() is some(at) and at != resident.home {
+        visitors.add(id)
+      }
+    }
+  }
+
+  expect visitors.size >= 10
 }

@@ -142,6 +142,15 @@ pub proof fn everyone_gets_home(block: Block) {
   each_beat_counts(block, longest_way_home)
 }
 
+pub fn Block.occupants(self, room: Room) -> List<Int> {
+  var ids = List<Int>()
+  for id, resident in @residents {
+    if resident.room() == room { ids.push(id) }
+  }
+
+  ids
+}
+
 pub data Headcount { at_home: Int = 0, visiting: Int = 0, traveling: Int = 0 }
 
 pub fn Block.headcount(self) -> Headcount {

@@ -1,0 +1,72 @@
+// Draws what appears along a pleat's seam: the doorways, and the faces of those who are in the
+// fold.
+import browser
+import ../life/drape { Drape }
+import ../life/figures { Figure, tucked_in }
+import ../life/households { household_in }
+import ../life/layout { Point, corner, headroom, left_of, room_width, top_of }
+import ../rules/cloth { Cloth }
+import ../rules/grid { Room }
+import ./dyes { cream, gold, orange, rust, scarlet }
+import ./residents { Troupe }
+import ./tools { Pen, line, placed, stamp }
+
+// Faces start to pop out of a fold when the cloth is this tight.
+const peeking_tightness = 0.6
+const faces_in_a_row = 10
+const face_spacing = 11.5
+
+fn foot_of_seam(drape: Drape, left: Room) -> Point {
+  drape.place(corner(left) + Point(room_width, headroom))
+}
+
+pub fn draw_doorways(pen: Pen, cloth: Cloth, drape: Drape) {
+  for (left, _) in cloth.doorways() {
+    at = foot_of_seam(drape, left)
+    placed(pen, at.x, at.y, 1.0, () => {
+      arch = "M-17 1V-48Q-17-63 0-69Q17-63 17-48V1Z"
+      line(pen, "rgb(255 220 130 / 0.3)", 14.0, arch)
+      stamp(pen, [(scarlet, arch), ("#fff3c4", "M-13 1V-47Q-13-59 0-64Q13-59 13-47V1Z")])
+    })
+  }
+}
+
+// One long tablecloth runs through the doorway between two tables for one.
+pub fn draw_joined_tables(pen: Pen, cloth: Cloth, drape: Drape) {
+  for (left, right) in cloth.doorways() {
+    if household_in(left) != :diner or household_in(right) != :diner { continue }
+    at = foot_of_seam(drape, left)
+    placed(pen, at.x, at.y, 1.0, () => stamp(pen, [
+      (cream, "M-78-19Q0-24 78-19l2 14Q0-10-80-5Z"),
+      (orange, "M-36-26h14l-3 5h-8ZM48-25h14l-3 5h-8Z"),
+      (rust, "M-1.5-22v-12h3v12Z"),
+      (gold, "M0-44q6 9 0 9t0-9Z"),
+    ]))
+  }
+}
+
+// Nobody vanishes in a fold. They put their heads out through the seam, like peas in a pod.
+pub fn draw_faces(pen: Pen, troupe: Troupe, figures: [Figure], cloth: Cloth, drape: Drape) {
+  share = (cloth.tightness() - peeking_tightness) / (1.0 - peeking_tightness)
+  if share <= 0.0 { return }
+  for pleat in cloth.pleats {
+    for floor, ids in tucked_in(figures, pleat) {
+      pod = drape.place(Point(left_of(pleat.left.column + 1), top_of(floor) + headroom + 10.0))
+      for i, id in ids {
+        head = drape.place(figures[id].feet - Point(0.0, 40.0))
+        troupe.draw_face(
+          pen,
+          id,
+          head + (pod + seat(i, ids.size) - head) * share,
+          9.0 + 8.0 * share,
+        )
+      }
+    }
+  }
+}
+
+fn seat(index: Int, count: Int) -> Point {
+  row = index / faces_in_a_row
+  row_size = min(faces_in_a_row, count - row * faces_in_a_row)
+  Point(F64(index % faces_in_a_row) - F64(row_size - 1) / 2.0, 0.8 * F64(row)) * face_spacing
+}
