@@ -13,8 +13,8 @@ import ./tools { Pen, line, placed, stamp }
 
 // Faces start to pop out of a fold when the cloth is this tight.
 const peeking_tightness = 0.6
-const faces_in_a_row = 10
-const face_spacing = 11.5
+const faces_in_a_row = 11
+const face_spacing = 10.0
 
 fn foot_of_seam(drape: Drape, left: Room) -> Point {
   drape.place(corner(left) + Point(room_width, headroom))
@@ -35,13 +35,13 @@ pub fn draw_doorways(pen: Pen, cloth: Cloth, drape: Drape) {
 pub fn draw_joined_tables(pen: Pen, cloth: Cloth, drape: Drape) {
   for (left, right) in cloth.doorways() {
     if household_in(left) != :diner or household_in(right) != :diner { continue }
-    at = foot_of_seam(drape, left)
-    placed(pen, at.x, at.y, 1.0, () => stamp(pen, [
-      (cream, "M-78-19Q0-24 78-19l2 14Q0-10-80-5Z"),
-      (orange, "M-36-26h14l-3 5h-8ZM48-25h14l-3 5h-8Z"),
-      (rust, "M-1.5-22v-12h3v12Z"),
-      (gold, "M0-44q6 9 0 9t0-9Z"),
-    ]))
+    seam = foot_of_seam(drape, left) - Point(0.0, 22.0)
+    from = drape.place(corner(left) + Point(42.0, 62.0)) - seam
+    to = drape.place(corner(right) + Point(78.0, 62.0)) - seam
+    tablecloth = "M{from.x} {from.y}Q0 4 {to.x} {to.y}v11Q0 15 {from.x} {from.y + 11.0}Z"
+    placed(pen, seam.x, seam.y, 1.0, () => {
+      stamp(pen, [(cream, tablecloth), (rust, "M-1.5 4v-13h3v13Z"), (gold, "M0-19q6 9 0 9t0-9Z")])
+    })
   }
 }
 
@@ -51,7 +51,8 @@ pub fn draw_faces(pen: Pen, troupe: Troupe, figures: [Figure], cloth: Cloth, dra
   if share <= 0.0 { return }
   for pleat in cloth.pleats {
     for floor, ids in tucked_in(figures, pleat) {
-      pod = drape.place(Point(left_of(pleat.left.column + 1), top_of(floor) + headroom + 10.0))
+      pod = drape.place(Point(left_of(pleat.left.column + 1), top_of(floor) + headroom + 11.0))
+      if ids.size > 0 { draw_pocket(pen, pod, ids.size, share) }
       for i, id in ids {
         head = drape.place(figures[id].feet - Point(0.0, 40.0))
         troupe.draw_face(
@@ -63,6 +64,12 @@ pub fn draw_faces(pen: Pen, troupe: Troupe, figures: [Figure], cloth: Cloth, dra
       }
     }
   }
+}
+
+fn draw_pocket(pen: Pen, at: Point, count: Int, share: F64) {
+  (half, depth) = (8.0 - seat(0, count).x, seat(count - 1, count).y + 10.0)
+  outline = "M{-half} -5H{half}V{depth - 6.0}q0 6-8 6H{8.0 - half}q-8 0-8-6Z"
+  placed(pen, at.x, at.y, share, () => stamp(pen, [(orange, outline)]))
 }
 
 fn seat(index: Int, count: Int) -> Point {

@@ -31,7 +31,7 @@ fn hang(x: F64, cloth: Cloth, time: F64, breeze: F64) -> Rib {
   // The ripples go by where a rib has ended up, so two ribs that touch move together.
   phase = rib.top.x / 70.0 - time * 0.8 + (rib.top.x / 190.0 + time * 0.3).sin()
   rib.top.y += breeze * phase.sin() - tilt * rib.depth
-  rib.shade += min(0.16, 0.022 * breeze) * (1.0 + phase.cos())
+  rib.shade += min(0.07, 0.02 * breeze) * (1.0 + phase.cos())
   rib
 }
 

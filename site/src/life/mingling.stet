@@ -106,5 +106,7 @@ fn Mingling.step_through(
   figure.feet = threshold(to, side.opposite())
   figure.heading_for = none
   figure.guest_spot = if has_free_chair { 0.72 * room_width } else { roomiest }
-  @waits[id] = 8.0 + 5.0 * @rng.float()
+
+  // Everyone stays a while to get acquainted.
+  for occupant in block.occupants(to) { @waits[occupant] = 6.0 + 6.0 * @rng.float() }
 }

@@ -85,7 +85,7 @@ fn landing(stop: elevator.Stop) -> Point {
 }
 
 pub fn World.drape(self, is_still: Bool) -> Drape {
-  pucker = 4.0 * @needle.cloth.tightness()
+  pucker = 2.5 * @needle.cloth.tightness()
   Drape(@needle.cloth, @time, if is_still { 0.0 } else { calm_breeze + pucker + @flutter })
 }
 
