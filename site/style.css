@@ -52,3 +52,9 @@ main > footer {
 .tally div { display: flex; flex-direction: row-reverse; align-items: baseline; gap: 0.35rem }
 .tally dt { color: #c9b9a6; font-size: 0.85rem; font-weight: 400; white-space: nowrap }
 .tally dd { margin: 0; color: var(--gold); font-size: 1.15rem; font-weight: 700; font-variant-numeric: tabular-nums }
+
+.gossip { flex: 1; margin: 0; font: 1.1rem/1.25 var(--font-heading) }
+.gossip span { animation: appear 0.5s }
+.gossip b { margin-inline-end: 0.25rem; padding: 0.1rem 0.4rem; border-radius: 4px; background: var(--cream); color: #0e1440 }
+
+@keyframes appear { from { opacity: 0 } }

@@ -1,5 +1,6 @@
 import widgets/shortcuts
 import ./controls { Controls }
+import ./life/households { address }
 import ./play
 import ./stage { Stage }
 
@@ -15,7 +16,7 @@ view Page() {
       <Tally/>
     </header>
     <Stage/>
-    <footer><Controls/></footer>
+    <footer><Gossip/><Controls/></footer>
   </main>
 }
 
@@ -28,4 +29,12 @@ view Tally() {
     <div><dt>"on the way"</dt><dd>"{@count.traveling}"</dd></div>
     <div><dt>"friendships"</dt><dd>{play.world.block.friendships.count().with_commas()}</dd></div>
   </dl>
+}
+
+view Gossip() {
+  <p class="gossip">
+    if play.world.news.current is some(story) {
+      <span key={story.text}><b>{address(story.room)}</b> " {story.text}"</span>
+    }
+  </p>
 }

@@ -55,6 +55,7 @@ pub fn of(pastime: Pastime, time: F64) -> Pose {
       front_hand: Point(5.0, -24.0),
       back_hand: Point(-9.0, -52.0),
     }
+    :doze => Pose { lean: 0.2 + 0.08 * slow }
     :drum => Pose {
       lean: 0.1,
       back_hand: Point(12.0, -34.0 - 5.0 * quick),

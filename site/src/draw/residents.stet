@@ -44,7 +44,7 @@ fn Troupe.draw_resident(self, pen: Pen, world: World, id: Int) {
   @dolls[id].draw(pen, pose.sunk)
   if body.is_animal() { return }
 
-  if world.pastime(id) == :sleep { close_eyes(pen, id) }
+  if world.pastime(id) is some(:sleep | :doze) { close_eyes(pen, id) }
   if pose.prop is some(outline) {
     placed(pen, pose.front_hand.x, pose.front_hand.y, 1.0, () => stamp(pen, [(gold, outline)]))
   }

@@ -8,15 +8,18 @@ import ../life/world { World }
 import ./cable
 import ./car
 import ./labels
+import ./emblems { Emblems }
 import ./fabric
 import ./print { Print }
 import ./residents { Troupe }
 import ./seams
 import ./tools { Pen, placed }
 
-pub type Scene { pen: Pen, print: Print, troupe: Troupe }
+pub type Scene { pen: Pen, print: Print, troupe: Troupe, emblems: Emblems }
 
-pub fn Scene.new(pen: Pen) -> Scene { Scene { pen, print: Print(), troupe: Troupe() } }
+pub fn Scene.new(pen: Pen) -> Scene {
+  Scene { pen, print: Print(), troupe: Troupe(), emblems: Emblems() }
+}
 
 pub fn Scene.draw(edit self, world: World, drape: Drape, camera: Camera, hand: Hand?) {
   @clear(camera.size)
@@ -63,6 +66,7 @@ fn Scene.draw_front(self, world: World, drape: Drape, camera: Camera) {
   seams.draw_joined_tables(@pen, cloth, drape)
   cable.draw_pleats(@pen, cloth, drape)
   cable.draw_stitches(@pen, cloth, drape, is_folded: false)
+  @emblems.draw(@pen, world, drape)
   seams.draw_faces(@pen, @troupe, world.figures, cloth, drape)
 }
 

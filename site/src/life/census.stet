@@ -10,6 +10,7 @@ pub type Pastime =
   | stir
   | pound
   | sleep
+  | doze
   | drum
   | trumpet
   | sing

@@ -5,6 +5,9 @@ import ./outings
 import ../rules/block { Block }
 import ../rules/elevator
 import ./census { Pastime, people }
+import ./commotion { Commotion }
+import ./crazes { own_craze }
+import ./news { News }
 import ./drape { Drape }
 import ./layout { Point, easing, room_height, shaft_x, top_of }
 import ./mingling { Mingling }
@@ -15,12 +18,17 @@ pub const beat_seconds = 1.1
 // A slow frame is played out in steps that are no longer than this.
 const longest_step = 0.1
 
+// The chance, in each beat, that some household gets carried away.
+const eruption_chance = 0.2
+
 const calm_breeze = 2.5
 
 pub type World {
   pub readonly block: Block,
   pub needle: Needle,
   pub readonly figures: List<Figure> = figures.at_home(),
+  pub readonly commotion: Commotion = Commotion(),
+  pub readonly news: News = News(),
   mingling: Mingling,
   rng: Rng,
   pub readonly time: F64 = 0.0,
@@ -54,15 +62,35 @@ fn World.step(edit self, seconds: F64) {
   }
 
   figures.walk(edit @figures, @block.residents, @needle.position, seconds)
-  _ = @mingling.advance(edit @block, edit @figures, @needle.cloth, seconds)
+  for id in @mingling.advance(edit @block, edit @figures, @needle.cloth, seconds) {
+    @enter_room(id)
+  }
+
+  @news.advance(seconds)
 }
 
 fn World.beat(edit self) {
+  outdoors = census.ids.filter(id => @block.residents[id].room() is none)
   @block.beat(@needle.cloth)
-  if @needle.cloth.is_sewn() { return }
+  for id in outdoors { @enter_room(id) }
+
+  @commotion.beat(@block, @needle.cloth, edit @news)
+  someone = @block.residents[@rng.below(people.size)]
+  if someone.is_home() and @rng.chance(eruption_chance) { @commotion.erupt(someone.home) }
+  if not @needle.cloth.is_sewn() { @start_outings() }
+}
+
+// This does nothing for someone who's still outdoors.
+fn World.enter_room(edit self, id: Int) {
+  if @block.residents[id].room() is some(room) { @commotion.arrive(id, room, edit @news) }
+}
+
+fn World.start_outings(edit self) {
   if outings.pick_errand(edit @rng) is some((id, shop)) { @block.set_out(id, shop) }
   if outings.pick_visit(@block, edit @rng) is some((id, friend)) {
     @block.set_out(id, people[friend].home)
+    story = "{people[id].full_name()} is sneaking out to see {people[friend].full_name()}."
+    @news.report(people[id].home, story, :passing)
   }
 }
 
@@ -92,8 +120,16 @@ pub fn World.drape(self, is_still: Bool) -> Drape {
 // What a resident is doing, or none if they're walking.
 pub fn World.pastime(self, id: Int) -> Pastime? {
   if @figures[id].is_walking { return none }
-  if @block.residents[id].is_home() or people[id].body.is_animal() { return people[id].pastime }
-  if @block.residents[id].room() is none { :gaze } else { :argue }
+  person = people[id]
+  resident = @block.residents[id]
+  room = resident.room() else return :gaze
+  if @commotion.outbreaks.get(room) is some(outbreak) {
+    if not resident.is_home() or outbreak.craze != own_craze(person.household()) {
+      return outbreak.craze.pastime
+    }
+  }
+
+  if resident.is_home() or person.body.is_animal() { person.pastime } else { :argue }
 }
 
 // Whether a resident is on the way to a friend's home.
