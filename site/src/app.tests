@@ -1,5 +1,5 @@
 import test_tabs { css, open_tab, wait }
-import ./steps { open_page, sew, tally }
+import ./steps { has_blue_patch, open_page, sew, tally }
 
 with test_tabs
 
@@ -28,4 +28,16 @@ test "the tally follows everyone out through the doorways and into the queue" {
   tab.click("Let go")
   wait(7s)
   expect tally(tab)[1] == 0 and tally(tab)[2] >= visiting and tally(tab)[3] == friendships
+}
+
+test "the committee's blue pattern stays on the bathroom's wall after the stitches have gone" {
+  set_time_limit(2m)
+  tab = open_page()
+  expect not has_blue_patch(tab)
+  sew(tab, 9, 14)
+  tab.click("Pull")
+  wait(8s)
+  tab.click("Let go")
+  wait(3s)
+  expect has_blue_patch(tab) and tab.is_disabled("Unpick")
 }

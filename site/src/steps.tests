@@ -55,3 +55,10 @@ pub fn is_spread_out(tab: BrowserTab) -> Bool {
 pub fn tally(tab: BrowserTab) -> List<Int> {
   tab.texts(css(".tally dd")).filter_map(text => text.to_int())
 }
+
+// Whether the top left corner of the bathroom at 5K has a blue patch, or is still its yellow self.
+pub fn has_blue_patch(tab: BrowserTab) -> Bool {
+  (x, y) = pixel(tab, 1276.0, 578.0)
+  color = tab.color_at(canvas(), x, y)
+  color.b > color.r
+}

@@ -43,7 +43,7 @@ fn face_at(body: Body) -> Point {
   }
 }
 
-pub type Doll { id: Int, sheet: Pen }
+pub type Doll { id: Int, sheet: Pen, worn: List<Pattern> = [] }
 
 pub fn Doll.new(id: Int) -> Doll {
   sheet = new_sheet(2.0 * half_width, height, density)
@@ -52,7 +52,9 @@ pub fn Doll.new(id: Int) -> Doll {
 }
 
 // The clothes have a band for each pattern, from the top down.
-pub fn Doll.dress(self, patterns: [Pattern]) {
+pub fn Doll.dress(edit self, patterns: [Pattern]) {
+  if @worn == patterns { return }
+  @worn = patterns
   @sheet.clear_rect(-half_width, -height, 2.0 * half_width, height)
   (outline, top, bottom) = garment(people[@id].body, @id)
   stamp(@sheet, [(dyes_of(patterns[0].colorway).ground, outline)])

@@ -1,7 +1,10 @@
-// Everything that doesn't move is printed once, on a sheet that each frame copies from.
+// Everything that doesn't move is printed on one sheet, which each frame copies from.
 import browser
-import ../life/layout { Point, cloth_height, cloth_width, corner }
-import ../rules/grid { Cell, floor_count, shaft_column }
+import ../life/keepsakes
+import ../life/layout { Point, cloth_height, cloth_width, corner, room_height, room_width }
+import ../life/patterns { Pattern }
+import ../rules/friendships { Friendships }
+import ../rules/grid { Cell, Room, floor_count, shaft_column }
 import ./rooms
 import ./surround
 import ./tools { Pen, new_sheet, placed }
@@ -10,8 +13,14 @@ import ./wax
 // The sheet's pixels to each unit of cloth.
 pub const density = 2.0
 
-pub type Print { pub readonly sheet: Pen, finish: CanvasPattern }
+pub type Print {
+  pub readonly sheet: Pen,
+  finish: CanvasPattern,
+  // The patches that each room was last printed with.
+  patches: Map<Room, List<Pattern>> = Map(),
+}
 
+// The rooms are left for `update` to print.
 pub fn Print.new() -> Print {
   sheet = new_sheet(cloth_width, cloth_height, density)
   surround.draw(sheet)
@@ -20,15 +29,26 @@ pub fn Print.new() -> Print {
     placed(sheet, at.x, at.y, 1.0, () => rooms.draw_landing(sheet, floor))
   }
 
-  for room in grid.rooms {
-    placed(sheet, corner(room).x, corner(room).y, 1.0, () => rooms.draw_room(sheet, room))
+  tile = wax.finish(density).canvas
+  print = Print {
+    sheet,
+    finish: sheet.create_pattern(tile, "repeat") else panic("the tile is empty"),
   }
 
-  finish =
-    sheet.create_pattern(wax.finish(density).canvas, "repeat") else panic("the tile is empty")
-  print = Print { sheet, finish }
   print.crackle(Point {}, cloth_width, cloth_height)
   print
+}
+
+// Reprints the rooms whose patches have changed.
+pub fn Print.update(edit self, friendships: Friendships) {
+  for room in grid.rooms {
+    patches = keepsakes.patches(room, friendships)
+    if @patches.get(room) == patches { continue }
+    at = corner(room)
+    placed(@sheet, at.x, at.y, 1.0, () => rooms.draw_room(@sheet, room, patches))
+    @crackle(at, room_width, room_height)
+    @patches[room] = patches
+  }
 }
 
 fn Print.crackle(self, at: Point, width: F64, height: F64) {

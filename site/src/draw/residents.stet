@@ -4,7 +4,8 @@ import ../life/camera { Camera }
 import ../life/census { Body, people }
 import ../life/drape { Drape, strip_at }
 import ../life/layout { Point }
-import ../life/patterns { pattern_of }
+import ../life/keepsakes { outfit }
+import ../rules/friendships { Friendships }
 import ../life/world { World }
 import ./dolls { Doll, skin }
 import ./dyes { cream, gold, ink, orange }
@@ -14,10 +15,10 @@ import ./tools { Pen, dot, line, placed, stamp, stroke }
 
 pub type Troupe { dolls: List<Doll> }
 
-pub fn Troupe.new() -> Troupe {
-  troupe = Troupe { dolls: List.filled_by(people.size, id => Doll(id)) }
-  for id, doll in troupe.dolls { doll.dress([pattern_of(people[id].home)]) }
-  troupe
+pub fn Troupe.new() -> Troupe { Troupe { dolls: census.ids.map(id => Doll(id)) } }
+
+pub fn Troupe.dress(edit self, friendships: Friendships) {
+  for id in census.ids { @dolls[id].dress(outfit(id, friendships)) }
 }
 
 // Draws those who are in the folds, or else those who aren't. Whoever is lower is in front.

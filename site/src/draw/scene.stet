@@ -5,6 +5,7 @@ import ../life/drape { Drape }
 import ../life/layout { Point }
 import ../life/hand { Hand, tassel }
 import ../life/world { World }
+import ../rules/friendships { Friendships }
 import ./cable
 import ./car
 import ./labels
@@ -15,13 +16,21 @@ import ./residents { Troupe }
 import ./seams
 import ./tools { Pen, placed }
 
-pub type Scene { pen: Pen, print: Print, troupe: Troupe, emblems: Emblems }
+pub type Scene {
+  pen: Pen,
+  print: Print,
+  troupe: Troupe,
+  emblems: Emblems,
+  // How many friendships the print and the clothes show.
+  friendships_shown: Int? = none,
+}
 
 pub fn Scene.new(pen: Pen) -> Scene {
   Scene { pen, print: Print(), troupe: Troupe(), emblems: Emblems() }
 }
 
 pub fn Scene.draw(edit self, world: World, drape: Drape, camera: Camera, hand: Hand?) {
+  @show_friendships(world.block.friendships)
   @clear(camera.size)
   origin = camera.to_screen(Point {})
   placed(@pen, origin.x, origin.y, camera.scale(), () => {
@@ -32,6 +41,13 @@ pub fn Scene.draw(edit self, world: World, drape: Drape, camera: Camera, hand: H
   })
 
   @draw_prompts(world, drape, camera, hand)
+}
+
+fn Scene.show_friendships(edit self, friendships: Friendships) {
+  if @friendships_shown == friendships.count() { return }
+  @friendships_shown = friendships.count()
+  @print.update(friendships)
+  @troupe.dress(friendships)
 }
 
 // Also fits the canvas's pixels to the screen's.
