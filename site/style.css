@@ -58,3 +58,18 @@ main > footer {
 .gossip b { margin-inline-end: 0.25rem; padding: 0.1rem 0.4rem; border-radius: 4px; background: var(--cream); color: #0e1440 }
 
 @keyframes appear { from { opacity: 0 } }
+
+.tools { display: flex; gap: 0.25rem }
+.swatch { flex: none; width: 2rem; height: 2rem }
+
+dialog { border: 2px dashed #ff335599; background: var(--panel); color: var(--cream) }
+
+dialog.book { width: min(60rem, 100vw - 1.5rem); max-width: none }
+.book > header { display: flex; align-items: center; justify-content: space-between }
+.book h2 { margin: 0; font-size: 1.5rem }
+.book ul { display: grid; grid-template-columns: repeat(auto-fill, minmax(17rem, 1fr)); gap: 0.75rem 1rem; padding: 0 }
+.book li { display: flex; align-items: center; gap: 2px; margin: 0 }
+.book li div { display: grid; margin-inline-start: 0.5rem; line-height: 1.25 }
+.book li b::first-letter { text-transform: uppercase }
+.book li:not(.found) .swatch { filter: grayscale(1); opacity: 0.45 }
+.book .found small { color: var(--gold) }

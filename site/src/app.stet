@@ -1,4 +1,5 @@
 import widgets/shortcuts
+import ./book { SampleBook }
 import ./controls { Controls }
 import ./life/households { address }
 import ./play
@@ -14,6 +15,7 @@ view Page() {
     <header>
       <h1>"The Elevator " <em>"is a"</em> " Needle"</h1>
       <Tally/>
+      <div class="tools"><SampleBook/></div>
     </header>
     <Stage/>
     <footer><Gossip/><Controls/></footer>

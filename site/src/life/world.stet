@@ -1,5 +1,6 @@
 // Everything that goes on in the block, from one frame to the next.
 import random { Rng }
+import ./encounters { Encounter }
 import ./figures { Figure }
 import ./outings
 import ../rules/block { Block }
@@ -29,6 +30,7 @@ pub type World {
   pub readonly figures: List<Figure> = figures.at_home(),
   pub readonly commotion: Commotion = Commotion(),
   pub readonly news: News = News(),
+  pub readonly found: Set<Encounter> = Set(),
   mingling: Mingling,
   rng: Rng,
   pub readonly time: F64 = 0.0,
@@ -64,6 +66,7 @@ fn World.step(edit self, seconds: F64) {
   figures.walk(edit @figures, @block.residents, @needle.position, seconds)
   for id in @mingling.advance(edit @block, edit @figures, @needle.cloth, seconds) {
     @enter_room(id)
+    @note_encounter(id)
   }
 
   @news.advance(seconds)
@@ -83,6 +86,16 @@ fn World.beat(edit self) {
 // This does nothing for someone who's still outdoors.
 fn World.enter_room(edit self, id: Int) {
   if @block.residents[id].room() is some(room) { @commotion.arrive(id, room, edit @news) }
+}
+
+fn World.note_encounter(edit self, id: Int) {
+  room = @block.residents[id].room() else return
+  for other in @block.occupants(room) {
+    if people[other].home == people[id].home { continue }
+    encounter = encounters.between(people[id].household(), people[other].household()) else continue
+    @news.report(room, encounter.story, if @found.has(encounter) { :notable } else { :headline })
+    @found.add(encounter)
+  }
 }
 
 fn World.start_outings(edit self) {

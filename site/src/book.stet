@@ -1,0 +1,49 @@
+// The sample book lists the encounters to find, and explains how to sew.
+import widgets/dialog
+import widgets/shortcuts
+import ./controls
+import ./life/encounters { Encounter }
+import ./life/patterns { Pattern }
+import ./play
+import ./swatch { Swatch }
+
+pub view SampleBook() {
+  var is_open = false
+
+  <button on.click={@is_open = true}>
+    "Sample book {play.world.found.size}/{Encounter.all.size}"
+  </button>
+  if @is_open {
+    <dialog.Dialog class="book" aria-label="Sample book" on.close={@is_open = false}>
+      <header>
+        <h2>"Sample book"</h2>
+        <button class="ghost" on.click={@is_open = false}>"Close"</button>
+      </header>
+      <p>
+        "The needle ties a knot wherever you put it down. To introduce two homes, put it down in "
+        "one, drag it on to the other, and pull. They can be on any floors, as long as there's a "
+        "column of cloth between them to fold."
+      </p>
+      <ul>
+        for encounter in Encounter.all { <Sample encounter={encounter}/> }
+      </ul>
+      <h3>"Sewing by keyboard"</h3>
+      <shortcuts.Sheet commands={controls.commands}/>
+    </dialog.Dialog>
+  }
+}
+
+view Sample(encounter: Encounter) {
+  live is_found = play.world.found.has(encounter)
+
+  <li class.found={@is_found}>
+    <Swatch pattern={Pattern { motif: encounter.first.motif, colorway: :orange }}/>
+    <Swatch pattern={Pattern { motif: encounter.second.motif, colorway: :blue }}/>
+    <div>
+      <b>{encounter.title()}</b>
+      <small>
+        if @is_found { {encounter.story} } else { "Not yet introduced" }
+      </small>
+    </div>
+  </li>
+}
