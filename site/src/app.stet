@@ -1,3 +1,4 @@
+import widgets/dialog
 import widgets/shortcuts
 import ./book { SampleBook }
 import ./controls { Controls }
@@ -19,6 +20,7 @@ view Page() {
     </header>
     <Stage/>
     <footer><Gossip/><Controls/></footer>
+    <dialog.ConfirmDialog/>
   </main>
 }
 

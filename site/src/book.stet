@@ -10,6 +10,21 @@ import ./swatch { Swatch }
 pub view SampleBook() {
   var is_open = false
 
+  action start_over() {
+    skip if running
+
+    detail = "Every friendship and every patch will go, and the sample book will be emptied."
+    if await dialog.confirm(
+      "Cut a fresh cloth?",
+      detail: detail,
+      accept: "Forget everything",
+      is_destructive: true,
+    ) {
+      play.cut_fresh_cloth()
+      @is_open = false
+    }
+  }
+
   <button on.click={@is_open = true}>
     "Sample book {play.world.found.size}/{Encounter.all.size}"
   </button>
@@ -29,6 +44,7 @@ pub view SampleBook() {
       </ul>
       <h3>"Sewing by keyboard"</h3>
       <shortcuts.Sheet commands={controls.commands}/>
+      <button on.click={start_over()}>"Cut a fresh cloth"</button>
     </dialog.Dialog>
   }
 }

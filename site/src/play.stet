@@ -1,11 +1,13 @@
 // The page's state, and the ways to change it.
+import storage
 import extra/gestures { Motion }
+import ./life/memories { Memories }
 import ./life/camera { Camera }
 import ./life/hand { Grip, Hand, grip_at }
 import ./life/layout { Point, middle, room_width }
 import ./life/world { World }
 
-pub var world = World(Random.below(1_000_000))
+pub var world = new_world()
 pub var camera = Camera(Point(1200.0, 600.0))
 
 // The pointer that has hold of the needle or the tassel.
@@ -17,7 +19,37 @@ var is_still = false
 pub live drape = @world.drape(@is_still)
 pub live is_pulling = @world.needle.effort > 0.0
 
+live saved = storage.slot("memories", Memories {}, on.outside_change: catch_up())
+live progress = @world.block.friendships.count() + @world.found.size
+
+task save {
+  restart on @progress
+
+  if @progress == 0 { return }
+  memories = @world.memories()
+  @saved.change(it => it.merge(memories))
+}
+
+// Takes in what another tab has saved. If that's nothing at all, it has cut a fresh cloth.
+fn catch_up() {
+  memories = @saved.found else return
+  if memories == Memories {} { replace_world() } else { @world.remember(memories) }
+}
+
+fn new_world() -> World { World(Random.below(1_000_000)) }
+
+fn replace_world() {
+  @hand = none
+  @world = new_world()
+}
+
+pub fn cut_fresh_cloth() {
+  replace_world()
+  @saved.set(Memories {})
+}
+
 pub fn start(size: Point, prefers_stillness: Bool) {
+  @world.remember(@saved.value)
   @camera = Camera(size)
   @is_still = prefers_stillness
 }

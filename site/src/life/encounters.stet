@@ -1,4 +1,5 @@
 // The meetings that go in the sample book. Saved games refer to them by name.
+import json { Json }
 import ./households { Household }
 
 pub table Encounter | first: Household | second: Household | story: Str {
@@ -25,6 +26,8 @@ pub table Encounter | first: Household | second: Household | story: Str {
   capricorn         | :stargazer       | :goat             | "Capricorn is much closer than expected."
   pajamas           | :nap             | :nap              | "Two sleepers find that they snore in harmony."
 }
+
+pub Encounter is Json
 
 pub fn between(a: Household, b: Household) -> Encounter? {
   Encounter.all.first_where(

@@ -11,6 +11,7 @@ import ./crazes { own_craze }
 import ./news { News }
 import ./drape { Drape }
 import ./layout { Point, easing, room_height, shaft_x, top_of }
+import ./memories { Memories }
 import ./mingling { Mingling }
 import ./needle { Needle }
 
@@ -47,6 +48,18 @@ pub fn World.new(seed: Int) -> World {
     mingling: Mingling(random.stream(seed, 0)),
     rng: random.stream(seed, 1),
   }
+}
+
+pub fn World.memories(self) -> Memories {
+  Memories {
+    friendships: @block.friendships.history,
+    encounters: Encounter.all.filter(it => @found.has(it)),
+  }
+}
+
+pub fn World.remember(edit self, memories: Memories) {
+  for (a, b) in memories.friendships { @block.befriend(a, b) }
+  for encounter in memories.encounters { @found.add(encounter) }
 }
 
 pub fn World.advance(edit self, seconds: F64) {

@@ -1,7 +1,11 @@
 // Who has met whom. There's a way to make a friendship, and none to end one.
 
-// Each resident's friends, in the order that they met.
-pub type Friendships { pub readonly circles: List<List<Int>> }
+pub type Friendships {
+  // Each resident's friends, in the order that they met.
+  pub readonly circles: List<List<Int>>,
+  // Each friendship, in the order that they were made.
+  pub readonly history: List<(Int, Int)> = [],
+}
   // Friendship is always mutual.
   claim every a in 0..@circles.size {
     every b: Int {
@@ -19,7 +23,7 @@ pub fn Friendships.has(self, a: Int, b: Int) -> Bool {
   0 <= a < @circles.size and @circles[a].has(b)
 }
 
-pub fn Friendships.count(self) -> Int { @circles.sum(circle => circle.size) / 2 }
+pub fn Friendships.count(self) -> Int { @history.size }
 
 pub fn Friendships.add(edit self, a: Int, b: Int) {
   require 0 <= a < @circles.size and 0 <= b < @circles.size and a != b
@@ -33,6 +37,7 @@ pub fn Friendships.add(edit self, a: Int, b: Int) {
   if @has(a, b) { return }
   @circles[a].push(b)
   @circles[b].push(a)
+  @history.push((a, b))
 }
 
 pub spec fn are_kept(before: Friendships, after: Friendships) -> Bool {

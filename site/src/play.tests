@@ -1,0 +1,45 @@
+import test_tabs { wait }
+import ./steps { has_blue_patch, open_page, sew, tally }
+
+with test_tabs
+
+test "friendships outlast a reload, and go only when a fresh cloth is confirmed" {
+  set_time_limit(2m)
+  tab = open_page()
+  sew(tab, 9, 14)
+  tab.click("Pull")
+  wait(12s)
+  friendships = tally(tab)[3]
+  tab.reload()
+  wait(2s)
+  expect tally(tab)[1] == 0 and tally(tab)[3] == friendships and has_blue_patch(tab)
+
+  tab.click("Sample book 3/22")
+  tab.click("Cut a fresh cloth")
+  tab.click("Cancel")
+  expect tally(tab)[3] == friendships
+  tab.click("Cut a fresh cloth")
+  tab.click("Forget everything")
+  wait(2s)
+  expect tally(tab)[3] == 0 and not has_blue_patch(tab)
+  tab.reload()
+  wait(2s)
+  expect tally(tab)[3] == 0 and tab.is_visible("Sample book 0/22")
+}
+
+test "another tab's friendships are added to these, and nonsense is ignored" {
+  tab = open_page()
+  tab.store(:local, "memories", `{"friendships": [[0, 50]], "encounters": ["beard"]}`)
+  tab.store(:local, "memories", `{"friendships": [[9, 70], [0, 1], [4, 4], [-1, 3], [2, 431]]}`)
+  expect tally(tab)[3] == 2 and tab.is_visible("Sample book 1/22")
+  tab.store(:local, "memories", "not JSON")
+  expect tally(tab)[3] == 2
+}
+
+test "a fresh cloth in another tab is a fresh cloth here" {
+  tab = open_page()
+  tab.store(:local, "memories", `{"friendships": [[0, 50]]}`)
+  expect tally(tab)[3] == 1
+  tab.store(:local, "memories", `{"friendships": []}`)
+  expect tally(tab)[3] == 0
+}
