@@ -73,3 +73,24 @@ dialog.book { width: min(60rem, 100vw - 1.5rem); max-width: none }
 .book li b::first-letter { text-transform: uppercase }
 .book li:not(.found) .swatch { filter: grayscale(1); opacity: 0.45 }
 .book .found small { color: var(--gold) }
+
+.home {
+  position: absolute;
+  inset: 0.75rem 0.75rem auto auto;
+  width: 20rem;
+  max-height: calc(100% - 4rem);
+  overflow: auto;
+  padding: 0.75rem 1rem;
+  border: 2px dashed #ff335599;
+  border-radius: 10px;
+  background: var(--panel);
+  box-shadow: 0 0.5rem 2rem #000a;
+}
+
+.home.on-left { inset: 0.75rem auto auto 0.75rem }
+.home header { display: flex; align-items: center; gap: 0.6rem }
+.home h2 { flex: 1; margin: 0; font-size: 1.2rem }
+.home ul { margin: 0.5rem 0; padding: 0; list-style: none }
+.home p { margin: 0.25rem 0; color: var(--gold) }
+.friends { display: flex; flex-wrap: wrap; gap: 0.4rem }
+.friends button { display: grid; justify-items: center; gap: 0; font-size: 0.8rem }

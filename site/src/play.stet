@@ -4,14 +4,18 @@ import extra/gestures { Motion }
 import ./life/memories { Memories }
 import ./life/camera { Camera }
 import ./life/hand { Grip, Hand, grip_at }
-import ./life/layout { Point, middle, room_width }
+import ./life/layout { Point, is_in_building, middle, nearest_cell, room_width }
 import ./life/world { World }
+import ./rules/grid { Room }
 
 pub var world = new_world()
 pub var camera = Camera(Point(1200.0, 600.0))
 
 // The pointer that has hold of the needle or the tassel.
 pub var hand: Hand? = none
+
+// The home whose card is open.
+pub var chosen: Room? = none
 
 // For someone who prefers reduced motion, there's no breeze and the camera doesn't move by itself.
 var is_still = false
@@ -85,6 +89,16 @@ pub fn move_camera(motion: Motion) {
 
 pub fn zoom(scale: F64) {
   move_camera(Motion { x: @camera.size.x / 2.0, y: @camera.size.y / 2.0, scale })
+}
+
+pub fn room_under(pixel: Point) -> Room? {
+  point = try @drape.point_at(@camera.from_screen(pixel))
+  if is_in_building(point) { Room.of(nearest_cell(point)) } else { none }
+}
+
+pub fn choose(room: Room?) {
+  @chosen = room
+  @world.needle.attend()
 }
 
 pub fn grip_under(pixel: Point) -> Grip? { grip_at(pixel, @world.needle, @drape, @camera) }

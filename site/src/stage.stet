@@ -2,7 +2,8 @@
 import browser
 import extra/gestures
 import extra/zoomable/buttons
-import ./draw/scene { Scene }
+import ./card { HomeCard }
+import ./draw/scene { Attention, Scene }
 import ./life/layout { Point }
 import ./play
 
@@ -10,6 +11,7 @@ import ./play
 var pointers = gestures.Pointers.new()
 var hover: Point? = none
 
+live hovered_room = if @hover is some(pixel) { play.room_under(pixel) } else { none }
 live can_grab = @hover is some(pixel) and play.grip_under(pixel) is not none
 
 fn animate(canvas: HTMLCanvasElement) {
@@ -17,7 +19,8 @@ fn animate(canvas: HTMLCanvasElement) {
   play.start(size_of(canvas), window.match_media("(prefers-reduced-motion: reduce)").matches)
   var last_frame = await Window.next_frame()
   loop {
-    scene.draw(play.world, play.drape, play.camera, play.hand)
+    attention = Attention { hand: play.hand, chosen: play.chosen, hovered: @hovered_room }
+    scene.draw(play.world, play.drape, play.camera, attention)
     now = await Window.next_frame()
 
     // A hidden tab gets no frames, so a long gap counts as a short one.
@@ -44,7 +47,7 @@ fn move(event: PointerEvent) {
 
 fn lift(event: PointerEvent) {
   if play.hand?.pointer == event.id { play.release(is_canceled: false) }
-  @pointers.lift(event)
+  if @pointers.lift(event) { play.choose(play.room_under(Point(event.x, event.y))) }
 }
 
 fn cancel(event: PointerEvent) {
@@ -75,6 +78,7 @@ pub view Stage() {
       on.pointerleave={@hover = none}
       on.wheel.prevent={play.move_camera(gestures.wheel(event, always_zooms: true))}
     ></canvas>
+    if play.chosen is some(room) { <HomeCard room={room}/> }
     <buttons.Buttons
       can_zoom_in={play.camera.can_zoom_in()}
       can_zoom_out={play.camera.can_zoom_out()}

@@ -1,9 +1,9 @@
 // The bubbles, notes, hearts and so on that float through the rooms.
 import browser
 import ../life/crazes { Craze, own_craze }
-import ../life/drape { Drape, strip_at }
+import ../life/drape { Drape }
 import ../life/households { household_in }
-import ../life/layout { Point, corner, middle }
+import ../life/layout { Point, corner }
 import ../life/world { World }
 import ../rules/grid
 import ./dyes { cream, gold, green, ink, orange, rust, scarlet, sky }
@@ -50,7 +50,7 @@ fn print_emblem(craze: Craze) -> Pen {
 // A room with a craze is full of them, and some quiet rooms give off one at a time.
 pub fn Emblems.draw(self, pen: Pen, world: World, drape: Drape) {
   for room in grid.rooms {
-    if drape.is_folded(strip_at(middle(room).x)) { continue }
+    if not drape.shows(room) { continue }
     time = world.time * 0.4 + F64(room.index()) * 0.37
     if world.commotion.outbreaks.get(room) is some(outbreak) {
       for i in 0..swarm_size {

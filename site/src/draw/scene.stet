@@ -2,10 +2,14 @@
 import browser
 import ../life/camera { Camera }
 import ../life/drape { Drape }
-import ../life/layout { Point }
+import ../life/layout { Point, eyelet }
 import ../life/hand { Hand, tassel }
 import ../life/world { World }
 import ../rules/friendships { Friendships }
+import ../life/households { name_plate }
+import ../rules/grid { Room }
+import ./dyes
+import ./threads
 import ./cable
 import ./car
 import ./labels
@@ -15,6 +19,9 @@ import ./print { Print }
 import ./residents { Troupe }
 import ./seams
 import ./tools { Pen, placed }
+
+// What the person is holding and looking at.
+pub data Attention { hand: Hand?, chosen: Room?, hovered: Room? }
 
 pub type Scene {
   pen: Pen,
@@ -29,18 +36,27 @@ pub fn Scene.new(pen: Pen) -> Scene {
   Scene { pen, print: Print(), troupe: Troupe(), emblems: Emblems() }
 }
 
-pub fn Scene.draw(edit self, world: World, drape: Drape, camera: Camera, hand: Hand?) {
+pub fn Scene.draw(edit self, world: World, drape: Drape, camera: Camera, attention: Attention) {
   @show_friendships(world.block.friendships)
   @clear(camera.size)
   origin = camera.to_screen(Point {})
   placed(@pen, origin.x, origin.y, camera.scale(), () => {
     @draw_folds(world, drape, camera)
     @draw_front(world, drape, camera)
+    if world.news.current is some(story) and drape.shows(story.room) {
+      cable.frame(@pen, drape, story.room, dyes.gold)
+    }
+
+    if attention.chosen is some(room) { threads.draw(@pen, world, drape, room) }
     cable.draw_end(@pen, world.needle.cloth, drape, car.eye(world.needle, drape))
     car.draw(@pen, world.needle, drape, () => @troupe.draw_riders(@pen, world))
   })
 
-  @draw_prompts(world, drape, camera, hand)
+  @draw_prompts(world, drape, camera, attention.hand)
+  if attention.hovered is some(room) and attention.hand?.grip != :tassel {
+    at = camera.to_screen(drape.place(eyelet(room) - Point(0.0, 28.0)))
+    labels.draw(@pen, name_plate(room), at - Point(0.0, 16.0), camera.size.x)
+  }
 }
 
 fn Scene.show_friendships(edit self, friendships: Friendships) {

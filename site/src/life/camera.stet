@@ -4,6 +4,9 @@ import ./layout { Point, cloth_height, cloth_width, easing }
 
 const largest_scale = 3.0
 
+// The share of the screen that the whole cloth takes.
+const fullness = 0.97
+
 // Below this scale the residents are too small to make out, so a phone starts with part of the
 // cloth.
 const legible_scale = 0.35
@@ -29,7 +32,7 @@ pub fn Camera.new(size: Point) -> Camera {
 }
 
 fn Camera.fitting_scale(self) -> F64 {
-  max(0.01, min(0.97 * @size.x / cloth_width, 0.97 * @size.y / cloth_height))
+  max(0.01, fullness * min(@size.x / cloth_width, @size.y / cloth_height))
 }
 
 pub fn Camera.scale(self) -> F64 { @fitting_scale() * @shot.zoom }
@@ -64,7 +67,7 @@ pub fn Camera.follow(edit self, motion: Motion) {
 fn Camera.limited(self, shot: Shot) -> Shot {
   zoom = max(1.0, min(shot.zoom, largest_scale / @fitting_scale()))
   whole = Shot {}.center
-  reach = whole - @size * (0.45 / (zoom * @fitting_scale()))
+  reach = whole - @size * (fullness / (2.0 * zoom * @fitting_scale()))
   across = max(0.0, reach.x)
   down = if @before_close_up is none { max(0.0, reach.y) } else { cloth_height * 0.8 }
   offset = shot.center - whole

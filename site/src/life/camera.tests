@@ -25,3 +25,9 @@ test "a close-up ends where the person had left the camera, even if another inte
   camera.advance(9.0)
   expect camera.shot.zoom.is_near(1.0, 0.001)
 }
+
+test "the cloth stays in the middle while all of it is in view" {
+  var camera = Camera(Point(1000.0, 600.0))
+  camera.follow(Motion { x: 0.0, y: 0.0, dx: 100.0, dy: 100.0 })
+  expect (camera.shot.center - Shot {}.center).length() < 0.001
+}

@@ -2,6 +2,7 @@
 // everything.
 import math { pi, tau }
 import ../rules/cloth { Cloth }
+import ../rules/grid { Cell }
 import ../rules/pleats { Pleat, Tension, full_tension }
 import ./layout { Point, cloth_height, left_of, room_height, room_width }
 
@@ -69,6 +70,7 @@ pub fn strip_at(x: F64) -> Int { (x / strip_width).to_int_clamped(0, strip_count
 
 pub fn Drape.depth(self, strip: Int) -> F64 { @ribs[strip].depth + @ribs[strip + 1].depth }
 pub fn Drape.is_folded(self, strip: Int) -> Bool { @depth(strip) > 0.0 }
+pub fn Drape.shows(self, cell: Cell) -> Bool { not @is_folded(strip_at(layout.middle(cell).x)) }
 
 // Where one unit to the right on the flat cloth leads, in this strip.
 pub fn Drape.slant(self, strip: Int) -> Point {

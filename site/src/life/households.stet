@@ -61,3 +61,5 @@ pub fn address(room: Room) -> Text {
   letters = "ABCDEFGHJ-KLMNPQRST"
   "{room.floor + 1}{Char(letters[room.column])}"
 }
+
+pub fn name_plate(room: Room) -> Text { "{address(room)} · {household_in(room).title}" }

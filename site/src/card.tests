@@ -1,0 +1,55 @@
+import test_tabs { BrowserTab, becomes_true, css, wait }
+import ./steps { open_page, point_at_room, sew }
+
+with test_tabs
+
+fn choose(tab: BrowserTab, column: Int, floor: Int) {
+  point_at_room(tab, column, floor)
+  tab.pointer_down()
+  tab.pointer_up()
+}
+
+fn soon_says(tab: BrowserTab, words: Str) -> Bool {
+  becomes_true(25s, () => tab.texts(css(".home li"))[0].ends_with(words))
+}
+
+test "the card follows the bather to the committee and all the way home" {
+  set_time_limit(3m)
+  tab = open_page()
+  choose(tab, 10, 4)
+  expect tab.texts(css(".home h2")) == ["5K · bathtub"]
+    and tab.is_visible("They don't know anyone yet.")
+  sew(tab, 9, 14)
+  tab.click("Pull")
+  expect soon_says(tab, " is visiting 5P.")
+  tab.click("Let go")
+  for words in [
+    "on the way home.",
+    "queuing for the elevator home.",
+    "riding the elevator home.",
+    "at home.",
+  ] {
+    expect soon_says(tab, words)
+  }
+
+  expect tab.texts(css(".friends button")) == ["5P"]
+    and tab.name_of(css(".friends svg")) == "blue keys"
+  tab.click(css(".friends button"))
+  expect tab.texts(css(".home h2")) == ["5P · committee"] and tab.count(css(".home li")) == 4
+}
+
+test "the card knows when its home is in a fold, and a drag chooses nothing" {
+  set_time_limit(2m)
+  tab = open_page()
+  sew(tab, 3, 5)
+  expect tab.count(css(".home")) == 0
+  choose(tab, 11, 7)
+  sew(tab, 9, 14)
+  tab.click("Pull")
+  wait(2s)
+  expect tab.texts(css(".home li"))
+    .all(line => line.ends_with("the hen is at home, snug in a fold."))
+  expect tab.count(css(".home li")) == 5
+  tab.click("Close the card")
+  expect tab.count(css(".home")) == 0
+}

@@ -1,0 +1,27 @@
+import ./households { address }
+import ./world { World }
+
+// Finishes a sentence that begins "Kofi is".
+pub fn whereabouts(world: World, id: Int) -> Text {
+  resident = world.block.residents[id]
+  cloth = world.needle.cloth
+  goal = if resident.goal == resident.home { "home" } else { "to {address(resident.goal)}" }
+  match resident.place {
+    :inside(room) => {
+      place = if resident.is_home() { "at home" } else { "visiting {address(room)}" }
+      is_folded = not cloth.is_flat() and cloth.pleats.any(pleat => pleat.folds(room.column))
+      if is_folded { "{place}, snug in a fold" } else { place }
+    }
+    :leaving(_) | :arriving(_) => if world.is_sneaking(id) {
+      "sneaking {goal}"
+    } else {
+      "on the way {goal}"
+    }
+    :queuing(_) => "queuing for the elevator {goal}"
+    :riding => if cloth.is_sewn() {
+      "in the needle, holding on"
+    } else {
+      "riding the elevator {goal}"
+    }
+  }
+}
