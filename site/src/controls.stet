@@ -29,6 +29,8 @@ pub fn run(action: Action) {
 fn hint() -> Text {
   needle = play.world.needle
   match needle.phase {
+    :in_shaft if play.world.block.friendships.count() > 0 =>
+      "Tap a home to see who they know, or sew again."
     :in_shaft => "Drag the elevator sideways, out of its shaft."
     :rewinding => "The cloth falls flat, and the cable winds back in."
     _ if needle.cloth.is_tight() => {

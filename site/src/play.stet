@@ -79,7 +79,7 @@ fn look_at_knots() {
   pleats = @world.needle.cloth.pleats
   left = @drape.place(middle(pleats[0].left))
   right = @drape.place(middle(pleats[pleats.size - 1].right))
-  @camera.close_up((left + right) / 2.0, right.x - left.x + 1.2 * room_width)
+  @camera.close_up((left + right) / 2.0, right.x - left.x + 1.2 * room_width, @drape.breadth())
 }
 
 pub fn move_camera(motion: Motion) {

@@ -11,6 +11,7 @@ pub const orange = "#f07a18"
 pub const rust = "#bd3d18"
 pub const green = "#1c7f6a"
 pub const brown = "#7b421f"
+pub const lamplight = "#fff3c4"
 pub const scarlet = "#ff3355"
 
 pub fn shadow(opacity: F64) -> Text { "rgb(8 6 36 / {opacity.round_to(3)})" }

@@ -11,7 +11,7 @@ import ./motifs { outline }
 import ./tools { Pen, Shape, new_sheet, stamp }
 
 const sheet_size = 26.0
-const swarm_size = 8
+const swarm_size = 7
 
 fn shapes(craze: Craze) -> List<Shape> {
   match craze {
@@ -54,14 +54,14 @@ pub fn Emblems.draw(self, pen: Pen, world: World, drape: Drape) {
     time = world.time * 0.4 + F64(room.index()) * 0.37
     if world.commotion.outbreaks.get(room) is some(outbreak) {
       for i in 0..swarm_size {
-        start = corner(room) + Point(12.0 + 13.5 * F64(i), 50.0)
-        @float_up(pen, outbreak.craze, drape.place(start), time + 0.38 * F64(i), 22.0)
+        start = corner(room) + Point(12.0 + 16.0 * F64(i), 34.0)
+        @float_up(pen, outbreak.craze, drape.place(start), time + 0.38 * F64(i), 20.0)
       }
     } else if household_in(room) is :nap | :band | :bath | :diner {
       @float_up(
         pen,
         own_craze(household_in(room)),
-        drape.place(corner(room) + Point(46.0, 46.0)),
+        drape.place(corner(room) + Point(46.0, 36.0)),
         time,
         15.0,
       )
@@ -72,6 +72,6 @@ pub fn Emblems.draw(self, pen: Pen, world: World, drape: Drape) {
 fn Emblems.float_up(self, pen: Pen, craze: Craze, start: Point, time: F64, largest: F64) {
   rise = time.floor_mod(1.0)
   size = largest * min(1.0, 6.0 * rise * (1.0 - rise))
-  at = start + Point(4.0 * (time * 7.0).sin(), -44.0 * rise)
+  at = start + Point(4.0 * (time * 7.0).sin(), -34.0 * rise)
   pen.draw_image(@sheets[Int(craze)].canvas, at.x - size / 2.0, at.y - size / 2.0, size, size)
 }

@@ -1,5 +1,6 @@
 // Draws the residents, wherever they are.
 import browser
+import math
 import ../life/camera { Camera }
 import ../life/census { Body, people }
 import ../life/drape { Drape, strip_at }
@@ -8,7 +9,7 @@ import ../life/keepsakes { outfit }
 import ../rules/friendships { Friendships }
 import ../life/world { World }
 import ./dolls { Doll, skin }
-import ./dyes { cream, gold, ink, orange }
+import ./dyes { cream, gold, ink, lamplight, orange, scarlet }
 import ./fabric { on_cloth }
 import ./poses { Pose }
 import ./tools { Pen, dot, line, placed, stamp, stroke }
@@ -21,7 +22,7 @@ pub fn Troupe.dress(edit self, friendships: Friendships) {
   for id in census.ids { @dolls[id].dress(outfit(id, friendships)) }
 }
 
-// Draws those who are in the folds, or else those who aren't. Whoever is lower is in front.
+// Draws those who are in the folds, or else those who aren't. The small ones are in front.
 pub fn Troupe.draw(self, pen: Pen, world: World, drape: Drape, camera: Camera, is_folded: Bool) {
   var ids = List<Int>()
   for id, figure in world.figures {
@@ -29,7 +30,29 @@ pub fn Troupe.draw(self, pen: Pen, world: World, drape: Drape, camera: Camera, i
     if drape.is_folded(strip_at(figure.feet.x)) == is_folded { ids.push(id) }
   }
 
-  for id in ids.sorted_by(id => world.figures[id].feet.y) {
+  outdoors = ids.filter(id => world.block.residents[id].room() is none)
+  @draw_each(pen, world, drape, ids.filter(id => world.block.residents[id].room() is not none))
+
+  // A pool of lamplight sets those on the galleries apart from the rooms behind them.
+  for (dye, rim) in [(scarlet, 2.5), (lamplight, 0.0)] {
+    for id in outdoors {
+      draw_glow(pen, drape.place(world.figures[id].feet), people[id].body, dye, rim)
+    }
+  }
+
+  @draw_each(pen, world, drape, outdoors)
+}
+
+fn draw_glow(pen: Pen, feet: Point, body: Body, dye: Str, rim: F64) {
+  half_height = if body == :adult { 35.0 } else if body == :hen { 19.0 } else { 26.0 }
+  pen.fill_style = dye
+  pen.begin_path()
+  pen.ellipse(feet.x, feet.y + 3.0 - half_height, 20.0 + rim, half_height + rim, 0, 0, math.tau)
+  pen.fill()
+}
+
+fn Troupe.draw_each(self, pen: Pen, world: World, drape: Drape, ids: [Int]) {
+  for id in ids.sorted_by(id => Int(people[id].body)) {
     on_cloth(pen, drape, world.figures[id].feet, () => @draw_resident(pen, world, id))
   }
 }

@@ -7,7 +7,7 @@ import ../life/households { household_in }
 import ../life/layout { Point, corner, headroom, left_of, room_width, top_of }
 import ../rules/cloth { Cloth }
 import ../rules/grid { Room }
-import ./dyes { cream, gold, orange, rust, scarlet }
+import ./dyes { cream, gold, lamplight, orange, rust, scarlet }
 import ./residents { Troupe }
 import ./tools { Pen, line, placed, stamp }
 
@@ -26,7 +26,7 @@ pub fn draw_doorways(pen: Pen, cloth: Cloth, drape: Drape) {
     placed(pen, at.x, at.y, 1.0, () => {
       arch = "M-17 1V-48Q-17-63 0-69Q17-63 17-48V1Z"
       line(pen, "rgb(255 220 130 / 0.3)", 14.0, arch)
-      stamp(pen, [(scarlet, arch), ("#fff3c4", "M-13 1V-47Q-13-59 0-64Q13-59 13-47V1Z")])
+      stamp(pen, [(scarlet, arch), (lamplight, "M-13 1V-47Q-13-59 0-64Q13-59 13-47V1Z")])
     })
   }
 }

@@ -74,10 +74,12 @@ fn Camera.limited(self, shot: Shot) -> Shot {
   Shot { center: whole + Point(offset.x.clamp(-across, across), offset.y.clamp(-down, down)), zoom }
 }
 
-// Glides in on a row of rooms that's `width` units long.
-pub fn Camera.close_up(edit self, center: Point, width: F64) {
+// Glides in on a row of rooms that's `width` units long, in a cloth that's gathered to `breadth`.
+pub fn Camera.close_up(edit self, row: Point, width: F64, breadth: F64) {
   @before_close_up = @before_close_up else @goal else @shot
   scale = min(@size.x / width, max(1.0, @size.y / 560.0))
+  leeway = max(0.0, breadth - fullness * @size.x / scale) / 2.0
+  center = Point(row.x.clamp(cloth_width / 2.0 - leeway, cloth_width / 2.0 + leeway), row.y)
   @goal = @limited(Shot { center, zoom: scale / @fitting_scale() })
 }
 

@@ -68,6 +68,7 @@ fn Rib.gather(edit self, x: F64, pleat: Pleat, tension: Tension) {
 // The strip that's at `x` on the flat cloth. Strip n lies between ribs n and n + 1.
 pub fn strip_at(x: F64) -> Int { (x / strip_width).to_int_clamped(0, strip_count - 1) }
 
+pub fn Drape.breadth(self) -> F64 { @ribs[strip_count].top.x - @ribs[0].top.x }
 pub fn Drape.depth(self, strip: Int) -> F64 { @ribs[strip].depth + @ribs[strip + 1].depth }
 pub fn Drape.is_folded(self, strip: Int) -> Bool { @depth(strip) > 0.0 }
 pub fn Drape.shows(self, cell: Cell) -> Bool { not @is_folded(strip_at(layout.middle(cell).x)) }
