@@ -4,6 +4,7 @@ import ./book { SampleBook }
 import ./controls { Controls }
 import ./life/households { address }
 import ./play
+import ./sound { SoundButton }
 import ./stage { Stage }
 
 var listener = shortcuts.Listener()
@@ -16,7 +17,7 @@ view Page() {
     <header>
       <h1>"The Elevator " <em>"is a"</em> " Needle"</h1>
       <Tally/>
-      <div class="tools"><SampleBook/></div>
+      <div class="tools"><SampleBook/><SoundButton/></div>
     </header>
     <Stage/>
     <footer><Gossip/><Controls/></footer>
