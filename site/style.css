@@ -29,6 +29,7 @@ main > header {
 }
 
 h1 { margin: 0 auto 0 0; font-size: 1.7rem; white-space: nowrap }
+h2, h3 { font-family: var(--font-heading) }
 h1 em { color: var(--gold); font-weight: 400 }
 
 .stage { position: relative; background: radial-gradient(closest-side, #3a2542, var(--night) 150%) }
@@ -44,7 +45,7 @@ main > footer {
   border-top: 2px dashed #ff335566;
 }
 
-.controls { display: flex; flex: 1; align-items: center; gap: 0.75rem }
+.controls { display: flex; flex: 1.3; align-items: center; gap: 0.75rem }
 .controls .primary { min-width: 6.5rem; min-height: 2.9rem; font: bold 1.15rem var(--font-heading) }
 .hint { flex: 1; margin: 0; color: var(--gold); font: italic 1.15rem/1.2 var(--font-heading); text-align: end }
 
@@ -72,6 +73,7 @@ dialog.book { width: min(60rem, 100vw - 1.5rem); max-width: none }
 .book li div { display: grid; margin-inline-start: 0.5rem; line-height: 1.25 }
 .book li b::first-letter { text-transform: uppercase }
 .book li:not(.found) .swatch { filter: grayscale(1); opacity: 0.45 }
+.book .shortcuts { max-width: 24rem }
 .book .found small { color: var(--gold) }
 
 .home {
@@ -94,3 +96,24 @@ dialog.book { width: min(60rem, 100vw - 1.5rem); max-width: none }
 .home p { margin: 0.25rem 0; color: var(--gold) }
 .friends { display: flex; flex-wrap: wrap; gap: 0.4rem }
 .friends button { display: grid; justify-items: center; gap: 0; font-size: 0.8rem }
+
+@media (width < 62rem) {
+  main > header, main > footer { flex-wrap: wrap; gap: 0.2rem 0.5rem; padding: 0.5rem 0.75rem }
+  h1 { flex: 1; font-size: clamp(1rem, 4.2vw, 1.5rem); line-height: 1.1; white-space: normal }
+  .tally { order: 1; justify-content: space-between; gap: 0; width: 100% }
+  .tally dt { font-size: 0.72rem }
+  .tally dd { font-size: 0.9rem }
+  .tally div { gap: 0.2rem }
+
+  /* These have room for their longest lines, so that the stage doesn't jump when they change. */
+  .gossip { flex: 0 0 100%; height: 2.6em; font-size: 0.95rem }
+  .controls { gap: 0.25rem; height: 3.4rem }
+  .hint { font-size: 0.92rem; text-align: start }
+  .controls .primary { min-width: 5.5rem }
+}
+
+@media (height < 30rem) {
+  main > header, main > footer { flex-wrap: nowrap; padding-block: 0.2rem }
+  .tally { order: 0; gap: 0.75rem; width: auto }
+  .gossip { flex: 1 }
+}

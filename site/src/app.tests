@@ -1,5 +1,5 @@
 import test_tabs { css, open_tab, wait }
-import ./steps { has_blue_patch, open_page, sew, tally }
+import ./steps { has_blue_patch, hint, open_page, sew, tally }
 
 with test_tabs
 
@@ -40,4 +40,22 @@ test "the committee's blue pattern stays on the bathroom's wall after the stitch
   tab.click("Let go")
   wait(3s)
   expect has_blue_patch(tab) and tab.is_disabled("Unpick")
+}
+
+test "on a phone nothing overflows, and a finger held at the edge sews on past it" {
+  set_time_limit(2m)
+  tab = open_page()
+  tab.resize(360, 740)
+  tab.reload()
+  wait(2s)
+  expect not tab.overflows_horizontally(css("html"))
+  height = tab.bounding_box(css("canvas")).height
+  tab.finger_down(css("canvas"), 180.0, height / 2.0)
+  wait(1s)
+  tab.finger_move(css("canvas"), 355.0, height / 2.0)
+  wait(3s)
+  tab.finger_up()
+  tab.tap("Pull")
+  wait(3s)
+  expect hint(tab).starts_with("18 doorways") and tab.bounding_box(css("canvas")).height == height
 }
