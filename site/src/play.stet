@@ -5,6 +5,7 @@ import ./life/memories { Memories }
 import ./life/camera { Camera }
 import ./life/hand { Grip, Hand, grip_at }
 import ./life/layout { Point, is_in_building, middle, nearest_cell, room_width }
+import ./life/pace { Pace }
 import ./life/world { World }
 import ./rules/grid { Room }
 
@@ -20,7 +21,9 @@ pub var chosen: Room? = none
 // For someone who prefers reduced motion, there's no breeze and the camera doesn't move by itself.
 var is_still = false
 
-pub live drape = @world.drape(@is_still)
+pub var pace = Pace {}
+
+pub live drape = @world.drape(@is_still or @pace.is_strained())
 pub live is_pulling = @world.needle.effort > 0.0
 
 live saved = storage.slot("memories", Memories {}, on.outside_change: catch_up())
@@ -59,6 +62,7 @@ pub fn start(size: Point, prefers_stillness: Bool) {
 }
 
 pub fn advance(seconds: F64, size: Point) {
+  @pace.note_frame(seconds)
   @camera.size = size
   if @hand is some(hand) {
     if hand.scrolling(size) is some(speed) {

@@ -20,6 +20,7 @@ fn animate(canvas: HTMLCanvasElement) {
   var last_frame = await Window.next_frame()
   loop {
     attention = Attention { hand: play.hand, chosen: play.chosen, hovered: @hovered_room }
+    scene.is_thrifty = play.pace.is_strained()
     scene.draw(play.world, play.drape, play.camera, attention)
     now = await Window.next_frame()
 

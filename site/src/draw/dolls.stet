@@ -8,7 +8,7 @@ import ./dyes { brown, cream, dyes_of, gold, ink, scarlet }
 import ./motifs
 import ./tools { Pen, box, dot, line, new_sheet, placed, stamp }
 
-const density = 4.0
+const density = 3.0
 const half_width = 26.0
 const height = 70.0
 

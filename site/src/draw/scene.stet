@@ -28,6 +28,8 @@ pub type Scene {
   print: Print,
   troupe: Troupe,
   emblems: Emblems,
+  // Whether to give up some smoothness for speed.
+  pub is_thrifty: Bool = false,
   // How many friendships the print and the clothes show.
   friendships_shown: Int? = none,
 }
@@ -68,7 +70,7 @@ fn Scene.show_friendships(edit self, friendships: Friendships) {
 
 // Also fits the canvas's pixels to the screen's.
 fn Scene.clear(self, size: Point) {
-  ratio = min(window.device_pixel_ratio, 2.0)
+  ratio = min(window.device_pixel_ratio, if @is_thrifty { 1.0 } else { 2.0 })
   canvas = @pen.canvas
   (width, height) = ((size.x * ratio).to_int_clamped(1), (size.y * ratio).to_int_clamped(1))
   if canvas.width != width or canvas.height != height {
@@ -81,18 +83,23 @@ fn Scene.clear(self, size: Point) {
   @pen.scale(ratio, ratio)
   @pen.line_cap = :round
   @pen.line_join = :round
-  @pen.image_smoothing_quality = :medium
 }
 
 fn Scene.draw_folds(self, world: World, drape: Drape, camera: Camera) {
+  @pen.image_smoothing_enabled = not @is_thrifty
   fabric.draw_folds(@pen, @print, drape, 1.0 / camera.scale())
+  @pen.image_smoothing_enabled = true
   cable.draw_stitches(@pen, world.needle.cloth, drape, is_folded: true)
-  @troupe.draw(@pen, world, drape, camera, is_folded: true)
+
+  // Once a fold is shut, those who are in it are drawn at the seam instead.
+  if not world.needle.cloth.is_tight() { @troupe.draw(@pen, world, drape, camera, is_folded: true) }
 }
 
 fn Scene.draw_front(self, world: World, drape: Drape, camera: Camera) {
-  fabric.draw_front(@pen, @print, drape, 1.0 / camera.scale())
   cloth = world.needle.cloth
+  @pen.image_smoothing_quality = if @is_thrifty and not cloth.is_flat() { :low } else { :medium }
+  fabric.draw_front(@pen, @print, drape, 1.0 / camera.scale())
+  @pen.image_smoothing_quality = :medium
   seams.draw_doorways(@pen, cloth, drape)
   @troupe.draw(@pen, world, drape, camera, is_folded: false)
   seams.draw_joined_tables(@pen, cloth, drape)

@@ -1,0 +1,29 @@
+// Notices a device that can't keep up, such as one with no graphics processor.
+
+// These are in seconds. A longer gap than `pause` means that the tab was hidden.
+const slow_frame = 0.045
+const pause = 0.4
+
+const tolerated_frames = 15
+
+pub data Pace { slow_frames: Int = 0 }
+
+// It stays strained, since going back to the finer drawing would only slow it again.
+pub fn Pace.is_strained(self) -> Bool { @slow_frames > tolerated_frames }
+
+pub fn Pace.note_frame(edit self, seconds: F64) {
+  if @is_strained() or seconds > pause { return }
+  @slow_frames = if seconds > slow_frame { @slow_frames + 1 } else { max(0, @slow_frames - 1) }
+}
+
+test "only a run of slow frames is a strain" {
+  var pace = Pace {}
+  for _ in 0..50 {
+    for seconds in [0.1, 0.033, 5.0] { pace.note_frame(seconds) }
+  }
+
+  expect not pace.is_strained()
+  for _ in 0..20 { pace.note_frame(0.1) }
+  for _ in 0..50 { pace.note_frame(0.016) }
+  expect pace.is_strained()
+}
