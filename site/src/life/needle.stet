@@ -69,8 +69,9 @@ pub fn Needle.put_down(edit self) {
 }
 
 pub fn Needle.pull(edit self, effort: F64) {
-  if not @can_pull() { return }
+  // A needle that's still on its way may yet sew enough to gather.
   @put_down()
+  if not @can_pull() and @phase is not :settling(_) { return }
   @effort = effort.clamp(0.0, 1.0)
   @attend()
 }
@@ -119,10 +120,10 @@ fn Needle.sew_toward(edit self, goal: Point, reach: F64) {
 }
 
 fn Needle.settle(edit self) {
-  if not nearest_cell(@position).is_room() { return @rewind() }
+  if not @cloth.can_gather() { @effort = 0.0 }
+  if @effort == 0.0 and not nearest_cell(@position).is_room() { return @rewind() }
   @cloth.tie()
   @phase = :resting
-  if not @cloth.can_gather() { @effort = 0.0 }
 }
 
 fn Needle.follow_effort(edit self, seconds: F64) {

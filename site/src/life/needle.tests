@@ -56,6 +56,23 @@ test "a knot is tied even if the needle is steered on before it has got there" {
     == [room(12, 4)]
 }
 
+test "a pull counts even if it comes before the needle has caught up" {
+  var needle = Needle(car)
+  needle.nudge(5.0, 0.0)
+  needle.pull(1.0)
+  run(edit needle, 3)
+  expect needle.cloth.is_tight()
+}
+
+test "pulling while the needle is over the shaft gathers the seam, and doesn't unpick it" {
+  var needle = resting_in(14)
+  needle.nudge(-5.0, 0.0)
+  run(edit needle, 1)
+  needle.pull(1.0)
+  run(edit needle, 3)
+  expect needle.cloth.is_tight()
+}
+
 type Frames = Int where 0 <= it < 50
 type Handling = steer(i16, i16) | put_down | pull(u8) | let_go | rewind | wait(Frames)
 
