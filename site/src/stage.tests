@@ -1,5 +1,5 @@
-import test_tabs { wait }
-import ./steps { canvas, hint, is_spread_out, open_page, point_at_room, room_pixel, sew }
+import test_tabs { BrowserTab, wait }
+import ./steps { canvas, hint, is_spread_out, open_page, pixel, point_at_room, room_pixel, sew }
 
 with test_tabs
 
@@ -57,4 +57,43 @@ test "a second finger can't take the tassel, and an interrupted touch lets go" {
   tab.cancel_touch()
   wait(3s)
   expect is_spread_out(tab)
+}
+
+// Of twelve pixels in a row across the seam between columns 10 and 14, how many are warm in color.
+fn warm_pixels(tab: BrowserTab, y: F64, spacing: F64) -> Int {
+  List
+    .filled_by(12, i => pixel(tab, 1560.0 + (F64(i) - 5.5) * spacing, y))
+    .map(((across, down)) => tab.color_at(canvas(), across, down))
+    .count(color => color.r > color.b)
+}
+
+test "a shut seam shows a lit doorway, a joined table and faces, until the cable slips" {
+  set_time_limit(3m)
+  tab = open_page()
+  sew(tab, 9, 14)
+  point_at_room(tab, 14, 4, below: 62.0)
+  tab.pointer_down()
+  tab.pointer_up()
+  tab.hover("Unpick")
+  wait(3s)
+
+  // These heights are on the fourth floor, whose walls and gallery are all dark blue.
+  expect warm_pixels(tab, 698.0, 1.0) == 12
+  expect warm_pixels(tab, 736.0, 6.0) == 12
+  expect warm_pixels(tab, 763.0, 5.0) >= 9
+
+  wait(41s)
+  expect is_spread_out(tab) and tab.is_disabled("Unpick")
+}
+
+test "the camera closes in on the knots, and comes back out afterward" {
+  set_time_limit(2m)
+  tab = open_page(is_still: false)
+  sew(tab, 9, 14)
+  tab.click("Pull")
+  wait(4s)
+  expect tab.is_enabled("Zoom out")
+  tab.click("Let go")
+  wait(4s)
+  expect tab.is_disabled("Zoom out")
 }

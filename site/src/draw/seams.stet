@@ -13,7 +13,6 @@ import ./tools { Pen, line, placed, stamp }
 
 // Faces start to pop out of a fold when the cloth is this tight.
 const peeking_tightness = 0.6
-const faces_in_a_row = 11
 const face_spacing = 10.0
 
 fn foot_of_seam(drape: Drape, left: Room) -> Point {
@@ -45,35 +44,37 @@ pub fn draw_joined_tables(pen: Pen, cloth: Cloth, drape: Drape) {
   }
 }
 
-// Nobody vanishes in a fold. They put their heads out through the seam, like peas in a pod.
+// Nobody vanishes in a fold. They put their heads out through a pocket in the seam.
 pub fn draw_faces(pen: Pen, troupe: Troupe, figures: [Figure], cloth: Cloth, drape: Drape) {
   share = (cloth.tightness() - peeking_tightness) / (1.0 - peeking_tightness)
   if share <= 0.0 { return }
+
+  // A pocket can be wider if there's no other seam beside it.
+  row_size = if cloth.pleats.size == 1 { 22 } else { 11 }
   for pleat in cloth.pleats {
     for floor, ids in tucked_in(figures, pleat) {
-      pod = drape.place(Point(left_of(pleat.left.column + 1), top_of(floor) + headroom + 11.0))
-      if ids.size > 0 { draw_pocket(pen, pod, ids.size, share) }
+      if ids.is_empty() { continue }
+      pocket = Pocket { faces: ids.size, row_size }
+      at = drape.place(Point(left_of(pleat.left.column + 1), top_of(floor) + headroom + 11.0))
+      placed(pen, at.x, at.y, share, () => pocket.draw(pen))
       for i, id in ids {
         head = drape.place(figures[id].feet - Point(0.0, 40.0))
-        troupe.draw_face(
-          pen,
-          id,
-          head + (pod + seat(i, ids.size) - head) * share,
-          9.0 + 8.0 * share,
-        )
+        troupe.draw_face(pen, id, head + (at + pocket.seat(i) - head) * share, 9.0 + 8.0 * share)
       }
     }
   }
 }
 
-fn draw_pocket(pen: Pen, at: Point, count: Int, share: F64) {
-  (half, depth) = (8.0 - seat(0, count).x, seat(count - 1, count).y + 10.0)
+data Pocket { faces: Int, row_size: Int }
+
+fn Pocket.draw(self, pen: Pen) {
+  (half, depth) = (8.0 - @seat(0).x, @seat(@faces - 1).y + 10.0)
   outline = "M{-half} -5H{half}V{depth - 6.0}q0 6-8 6H{8.0 - half}q-8 0-8-6Z"
-  placed(pen, at.x, at.y, share, () => stamp(pen, [(orange, outline)]))
+  stamp(pen, [(orange, outline)])
 }
 
-fn seat(index: Int, count: Int) -> Point {
-  row = index / faces_in_a_row
-  row_size = min(faces_in_a_row, count - row * faces_in_a_row)
-  Point(F64(index % faces_in_a_row) - F64(row_size - 1) / 2.0, 0.8 * F64(row)) * face_spacing
+fn Pocket.seat(self, index: Int) -> Point {
+  row = index / @row_size
+  in_row = min(@row_size, @faces - row * @row_size)
+  Point(F64(index % @row_size) - F64(in_row - 1) / 2.0, F64(row)) * face_spacing
 }
