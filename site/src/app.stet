@@ -40,6 +40,8 @@ view Gossip() {
   <p class="gossip">
     if play.world.news.current is some(story) {
       <span key={story.text}><b>{address(story.room)}</b> " {story.text}"</span>
+    } else {
+      <span class="muted">"All is quiet. Suspiciously quiet."</span>
     }
   </p>
 }

@@ -6,8 +6,8 @@ with test_tabs
 test "the book fills in just the encounters that a pull brings about" {
   set_time_limit(2m)
   tab = open_page()
-  tab.click("Sample book 0/22")
-  expect tab.count(css(".book li")) == 22 and tab.count(css(".found")) == 0
+  tab.click("Sample book 0/24")
+  expect tab.count(css(".book li")) == 24 and tab.count(css(".found")) == 0
 
   // The book keeps its keys to itself.
   tab.press("right")
@@ -17,7 +17,7 @@ test "the book fills in just the encounters that a pull brings about" {
   sew(tab, 9, 14)
   tab.click("Pull")
   wait(12s)
-  tab.click("Sample book 3/22")
+  tab.click("Sample book 3/24")
   expect tab.texts(css(".found b"))
     == ["Bathtub + committee", "Hen house + dance class", "Table for one + table for one"]
 }

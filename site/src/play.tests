@@ -14,7 +14,7 @@ test "friendships outlast a reload, and go only when a fresh cloth is confirmed"
   wait(2s)
   expect tally(tab)[1] == 0 and tally(tab)[3] == friendships and has_blue_patch(tab)
 
-  tab.click("Sample book 3/22")
+  tab.click("Sample book 3/24")
   tab.click("Cut a fresh cloth")
   tab.click("Cancel")
   expect tally(tab)[3] == friendships
@@ -24,14 +24,14 @@ test "friendships outlast a reload, and go only when a fresh cloth is confirmed"
   expect tally(tab)[3] == 0 and not has_blue_patch(tab)
   tab.reload()
   wait(2s)
-  expect tally(tab)[3] == 0 and tab.is_visible("Sample book 0/22")
+  expect tally(tab)[3] == 0 and tab.is_visible("Sample book 0/24")
 }
 
 test "another tab's friendships are added to these, and nonsense is ignored" {
   tab = open_page()
   tab.store(:local, "memories", `{"friendships": [[0, 50]], "encounters": ["beard"]}`)
   tab.store(:local, "memories", `{"friendships": [[9, 70], [0, 1], [4, 4], [-1, 3], [2, 431]]}`)
-  expect tally(tab)[3] == 2 and tab.is_visible("Sample book 1/22")
+  expect tally(tab)[3] == 2 and tab.is_visible("Sample book 1/24")
   tab.store(:local, "memories", "not JSON")
   expect tally(tab)[3] == 2
 }

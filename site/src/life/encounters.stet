@@ -24,6 +24,8 @@ pub table Encounter | first: Household | second: Household | story: Str {
   summit            | :committee       | :committee        | "Each committee learns that it isn't the only one."
   combs             | :salon           | :hens             | "The hens have brought their own combs."
   capricorn         | :stargazer       | :goat             | "Capricorn is much closer than expected."
+  posy              | :garden          | :diner            | "At last there's something to put in the vase."
+  leak              | :salon           | :committee        | "The confidential minutes are now common knowledge."
   pajamas           | :nap             | :nap              | "Two sleepers find that they snore in harmony."
 }
 
