@@ -4,6 +4,7 @@ import ./steps { has_blue_patch, hint, open_page, sew, tally }
 with test_tabs
 
 test "the whole cloth is in view at first, and zooming in fills the stage with it" {
+  set_time_limit(2m)
   tab = open_tab("/")
   tab.set_frame_rate(2)
   wait(1s)

@@ -1,10 +1,10 @@
 // The page's state, and the ways to change it.
 import storage
 import extra/gestures { Motion }
-import ./life/memories { Memories }
 import ./life/camera { Camera }
 import ./life/hand { Grip, Hand, grip_at }
 import ./life/layout { Point, is_in_building, middle, nearest_cell, room_width }
+import ./life/memories { Memories }
 import ./life/pace { Pace }
 import ./life/world { World }
 import ./rules/grid { Room }

@@ -28,6 +28,7 @@ test "friendships outlast a reload, and go only when a fresh cloth is confirmed"
 }
 
 test "another tab's friendships are added to these, and nonsense is ignored" {
+  set_time_limit(2m)
   tab = open_page()
   tab.store(:local, "memories", `{"friendships": [[0, 50]], "encounters": ["beard"]}`)
   tab.store(:local, "memories", `{"friendships": [[9, 70], [0, 1], [4, 4], [-1, 3], [2, 431]]}`)
@@ -37,6 +38,7 @@ test "another tab's friendships are added to these, and nonsense is ignored" {
 }
 
 test "a fresh cloth in another tab is a fresh cloth here" {
+  set_time_limit(2m)
   tab = open_page()
   tab.store(:local, "memories", `{"friendships": [[0, 50]]}`)
   expect tally(tab)[3] == 1

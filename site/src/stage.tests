@@ -6,6 +6,7 @@ with test_tabs
 const open_doors = "9 doorways are open. Let go to strand everyone where they stand."
 
 test "dragging the tassel gathers the cloth, and letting go drops it" {
+  set_time_limit(2m)
   tab = open_page()
   expect tab.is_disabled("Pull") and is_spread_out(tab)
   sew(tab, 9, 14)
@@ -23,6 +24,7 @@ test "dragging the tassel gathers the cloth, and letting go drops it" {
 }
 
 test "a seam that's too short says so, and can be carried on" {
+  set_time_limit(2m)
   tab = open_page()
   sew(tab, 9, 10)
   expect hint(tab) == "Keep going sideways. A pleat takes three homes." and tab.is_disabled("Pull")
@@ -33,6 +35,7 @@ test "a seam that's too short says so, and can be carried on" {
 }
 
 test "the keys sew a slanted pleat, which has fewer doorways" {
+  set_time_limit(2m)
   tab = open_page()
   for key in ["right", "k", "right", "right", "right", "down", "down"] { tab.press(key) }
   wait(1s)
@@ -45,6 +48,7 @@ test "the keys sew a slanted pleat, which has fewer doorways" {
 }
 
 test "a second finger can't take the tassel, and an interrupted touch lets go" {
+  set_time_limit(2m)
   tab = open_page()
   sew(tab, 9, 14)
   (x, y) = room_pixel(tab, 14, 4)

@@ -4,10 +4,10 @@ import math
 import ../life/camera { Camera }
 import ../life/census { Body, people }
 import ../life/drape { Drape, strip_at }
-import ../life/layout { Point }
 import ../life/keepsakes { outfit }
-import ../rules/friendships { Friendships }
+import ../life/layout { Point }
 import ../life/world { World }
+import ../rules/friendships { Friendships }
 import ./dolls { Doll, skin }
 import ./dyes { cream, gold, ink, lamplight, orange, scarlet }
 import ./fabric { on_cloth }

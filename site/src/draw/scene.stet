@@ -2,22 +2,22 @@
 import browser
 import ../life/camera { Camera }
 import ../life/drape { Drape }
-import ../life/layout { Point, eyelet }
 import ../life/hand { Hand, tassel }
+import ../life/households { name_plate }
+import ../life/layout { Point, eyelet }
 import ../life/world { World }
 import ../rules/friendships { Friendships }
-import ../life/households { name_plate }
 import ../rules/grid { Room }
-import ./dyes
-import ./threads
 import ./cable
 import ./car
-import ./labels
+import ./dyes
 import ./emblems { Emblems }
 import ./fabric
+import ./labels
 import ./print { Print }
 import ./residents { Troupe }
 import ./seams
+import ./threads
 import ./tools { Pen, placed }
 
 // What the person is holding and looking at.

@@ -9,9 +9,12 @@ const most_bands = 3
 // The homes of these residents' friends, each once, in the order that they met.
 pub fn homes_met(ids: [Int], friendships: Friendships) -> List<Room> {
   var homes = List<Room>()
+  var is_listed = [false; grid.cell_count]
   for id in ids {
     for friend in friendships.circles[id] {
-      if not homes.has(people[friend].home) { homes.push(people[friend].home) }
+      home = people[friend].home
+      if not is_listed[home.index()] { homes.push(home) }
+      is_listed[home.index()] = true
     }
   }
 

@@ -1,19 +1,19 @@
 // Everything that goes on in the block, from one frame to the next.
 import random { Rng }
-import ./encounters { Encounter }
-import ./figures { Figure }
-import ./outings
 import ../rules/block { Block }
 import ../rules/elevator
 import ./census { Pastime, people }
 import ./commotion { Commotion }
 import ./crazes { own_craze }
-import ./news { News }
 import ./drape { Drape }
+import ./encounters { Encounter }
+import ./figures { Figure }
 import ./layout { Point, easing, room_height, shaft_x, top_of }
 import ./memories { Memories }
 import ./mingling { Mingling }
 import ./needle { Needle }
+import ./news { News }
+import ./outings
 
 pub const beat_seconds = 1.1
 
