@@ -1,5 +1,7 @@
 import test_tabs { css, open_tab, wait }
-import ./steps { has_blue_patch, hint, open_page, sew, tally }
+import ./life/census { living_in }
+import ./rules/helpers { room }
+import ./steps { has_blue_patch, hint, is_blue, open_page, sew, tally }
 
 with test_tabs
 
@@ -59,4 +61,14 @@ test "on a phone nothing overflows, and a finger held at the edge sews on past i
   tab.tap("Pull")
   wait(3s)
   expect hint(tab).starts_with("18 doorways") and tab.bounding_box(css("canvas")).height == height
+}
+
+test "an orange diner who knows someone on the committee wears a blue hem" {
+  set_time_limit(2m)
+  tab = open_page()
+  (diner, member) = (living_in(room(10, 3))[0], living_in(room(14, 4))[0])
+  expect not is_blue(tab, 1290.0, 741.0)
+  tab.store(:local, "memories", "\{\"friendships\": [[{diner}, {member}]]}")
+  wait(2s)
+  expect is_blue(tab, 1290.0, 741.0) and not is_blue(tab, 1290.0, 726.0)
 }

@@ -1,5 +1,5 @@
 import test_tabs { BrowserTab, becomes_true, css, wait }
-import ./steps { open_page, point_at_room, sew }
+import ./steps { is_blue, open_page, point_at_room, sew }
 
 with test_tabs
 
@@ -23,14 +23,13 @@ test "the card follows the bather to the committee and all the way home" {
   tab.click("Pull")
   expect soon_says(tab, " is visiting 5P.")
   tab.click("Let go")
-  for words in [
-    "on the way home.",
-    "queuing for the elevator home.",
-    "riding the elevator home.",
-    "at home.",
-  ] {
-    expect soon_says(tab, words)
-  }
+  expect soon_says(tab, "on the way home.") and not is_blue(tab, 1242.0, 654.0)
+  expect soon_says(tab, "queuing for the elevator home.")
+
+  // The bather stands on the cream landing, in a new hem of the committee's blue.
+  expect becomes_true(2s, () => is_blue(tab, 1242.0, 654.0))
+  expect soon_says(tab, "riding the elevator home.")
+  expect soon_says(tab, "at home.") and not is_blue(tab, 1242.0, 654.0)
 
   expect tab.texts(css(".friends button")) == ["5P"]
     and tab.name_of(css(".friends svg")) == "blue keys"

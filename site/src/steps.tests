@@ -56,9 +56,12 @@ pub fn tally(tab: BrowserTab) -> List<Int> {
   tab.texts(css(".tally dd")).filter_map(text => text.to_int())
 }
 
-// Whether the top left corner of the bathroom at 5K has a blue patch, or is still its yellow self.
-pub fn has_blue_patch(tab: BrowserTab) -> Bool {
-  (x, y) = pixel(tab, 1276.0, 578.0)
-  color = tab.color_at(canvas(), x, y)
-  color.b > color.r
+// Whether a short stretch of the flat cloth is more blue than red.
+pub fn is_blue(tab: BrowserTab, x: F64, y: F64) -> Bool {
+  (across, down) = pixel(tab, x, y)
+  colors = [-1.0, 0.0, 1.0].map(offset => tab.color_at(canvas(), across + offset, down))
+  colors.sum(color => Int(color.b)) > colors.sum(color => Int(color.r))
 }
+
+// The bathroom at 5K has a yellow wall, and its first patch goes in the top left corner.
+pub fn has_blue_patch(tab: BrowserTab) -> Bool { is_blue(tab, 1276.0, 578.0) }
