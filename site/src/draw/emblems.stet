@@ -49,6 +49,11 @@ fn print_emblem(craze: Craze) -> Pen {
 
 // A room with a craze is full of them, and some quiet rooms give off one at a time.
 pub fn Emblems.draw(self, pen: Pen, world: World, drape: Drape) {
+  var has_someone_home = [false; grid.cell_count]
+  for resident in world.block.residents {
+    if resident.is_home() { has_someone_home[resident.home.index()] = true }
+  }
+
   for room in grid.rooms {
     if not drape.shows(room) { continue }
     time = world.time * 0.4 + F64(room.index()) * 0.37
@@ -57,7 +62,8 @@ pub fn Emblems.draw(self, pen: Pen, world: World, drape: Drape) {
         start = corner(room) + Point(12.0 + 16.0 * F64(i), 34.0)
         @float_up(pen, outbreak.craze, drape.place(start), time + 0.38 * F64(i), 20.0)
       }
-    } else if household_in(room) is :nap | :band | :bath | :diner {
+    } else if has_someone_home[room.index()]
+        and household_in(room) is :nap | :band | :bath | :diner {
       @float_up(
         pen,
         own_craze(household_in(room)),
