@@ -1,3 +1,4 @@
+import json
 import test_tabs { wait }
 import ./steps { has_blue_patch, open_page, sew, tally }
 
@@ -44,4 +45,22 @@ test "a fresh cloth in another tab is a fresh cloth here" {
   expect tally(tab)[3] == 1
   tab.store(:local, "memories", `{"friendships": []}`)
   expect tally(tab)[3] == 0
+}
+
+test "a save keeps what another tab has just saved, even before this one hears of it" {
+  set_time_limit(2m)
+  tab = open_page()
+  sew(tab, 9, 14)
+  tab.click("Pull")
+  tab.store(:local, "memories", `{"friendships": [[0, 50], [50, 0]]}`, is_heard: false)
+  wait(8s)
+  tab.click("Let go")
+  wait(2s)
+  pairs = json.decode<Memories>(tab.stored(:local, "memories") else "").friendships
+  expect pairs[..2] == [(0, 50), (50, 0)] and pairs.size > 20
+
+  // Those two are one friendship.
+  tab.reload()
+  wait(2s)
+  expect tally(tab)[3] == pairs.size - 1
 }

@@ -1,7 +1,8 @@
 // Everything that goes on in the block, from one frame to the next.
 import random { Rng }
-import ../rules/block { Block }
+import ../rules/block { Block, restores }
 import ../rules/elevator
+import ../rules/friendships { lists }
 import ./census { Pastime, people }
 import ./commotion { Commotion }
 import ./crazes { own_craze }
@@ -39,8 +40,13 @@ pub type World {
   // The extra ripple in a cloth that has just been let go.
   flutter: F64 = 0.0,
 }
+  // Everyone in the census is always in the block, and has the same home in every world.
+  claim @block.residents.size == people.size
+  claim every id in 0..people.size { @block.residents[id].home == people[id].home }
 
 pub fn World.new(seed: Int) -> World {
+  claim result.block.friendships.count() == 0
+
   block = Block(people.map(person => person.home))
   World {
     needle: Needle(landing(block.stop)),
@@ -51,6 +57,12 @@ pub fn World.new(seed: Int) -> World {
 }
 
 pub fn World.memories(self) -> Memories {
+  claim every a: Int {
+    every b: Int {
+      lists(result.friendships, a, b) == @block.friendships.has(a, b)
+    }
+  }
+
   Memories {
     friendships: @block.friendships.history,
     encounters: Encounter.all.filter(it => @found.has(it)),
@@ -58,8 +70,30 @@ pub fn World.memories(self) -> Memories {
 }
 
 pub fn World.remember(edit self, memories: Memories) {
-  for (a, b) in memories.friendships { @block.befriend(a, b) }
+  claim restores(old @block, memories.friendships, @block)
+  claim @block.residents == old @block.residents
+
+  @block.restore(memories.friendships)
   for encounter in memories.encounters { @found.add(encounter) }
+}
+
+// What the page does: it merges a world's memories into the save, and a new world remembers that.
+// Nothing calls this. It's here for its claim.
+pub fn are_friends_after_reload(world: World, saved: Memories, seed: Int, a: Int, b: Int) -> Bool {
+  // Every friendship comes back, and any other was in the save already.
+  claim if world.block.friendships.has(a, b) { result }
+  claim if result {
+    world.block.friendships.has(a, b) or lists(saved.friendships, a, b)
+  }
+
+  var merged = copy saved, fresh = World(seed)
+  merged.merge(world.memories())
+  prove lists(merged.friendships, a, b)
+    == (world.block.friendships.has(a, b) or lists(saved.friendships, a, b))
+  prove not fresh.block.friendships.has(a, b)
+  prove if world.block.friendships.has(a, b) { block.can_be_friends(fresh.block.residents, a, b) }
+  fresh.remember(merged)
+  fresh.block.friendships.has(a, b)
 }
 
 pub fn World.advance(edit self, seconds: F64) {

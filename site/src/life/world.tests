@@ -1,3 +1,4 @@
+import json
 import ../rules/grid { Room }
 import ../rules/helpers { room }
 import ./census { living_in }
@@ -107,4 +108,19 @@ test "friends later sneak back to visit" {
   }
 
   expect visitors.size >= 10
+}
+
+test "a reload brings back the same friends in the same order, and the sample book" {
+  var world = pulled([room(0, 1), room(13, 3), room(18, 6)])
+  world.advance(15.0)
+  expect world.block.friendships.count() > 50 and world.found.size > 0
+
+  // Saving or loading twice counts nothing twice.
+  var saved = Memories {}, fresh = World(2)
+  for _ in 0..2 {
+    saved.merge(world.memories())
+    fresh.remember(json.decode<Memories>(json.encode(saved)))
+    expect fresh.block.friendships == world.block.friendships and fresh.found == world.found
+    expect saved == world.memories()
+  }
 }

@@ -1,7 +1,7 @@
 // Everyone who lives in the block. Only the functions in this file can move them.
 import ./cloth { Cloth, are_touching }
 import ./elevator { Stop }
-import ./friendships { Friendships, are_kept }
+import ./friendships { Friendships, are_kept, lists }
 import ./grid { Cell, Room, Side }
 import ./resident { Resident, beats_from_home, longest_way_home }
 
@@ -15,9 +15,18 @@ pub type Block {
   pub readonly stop: Stop,
 }
   claim @friendships.circles.size == @residents.size
+  // Housemates don't count as friends.
+  claim every a in 0..@residents.size {
+    every b in 0..@residents.size {
+      if @friendships.has(a, b) { @residents[a].home != @residents[b].home }
+    }
+  }
 
 // Moves in one resident for each item of `homes`.
 pub fn Block.new(homes: [Room]) -> Block {
+  claim result.residents.size == homes.size and result.friendships.count() == 0
+  claim every id, resident in result.residents { resident.home == homes[id] and resident.is_home() }
+
   Block {
     residents: homes.map(home => Resident(home)),
     friendships: Friendships(homes.size),
@@ -72,13 +81,50 @@ pub fn Block.cross(edit self, id: Int, side: Side, cloth: Cloth) -> Room? {
   to
 }
 
+pub spec fn can_be_friends(residents: [Resident], a: Int, b: Int) -> Bool {
+  0 <= a < residents.size and 0 <= b < residents.size and residents[a].home != residents[b].home
+}
+
 // Does nothing unless these are two residents from different homes.
-pub fn Block.befriend(edit self, a: Int, b: Int) {
-  claim @residents == old @residents
+fn Block.befriend(edit self, a: Int, b: Int) {
+  claim @residents == old @residents and @stop == old @stop
+  claim every x: Int {
+    every y: Int {
+      @friendships.has(x, y)
+        == ((old @friendships).has(x, y)
+          or (can_be_friends(@residents, a, b) and ((x, y) == (a, b) or (x, y) == (b, a))))
+    }
+  }
+
   claim loses_nothing(old self, self)
 
   are_residents = 0 <= a < @residents.size and 0 <= b < @residents.size
   if are_residents and @residents[a].home != @residents[b].home { @friendships.add(a, b) }
+}
+
+// Brings back saved friendships, and makes no others. A save may have been written by hand, so a
+// pair that can't be friends is passed over.
+pub fn Block.restore(edit self, saved: [(Int, Int)]) {
+  claim @residents == old @residents and @stop == old @stop
+  claim restores(old self, saved, self)
+  claim loses_nothing(old self, self)
+
+  for at, (a, b) in saved {
+    invariant @residents == old @residents and @stop == old @stop
+    invariant restores(old self, saved[..at], self)
+
+    @befriend(a, b)
+  }
+}
+
+pub spec fn restores(before: Block, saved: [(Int, Int)], after: Block) -> Bool {
+  every a: Int {
+    every b: Int {
+      after.friendships.has(a, b)
+        == (before.friendships.has(a, b)
+          or (lists(saved, a, b) and can_be_friends(before.residents, a, b)))
+    }
+  }
 }
 
 // Starts someone who's at home on a visit. They'll come back by themselves.

@@ -12,9 +12,24 @@ pub type Friendships {
       if @circles[a].has(b) { 0 <= b < @circles.size and @circles[b].has(a) }
     }
   }
+  // The history, which is what's saved and counted, has just the friendships that the circles have.
+  claim every a: Int {
+    every b: Int {
+      (0 <= a < @circles.size and @circles[a].has(b)) == lists(@history, a, b)
+    }
+  }
+  // It has each of them once, so none is counted twice.
+  claim every later in 0..@history.size {
+    not lists(@history[..later], @history[later].0, @history[later].1)
+  }
+
+// Whether these two are one of the pairs, either way round.
+pub spec fn lists(pairs: [(Int, Int)], a: Int, b: Int) -> Bool {
+  pairs.has((a, b)) or pairs.has((b, a))
+}
 
 pub fn Friendships.new(population: Size) -> Friendships {
-  claim result.circles.size == population
+  claim result.circles.size == population and result.count() == 0
 
   Friendships { circles: List.filled(population, List<Int>()) }
 }
@@ -28,6 +43,7 @@ pub fn Friendships.count(self) -> Int { @history.size }
 pub fn Friendships.add(edit self, a: Int, b: Int) {
   require 0 <= a < @circles.size and 0 <= b < @circles.size and a != b
   claim @circles.size == old @circles.size
+  claim @count() == old @count() + (if (old self).has(a, b) { 0 } else { 1 })
   claim every x: Int {
     every y: Int {
       @has(x, y) == ((old self).has(x, y) or (x == a and y == b) or (x == b and y == a))
