@@ -3,7 +3,7 @@ import ./cloth { Cloth, are_touching }
 import ./elevator { Stop }
 import ./friendships { Friendships, are_kept, lists }
 import ./grid { Cell, Room, Side }
-import ./resident { Resident, beats_from_home, longest_way_home }
+import ./resident { Resident, beats_from_home, is_one_move, longest_way_home }
 
 // Someone who's stranded looks around for this many beats before setting off.
 const stranded_stay = 1
@@ -21,6 +21,7 @@ pub type Block {
       if @friendships.has(a, b) { @residents[a].home != @residents[b].home }
     }
   }
+  claim every method { loses_nothing(old self, self) }
 
 // Moves in one resident for each item of `homes`.
 pub fn Block.new(homes: [Room]) -> Block {
@@ -35,7 +36,7 @@ pub fn Block.new(homes: [Room]) -> Block {
 }
 
 // Every resident is still there, with the same home and all the friends that they had.
-spec fn loses_nothing(before: Block, after: Block) -> Bool {
+pub spec fn loses_nothing(before: Block, after: Block) -> Bool {
   after.residents.size == before.residents.size
     and (every id in 0..before.residents.size {
       after.residents[id].home == before.residents[id].home
@@ -62,19 +63,27 @@ pub fn Block.cross(edit self, id: Int, side: Side, cloth: Cloth) -> Room? {
     other == id or @residents[other] == (old @residents)[other]
   }
 
-  claim if result is some(to) {
-    every other in 0..@residents.size {
-      if @residents[other].place == :inside(to) and @residents[other].home != @residents[id].home {
-        @friendships.has(id, other)
-      }
+  // They befriend everyone from another home who's in that room, and nobody else makes a friend.
+  claim every a: Int {
+    every b: Int {
+      has_met = result is not none and (a == id or b == id) and are_together(@residents, a, b)
+      @friendships.has(a, b) == ((old @friendships).has(a, b) or has_met)
     }
   }
 
-  claim loses_nothing(old self, self)
+  claim @stop == old @stop
 
   to = try cloth.doorway(try @residents[id].room(), side)
   @residents[id] = Resident { ..@residents[id], place: :inside(to), stay: stranded_stay }
   for other in 0..@residents.size {
+    invariant every a: Int {
+      every b: Int {
+        is_done = (a == id and b < other) or (b == id and a < other)
+        @friendships.has(a, b)
+          == ((old @friendships).has(a, b) or (is_done and are_together(@residents, a, b)))
+      }
+    }
+
     if @residents[other].place == :inside(to) { @befriend(id, other) }
   }
 
@@ -83,6 +92,13 @@ pub fn Block.cross(edit self, id: Int, side: Side, cloth: Cloth) -> Room? {
 
 pub spec fn can_be_friends(residents: [Resident], a: Int, b: Int) -> Bool {
   0 <= a < residents.size and 0 <= b < residents.size and residents[a].home != residents[b].home
+}
+
+// Whether these are residents from different homes, who are in the same room.
+pub spec fn are_together(residents: [Resident], a: Int, b: Int) -> Bool {
+  can_be_friends(residents, a, b)
+    and residents[a].place is :inside(_)
+    and residents[a].place == residents[b].place
 }
 
 // Does nothing unless these are two residents from different homes.
@@ -96,8 +112,6 @@ fn Block.befriend(edit self, a: Int, b: Int) {
     }
   }
 
-  claim loses_nothing(old self, self)
-
   are_residents = 0 <= a < @residents.size and 0 <= b < @residents.size
   if are_residents and @residents[a].home != @residents[b].home { @friendships.add(a, b) }
 }
@@ -107,7 +121,6 @@ fn Block.befriend(edit self, a: Int, b: Int) {
 pub fn Block.restore(edit self, saved: [(Int, Int)]) {
   claim @residents == old @residents and @stop == old @stop
   claim restores(old self, saved, self)
-  claim loses_nothing(old self, self)
 
   for at, (a, b) in saved {
     invariant @residents == old @residents and @stop == old @stop
@@ -136,7 +149,12 @@ pub fn Block.set_out(edit self, id: Int, goal: Room) {
     (old @residents)[other].is_home() or @residents[other] == (old @residents)[other]
   }
 
-  claim loses_nothing(old self, self)
+  // They step out of their own front door, and nothing else changes.
+  claim every other, was in old @residents {
+    @residents[other] == was or (other == id and @residents[id].place == :leaving(was.home))
+  }
+
+  claim @friendships == old @friendships and @stop == old @stop
 
   home = @residents[id].home
   if @residents[id].is_home() and goal != home {
@@ -146,7 +164,19 @@ pub fn Block.set_out(edit self, id: Int, goal: Room) {
 
 // Moves every journey on by a beat. The elevator doesn't run while it's being a needle.
 pub fn Block.beat(edit self, cloth: Cloth) {
-  claim loses_nothing(old self, self)
+  claim @friendships == old @friendships
+  claim @stop == if cloth.is_sewn() { old @stop } else { elevator.next(old @stop) }
+
+  // However the cloth lies, a beat takes nobody through a wall.
+  claim every id, was in old @residents { is_one_move(was, @residents[id]) }
+
+  // While the needle is out, nobody leaves a room, a queue or the elevator.
+  claim if cloth.is_sewn() {
+    every id, was in old @residents {
+      if was.place is :inside(_) | :queuing(_) | :riding { @residents[id] == was }
+    }
+  }
+
   claim if not cloth.is_sewn() {
     every id in 0..@residents.size {
       beats_from_home(@residents[id], @stop)

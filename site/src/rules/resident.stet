@@ -49,6 +49,24 @@ pub spec fn beats_from_home(resident: Resident, stop: Stop) -> Int {
   }
 }
 
+// Whether they've stayed put, or gone one place further by the galleries and the elevator. The only
+// way into or out of a room is its own front door.
+pub spec fn is_one_move(before: Resident, after: Resident) -> Bool {
+  match (before.place, after.place) {
+    (:inside(room), :leaving(door)) => door == room
+    (:leaving(from), :leaving(to)) =>
+      to.floor == from.floor and (to.column - from.column).abs() <= 1
+    (:leaving(from), :queuing(floor)) =>
+      floor == from.floor and (from.column - shaft_column).abs() == 1
+    (:queuing(_), :riding) => true
+    (:riding, :arriving(column)) => column == shaft_column
+    (:arriving(from), :arriving(to)) =>
+      after.goal.floor == before.goal.floor and (to - from).abs() <= 1
+    (:arriving(column), :inside(room)) => room == Cell { column, floor: before.goal.floor }
+    else => after.place == before.place
+  }
+}
+
 // One beat's walk along the gallery, which needs no elevator.
 pub fn Resident.walked(self) -> Resident {
   claim result.home == @home
