@@ -8,7 +8,7 @@ An apartment block is printed on a length of wax-print cloth, and 431 residents 
 
 ## How to play
 
-1. **Drag the elevator sideways.** It stitches every home that it passes, and ties a knot wherever you put it down. To choose who meets, put it down in one home and then in another, on any floors. Otherwise the seam gathers every few rooms.
+1. **Drag the elevator sideways.** It stitches every home that it passes, and ties a knot wherever you put it down. To choose who meets, put it down in one home and then in another, on any floors, with at least one column between them to fold. The shaft counts as a column. If two knots are in the same column or in neighboring ones, such as 1D and then 9D, the later one holds and the earlier is dropped. With more knots, each meets the next one to its left and right. Beyond your knots, the seam gathers every few rooms.
 2. **Pull the tassel,** or press Pull. When a pleat shuts, a doorway opens between every two rooms that face each other along it.
 3. **Let go.** The stranded queue for the elevator, wearing the motifs of the last three homes that they met. Their walls get a patch for each home, and later they sneak back to visit.
 

@@ -1,3 +1,4 @@
+import ../rules/grid { Room }
 import ../rules/helpers { room }
 import ./layout { middle, shaft_x }
 
@@ -93,4 +94,32 @@ test "however it's handled, the elevator goes back to work once it's left alone"
 
   run(edit needle, 46)
   expect not needle.cloth.is_sewn() and needle.position == car
+}
+
+fn pulled_between(first: Room, second: Room) -> Cloth {
+  var needle = Needle(car)
+  for stop in [first, second] {
+    needle.steer(middle(stop))
+    needle.put_down()
+    needle.advance(2.0, car)
+  }
+
+  needle.pull(1.0)
+  needle.advance(2.0, car)
+  needle.cloth
+}
+
+test "two homes where it's put down meet, unless they're in the same column or the next" {
+  for first in grid.rooms {
+    for second in grid.rooms {
+      cloth = pulled_between(first, second)
+      do_meet = cloth.doorway(first, :left) == second or cloth.doorway(first, :right) == second
+      expect do_meet == ((first.column - second.column).abs() >= 2)
+    }
+  }
+}
+
+test "of knots at 1D and then 9D, only the one at 9D holds" {
+  knots = pulled_between(room(3, 0), room(3, 8)).pleats.flat_map(pleat => [pleat.left, pleat.right])
+  expect knots.has(room(3, 8)) and not knots.has(room(3, 0))
 }

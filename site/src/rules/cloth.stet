@@ -1,7 +1,7 @@
 // The cable that's sewn through the cloth, and how hard it's pulled. A Cloth holds no residents, so
 // no fold can do anything to one.
 import ./grid { Cell, Room, Side }
-import ./knots { Stitch }
+import ./knots { Stitch, are_paired, is_on_cable }
 import ./pleats { Pleat, Tension, are_in_order, full_tension, leads }
 
 pub type Cloth {
@@ -14,6 +14,16 @@ pub type Cloth {
   // The cable skips no home on its way.
   claim every i in 1..@stitches.size { @stitches[i].cell.is_beside(@stitches[i - 1].cell) }
   claim if @stitches.is_empty() { @tension == 0 }
+  claim every pleat in @pleats {
+    is_on_cable(@stitches, pleat.left) and is_on_cable(@stitches, pleat.right)
+  }
+  claim every pleat: Pleat {
+    if are_paired(@stitches, pleat.left, pleat.right) { @pleats.has(pleat) }
+  }
+  // From the first tug until it lies flat again, the cable and its pleats stay as they are.
+  claim every method {
+    if old @tension > 0 or @tension > 0 { @stitches == old @stitches and @pleats == old @pleats }
+  }
 
 pub fn Cloth.new() -> Cloth { Cloth {} }
 
@@ -28,6 +38,10 @@ pub fn Cloth.tightness(self) -> F64 { F64(@tension) / F64(full_tension) }
 // Takes the needle into a neighboring cell. Going straight back unpicks the last stitch, unless
 // it's tied. Gathered cloth can't be sewn.
 pub fn Cloth.sew(edit self, cell: Cell) {
+  // Sewing neither unties a knot nor ties one.
+  claim @stitches.filter(stitch => stitch.is_tied)
+    == (old @stitches).filter(stitch => stitch.is_tied)
+
   if not @is_flat() { return }
   size = @stitches.size
   if size > 0 and not cell.is_beside(@stitches[size - 1].cell) { return }
@@ -43,6 +57,12 @@ pub fn Cloth.sew(edit self, cell: Cell) {
 
 // Ties a knot where the needle is.
 pub fn Cloth.tie(edit self) {
+  claim @stitches.size == old @stitches.size
+  claim every at, was in old @stitches {
+    is_at_needle = old @is_flat() and at == @stitches.size - 1
+    @stitches[at] == Stitch { cell: was.cell, is_tied: was.is_tied or is_at_needle }
+  }
+
   if not @is_flat() or not @is_sewn() { return }
   @stitches[@stitches.size - 1].is_tied = true
   @pleats = pleats.between(knots.choose(@stitches))
@@ -95,4 +115,15 @@ pub fn Cloth.doorways(self) -> List<(Room, Room)> {
 // Whoever goes through a doorway can come straight back.
 pub proof fn doorways_open_both_ways(cloth: Cloth, from: Room, side: Side) {
   claim if cloth.doorway(from, side) is some(to) { cloth.doorway(to, side.opposite()) == from }
+}
+
+// Two rooms where the needle was put down share a doorway once the cable is tight, if they're far
+// enough apart and no other knot gets in their way.
+pub proof fn paired_rooms_meet(cloth: Cloth, left: Room, right: Room) {
+  require are_paired(cloth.stitches, left, right)
+  claim cloth.can_gather()
+  claim if cloth.is_tight() { cloth.doorway(left, :right) == right }
+
+  prove cloth.pleats.has(Pleat { left, right })
+  prove if cloth.is_tight() { are_touching(cloth, left, :right, right) }
 }

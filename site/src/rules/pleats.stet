@@ -54,13 +54,38 @@ pub spec fn are_in_order(pleats: [Pleat]) -> Bool {
   }
 }
 
+// Whether these are both knots, with no other in their columns or between them.
+pub spec fn are_consecutive(knots: [Room], left: Room, right: Room) -> Bool {
+  knots.has(left) and knots.has(right) and every knot in knots {
+    knot == left or knot == right or not (left.column <= knot.column <= right.column)
+  }
+}
+
 // Makes a pleat from each knot to the next one on its right, if there's cloth between them to fold.
 pub fn between(knots: [Room]) -> List<Pleat> {
   claim are_in_order(result)
+  claim every pleat in result { knots.has(pleat.left) and knots.has(pleat.right) }
+  claim every pleat: Pleat {
+    if are_consecutive(knots, pleat.left, pleat.right) { result.has(pleat) }
+  }
 
   var pleats = List<Pleat>()
   var previous: Room? = none
   for column in 0..column_count {
+    invariant are_in_order(pleats)
+    invariant every pleat in pleats { previous is some(last) and pleat.right.column <= last.column }
+    invariant every pleat in pleats { knots.has(pleat.left) and knots.has(pleat.right) }
+    invariant if previous is some(last) { knots.has(last) and last.column < column }
+    invariant every knot in knots {
+      if knot.column < column { previous is some(last) and knot.column <= last.column }
+    }
+
+    invariant every pleat: Pleat {
+      if are_consecutive(knots, pleat.left, pleat.right) and pleat.right.column < column {
+        pleats.has(pleat)
+      }
+    }
+
     right = knots.first_where(knot => knot.column == column) else continue
     if previous is some(left) and left.column + 2 <= column { pleats.push(Pleat { left, right }) }
     previous = right
