@@ -127,7 +127,7 @@ fn World.beat(edit self) {
   @commotion.beat(@block, @needle.cloth, edit @news)
   someone = @block.residents[@rng.below(people.size)]
   if someone.is_home() and @rng.chance(eruption_chance) { @commotion.erupt(someone.home) }
-  if not @needle.cloth.is_sewn() { @start_outings() }
+  if not @needle.cloth.is_sewn() { @start_outings(outdoors) }
 }
 
 // This does nothing for someone who's still outdoors.
@@ -145,9 +145,13 @@ fn World.note_encounter(edit self, id: Int) {
   }
 }
 
-fn World.start_outings(edit self) {
-  if outings.pick_errand(edit @rng) is some((id, shop)) { @block.set_out(id, shop) }
-  if outings.pick_visit(@block, edit @rng) is some((id, friend)) {
+// Those who have only just come in stay for a beat, or no frame would ever show them at home.
+fn World.start_outings(edit self, were_outdoors: [Int]) {
+  if outings.pick_errand(edit @rng) is some((id, shop)) and not were_outdoors.has(id) {
+    @block.set_out(id, shop)
+  }
+
+  if outings.pick_visit(@block, edit @rng) is some((id, friend)) and not were_outdoors.has(id) {
     @block.set_out(id, people[friend].home)
     story = "{people[id].full_name()} is sneaking out to see {people[friend].full_name()}."
     @news.report(people[id].home, story, :passing)

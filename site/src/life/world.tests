@@ -124,3 +124,17 @@ test "a reload brings back the same friends in the same order, and the sample bo
     expect saved == world.memories()
   }
 }
+
+test "nobody is sent out again in the very beat that they get home" {
+  var world = World(1)
+
+  // With just these friends to visit, the same few go out again and again.
+  world.remember(Memories { friendships: List.filled_by(80, id => (id, id + 200)) })
+  for _ in 0..1000 {
+    before = copy world.block.residents
+    world.advance(1.0)
+    for id, resident in world.block.residents {
+      expect not (before[id].place is :arriving(_) and resident.place is :leaving(_))
+    }
+  }
+}
