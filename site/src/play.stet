@@ -6,7 +6,7 @@ import ./life/hand { Grip, Hand, grip_at }
 import ./life/layout { Point, is_in_building, middle, nearest_cell, room_width }
 import ./life/memories { Memories }
 import ./life/pace { Pace }
-import ./life/world { World }
+import ./life/world { FrameTime, World }
 import ./rules/grid { Room }
 
 pub var world = new_world()
@@ -61,7 +61,7 @@ pub fn start(size: Point, prefers_stillness: Bool) {
   @is_still = prefers_stillness
 }
 
-pub fn advance(seconds: F64, size: Point) {
+pub fn advance(seconds: FrameTime, size: Point) {
   @pace.note_frame(seconds)
   @camera.size = size
   if @hand is some(hand) {

@@ -5,6 +5,7 @@ import extra/zoomable/buttons
 import ./card { HomeCard }
 import ./draw/scene { Attention, Scene }
 import ./life/layout { Point }
+import ./life/world { longest_frame }
 import ./play
 
 // The pointers that are panning and zooming.
@@ -25,7 +26,7 @@ fn animate(canvas: HTMLCanvasElement) {
     now = await Window.next_frame()
 
     // A hidden tab gets no frames, so a long gap counts as a short one.
-    play.advance((now - last_frame).clamp(0.0, 1000.0) / 1000.0, size_of(canvas))
+    play.advance(((now - last_frame) / 1000.0).clamp(0.0, longest_frame), size_of(canvas))
     last_frame = now
   }
 }

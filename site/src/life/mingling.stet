@@ -1,6 +1,6 @@
 // Decides who tries a doorway, and when. Whether they get through is up to the block's rules.
 import random { Rng }
-import ../rules/block { Block }
+import ../rules/block { Block, loses_nothing }
 import ../rules/cloth { Cloth }
 import ../rules/grid { Room, Side }
 import ./census { people }
@@ -28,6 +28,9 @@ pub fn Mingling.advance(
   cloth: Cloth,
   seconds: F64,
 ) -> List<Int> {
+  claim loses_nothing(old block, block)
+  claim if not cloth.is_tight() { identical(block, old block) }
+
   if not cloth.is_tight() {
     for id in 0..@waits.size { figures[id].heading_for = none }
     @waits.clear()

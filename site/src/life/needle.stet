@@ -32,6 +32,8 @@ pub type Needle {
   has_joined_rooms: Bool = false,
   unattended: F64 = 0.0,
 }
+  // An elevator that's back in its shaft has left no stitch behind, so it runs.
+  claim if @phase == :in_shaft { not @cloth.is_sewn() }
 
 pub fn Needle.new(position: Point) -> Needle { Needle { position } }
 
@@ -52,8 +54,8 @@ pub fn Needle.steer(edit self, goal: Point) {
   }
 
   if not @can_steer() { return }
-  if not @cloth.is_sewn() { @cloth.sew(nearest_cell(@position)) }
   @phase = :steered(layout.within_building(goal))
+  if not @cloth.is_sewn() { @cloth.sew(nearest_cell(@position)) }
   @attend()
 }
 
@@ -90,6 +92,13 @@ pub fn Needle.rewind(edit self) {
 
 // `car` is where the elevator's timetable would have it.
 pub fn Needle.advance(edit self, seconds: F64, car: Point) {
+  // Only a hand takes it out of its shaft.
+  claim if old @phase == :in_shaft { @phase == :in_shaft }
+
+  // Left alone, it starts to wind back.
+  claim identical(@unattended, old @unattended + seconds)
+  claim if @unattended > patience { @phase is :rewinding | :in_shaft }
+
   @unattended += seconds
   if @unattended > patience { @rewind() }
 
@@ -109,6 +118,8 @@ pub fn Needle.advance(edit self, seconds: F64, car: Point) {
 }
 
 fn Needle.sew_toward(edit self, goal: Point, reach: F64) {
+  proved require @phase != :in_shaft
+
   var left = reach
   while left > 0.0 and @position != goal {
     next = @position.toward(goal, min(left, longest_step))

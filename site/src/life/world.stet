@@ -1,8 +1,9 @@
 // Everything that goes on in the block, from one frame to the next.
 import random { Rng }
-import ../rules/block { Block, restores }
+import ../rules/block { Block, loses_nothing, restores }
 import ../rules/elevator
 import ../rules/friendships { lists }
+import ../rules/resident { beats_from_home, longest_way_home }
 import ./census { Pastime, people }
 import ./commotion { Commotion }
 import ./crazes { own_craze }
@@ -16,7 +17,14 @@ import ./needle { Needle }
 import ./news { News }
 import ./outings
 
+part proofs/timing
+
 pub const beat_seconds = 1.1
+
+// The page counts any longer frame as this long. It's less than a beat, so no beat goes unseen.
+pub const longest_frame = 1.0
+
+pub type FrameTime = F64 where 0.0 <= it <= longest_frame
 
 // A slow frame is played out in steps that are no longer than this.
 const longest_step = 0.1
@@ -43,6 +51,8 @@ pub type World {
   // Everyone in the census is always in the block, and has the same home in every world.
   claim @block.residents.size == people.size
   claim every id in 0..people.size { @block.residents[id].home == people[id].home }
+  claim 0.0 <= @since_beat < beat_seconds
+  claim every method { loses_nothing(old @block, @block) }
 
 pub fn World.new(seed: Int) -> World {
   claim result.block.friendships.count() == 0
@@ -96,12 +106,108 @@ pub fn are_friends_after_reload(world: World, saved: Memories, seed: Int, a: Int
   fresh.block.friendships.has(a, b)
 }
 
-pub fn World.advance(edit self, seconds: F64) {
-  steps = (seconds / longest_step).ceil().to_int_clamped(0)
-  for _ in 0..steps { @step(seconds / F64(steps)) }
+spec fn time_until(beats: Size, since_beat: F64) -> F64 { F64(beats) * beat_seconds - since_beat }
+
+// An upper limit on how long someone who's away will take to get home, while the elevator runs.
+spec fn seconds_from_home(world: World, id: Int) -> F64 {
+  require 0 <= id < people.size
+  claim world.block.residents[id].is_home() or 0.0 < result <= 137.5
+
+  time_until(beats_from_home(world.block.residents[id], world.block.stop), world.since_beat)
 }
 
-fn World.step(edit self, seconds: F64) {
+// Whether everyone who was away is a beat nearer home.
+spec fn are_nearer_home(before: Block, after: Block) -> Bool {
+  after.residents.size == before.residents.size and every id, was in before.residents {
+    was.is_home()
+      or beats_from_home(after.residents[id], after.stop) < beats_from_home(was, before.stop)
+  }
+}
+
+pub fn World.advance(edit self, seconds: FrameTime) {
+  // Whatever outings start, everyone who's away either ends the frame at home, or has its length
+  // taken off their limit.
+  claim if old @needle.phase == :in_shaft {
+    @needle.phase == :in_shaft and every id, was in old @block.residents {
+      was.is_home()
+        or @block.residents[id].is_home()
+        or seconds_from_home(self, id) <= seconds_from_home(old self, id) - seconds + 1e-9
+    }
+  }
+
+  steps = (seconds / longest_step).ceil().to_int_clamped(0)
+  prove steps <= 10 and (steps > 0 or seconds < 1e-12)
+  spec var has_beaten = false
+  for done in 0..steps {
+    invariant keeps_time(
+      old @since_beat,
+      part_of(seconds, done, steps),
+      has_beaten,
+      @since_beat,
+      done,
+    )
+    invariant loses_nothing(old @block, @block)
+    invariant if old @needle.phase == :in_shaft {
+      @needle.phase == :in_shaft
+        and if has_beaten { are_nearer_home(old @block, @block) } else { @block == old @block }
+    }
+
+    proof steps_add_up(seconds, done, steps)
+    proof one_more_step(
+      old @since_beat,
+      part_of(seconds, done, steps),
+      seconds / F64(steps),
+      part_of(seconds, done + 1, steps),
+      has_beaten,
+      @since_beat,
+      done,
+    )
+    spec has_beaten = has_beaten or @since_beat + seconds / F64(steps) >= beat_seconds
+    @step(seconds / F64(steps))
+  }
+
+  proof a_frame_counts_down(old @since_beat, seconds, has_beaten, @since_beat, steps)
+}
+
+pub type Milliseconds = Int where 1 <= it <= 1000
+
+// Plays these frames as the page does. Nothing calls this. It's here for its claim.
+pub fn is_ever_home(take world: World, id: Int, frames: [Milliseconds]) -> Bool {
+  require 0 <= id < people.size
+
+  // Wherever they are, and whoever else goes out, everyone is home at some time within 138 seconds.
+  claim if world.needle.phase == :in_shaft and frames.sum() >= 138_000 { result }
+
+  spec is_running = world.needle.phase == :in_shaft
+  for at, frame in frames {
+    spec elapsed = frames[..at].sum()
+
+    invariant if is_running { world.needle.phase == :in_shaft }
+    invariant if is_running and not world.block.residents[id].is_home() {
+      is_in_time(seconds_from_home(world, id), elapsed)
+    }
+
+    if world.block.residents[id].is_home() { return true }
+    spec before = seconds_from_home(world, id)
+    world.advance(F64(frame) / 1000.0)
+    proof stays_in_time(before, seconds_from_home(world, id), frames[..at].sum(), frame)
+  }
+
+  world.block.residents[id].is_home()
+}
+
+fn World.step(edit self, seconds: FrameTime) {
+  spec due = old @since_beat + seconds
+  claim @since_beat == if due >= beat_seconds { due - beat_seconds } else { due }
+  claim if old @needle.phase == :in_shaft {
+    @needle.phase == :in_shaft
+      and if due >= beat_seconds {
+        are_nearer_home(old @block, @block)
+      } else {
+        @block == old @block
+      }
+  }
+
   @time += seconds
   @move_needle(seconds)
   @since_beat += seconds
@@ -120,9 +226,21 @@ fn World.step(edit self, seconds: F64) {
 }
 
 fn World.beat(edit self) {
+  claim identical(@needle, old @needle) and identical(@since_beat, old @since_beat)
+  claim if not @needle.cloth.is_sewn() { are_nearer_home(old @block, @block) }
+
   outdoors = census.ids.filter(id => @block.residents[id].room() is none)
+  prove every id, was in @block.residents { was.place is :inside(_) or outdoors.has(id) } by {
+    prove census.ids[id] == id
+  }
+
   @block.beat(@needle.cloth)
-  for id in outdoors { @enter_room(id) }
+  spec moved = @block
+  for id in outdoors {
+    invariant @block == moved
+
+    @enter_room(id)
+  }
 
   @commotion.beat(@block, @needle.cloth, edit @news)
   someone = @block.residents[@rng.below(people.size)]
@@ -147,6 +265,13 @@ fn World.note_encounter(edit self, id: Int) {
 
 // Those who have only just come in stay for a beat, or no frame would ever show them at home.
 fn World.start_outings(edit self, were_outdoors: [Int]) {
+  claim identical(@needle, old @needle) and identical(@since_beat, old @since_beat)
+  claim @block.stop == old @block.stop and @block.friendships == old @block.friendships
+  claim every id, was in old @block.residents {
+    now = @block.residents[id]
+    now == was or (was.is_home() and not were_outdoors.has(id) and now.place == :leaving(was.home))
+  }
+
   if outings.pick_errand(edit @rng) is some((id, shop)) and not were_outdoors.has(id) {
     @block.set_out(id, shop)
   }

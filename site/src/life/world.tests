@@ -4,6 +4,11 @@ import ../rules/helpers { room }
 import ./census { living_in }
 import ./drape { strip_at }
 
+fn run(edit world: World, seconds: F64) {
+  for _ in 0..seconds.floor().to_int_clamped(0) { world.advance(1.0) }
+  world.advance(seconds - seconds.floor())
+}
+
 fn pulled(stops: [Room], effort: F64 = 1.0, seed: Int = 1) -> World {
   var world = World(seed)
   world.needle.steer(layout.middle(grid.Cell { column: grid.shaft_column, floor: stops[0].floor }))
@@ -13,9 +18,9 @@ fn pulled(stops: [Room], effort: F64 = 1.0, seed: Int = 1) -> World {
     world.needle.put_down()
   }
 
-  world.advance(1.2)
+  run(edit world, 1.2)
   world.needle.pull(effort)
-  world.advance(2.0)
+  run(edit world, 2.0)
   world
 }
 
@@ -34,10 +39,10 @@ test "left alone, the block keeps its elevator busy, but makes no friendships" {
 
 test "every doorway is used, and the bather, the hens and the lonely all find company" {
   var world = pulled([room(14, 4)], seed: each(1..4))
-  world.advance(8.0)
+  run(edit world, 8.0)
   expect world.block.occupants(room(14, 4)).has(living_in(room(10, 4))[0])
   expect living_in(room(10, 5)).all(hen => world.block.residents[hen].room() == room(14, 5))
-  world.advance(7.0)
+  run(edit world, 7.0)
   expect world.block.friendships.has(living_in(room(10, 3))[0], living_in(room(14, 3))[0])
   for floor in 0..9 {
     (left, right) = (living_in(room(10, floor)), living_in(room(14, floor)))
@@ -47,13 +52,13 @@ test "every doorway is used, and the bather, the hens and the lonely all find co
 
 test "nobody crosses while there's any slack" {
   var world = pulled([room(14, 4)], effort: 0.99)
-  world.advance(20.0)
+  run(edit world, 20.0)
   expect world.block.friendships.count() == 0
 }
 
 test "whenever the cloth is dropped, the stranded queue, ride and are drawn at home again" {
   var world = pulled([room(0, 1), room(13, 3), room(18, 6)])
-  world.advance(each(2.5, 14.0))
+  run(edit world, each(2.5, 14.0))
   world.needle.let_go()
   var stranded = census.ids.filter(id => not world.block.residents[id].is_home())
   var riders = Set<Int>()
@@ -94,7 +99,7 @@ test "everyone is shown just once: on the front of the cloth, at a seam or in th
 
 test "friends later sneak back to visit" {
   var world = pulled([room(14, 4)])
-  world.advance(10.0)
+  run(edit world, 10.0)
   world.needle.let_go()
   var sneaking = Set<Int>(), visitors = Set<Int>()
   for _ in 0..240 {
@@ -112,7 +117,7 @@ test "friends later sneak back to visit" {
 
 test "a reload brings back the same friends in the same order, and the sample book" {
   var world = pulled([room(0, 1), room(13, 3), room(18, 6)])
-  world.advance(15.0)
+  run(edit world, 15.0)
   expect world.block.friendships.count() > 50 and world.found.size > 0
 
   // Saving or loading twice counts nothing twice.

@@ -211,7 +211,8 @@ proof fn each_beat_counts(block: Block, beats: Int) {
   if beats > 0 { each_beat_counts(block, beats - 1) }
 }
 
-// Wherever they've all been left, everyone gets home once the elevator is back in its shaft.
+// Wherever they've all been left, everyone gets home once the elevator is back in its shaft. This
+// is with no outings, so they're all home at once. `World.advance` has the rule with outings.
 pub proof fn everyone_gets_home(block: Block) {
   claim every resident in after_beats(block, longest_way_home).residents { resident.is_home() }
 
