@@ -4,6 +4,7 @@ import ../rules/block { Block, loses_nothing }
 import ../rules/cloth { Cloth }
 import ../rules/grid { Room, Side }
 import ./census { people }
+import ./crossings { moves_by_doorways, records_meetings }
 import ./figures { Figure, threshold }
 import ./households { household_in }
 import ./layout { room_width }
@@ -29,6 +30,9 @@ pub fn Mingling.advance(
   seconds: F64,
 ) -> List<Int> {
   claim loses_nothing(old block, block)
+  claim records_meetings(old block, block)
+  claim moves_by_doorways(old block, block)
+  claim before Block.cross(_, _, _, given) { given == cloth }
   claim if not cloth.is_tight() { identical(block, old block) }
 
   if not cloth.is_tight() {
@@ -43,6 +47,10 @@ pub fn Mingling.advance(
 
   var crossed = List<Int>()
   for id in census.ids {
+    invariant loses_nothing(old block, block)
+    invariant records_meetings(old block, block)
+    invariant moves_by_doorways(old block, block)
+
     room = block.residents[id].room() else continue
     @waits[id] -= seconds
     if figures[id].heading_for is some(side) {

@@ -3,10 +3,11 @@ import random { Rng }
 import ../rules/block { Block, loses_nothing, restores }
 import ../rules/elevator
 import ../rules/friendships { lists }
-import ../rules/resident { beats_from_home, longest_way_home }
+import ../rules/resident { beats_from_home, is_one_move, longest_way_home }
 import ./census { Pastime, people }
 import ./commotion { Commotion }
 import ./crazes { own_craze }
+import ./crossings { moves_by_doorways, moves_fairly, records_meetings }
 import ./drape { Drape }
 import ./encounters { Encounter }
 import ./figures { Figure }
@@ -125,6 +126,18 @@ spec fn are_nearer_home(before: Block, after: Block) -> Bool {
 }
 
 pub fn World.advance(edit self, seconds: FrameTime) {
+  // Only a crossing takes anyone through a wall, or makes a friendship.
+  claim moves_fairly(old @block, @block)
+  claim records_meetings(old @block, @block)
+
+  // Each crossing is judged by the needle's own cloth, as it is at that moment.
+  claim before Block.cross(_, _, _, cloth) {
+    last Needle.advance(moved) returned _ and cloth == moved.cloth
+  }
+
+  // Left alone, the block makes no friendships.
+  claim if old @needle.phase == :in_shaft { @block.friendships == old @block.friendships }
+
   // Whatever outings start, everyone who's away either ends the frame at home, or has its length
   // taken off their limit.
   claim if old @needle.phase == :in_shaft {
@@ -147,8 +160,16 @@ pub fn World.advance(edit self, seconds: FrameTime) {
       done,
     )
     invariant loses_nothing(old @block, @block)
+    invariant records_meetings(old @block, @block)
+    invariant if has_beaten {
+      moves_fairly(old @block, @block)
+    } else {
+      moves_by_doorways(old @block, @block)
+    }
+
     invariant if old @needle.phase == :in_shaft {
       @needle.phase == :in_shaft
+        and @block.friendships == old @block.friendships
         and if has_beaten { are_nearer_home(old @block, @block) } else { @block == old @block }
     }
 
@@ -198,9 +219,17 @@ pub fn is_ever_home(take world: World, id: Int, frames: [Milliseconds]) -> Bool 
 
 fn World.step(edit self, seconds: FrameTime) {
   spec due = old @since_beat + seconds
+  claim records_meetings(old @block, @block)
+  claim if due >= beat_seconds {
+    moves_fairly(old @block, @block)
+  } else {
+    moves_by_doorways(old @block, @block)
+  }
+
   claim @since_beat == if due >= beat_seconds { due - beat_seconds } else { due }
   claim if old @needle.phase == :in_shaft {
     @needle.phase == :in_shaft
+      and @block.friendships == old @block.friendships
       and if due >= beat_seconds {
         are_nearer_home(old @block, @block)
       } else {
