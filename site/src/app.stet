@@ -3,9 +3,24 @@ import widgets/shortcuts
 import ./book { SampleBook }
 import ./controls { Controls }
 import ./life/households { address }
+import ./life/world { World }
 import ./play
+import ./rules/block { Block }
 import ./sound { SoundButton }
 import ./stage { Stage }
+
+// The world is only replaced for a fresh cloth, which is cut from the sample book or in another
+// tab.
+claim never uses play.cut_fresh_cloth except [SampleBook]
+claim never uses play.replace_world except [play.cut_fresh_cloth, play.catch_up]
+
+// The page moves people only by `World.advance`, whose claims have the rules.
+claim never uses Block.cross except [World.advance]
+claim never uses Block.beat except [World.advance]
+claim never uses Block.set_out except [World.advance]
+
+// Any friendship that no crossing made has come from the save.
+claim never uses Block.restore except [play.start, play.catch_up]
 
 var listener = shortcuts.Listener()
 
