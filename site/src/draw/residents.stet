@@ -3,9 +3,10 @@ import browser
 import math
 import ../life/camera { Camera }
 import ../life/census { Body, people }
-import ../life/drape { Drape, strip_at }
+import ../life/drape { Drape }
 import ../life/keepsakes { outfit }
 import ../life/layout { Point }
+import ../life/picture { Face }
 import ../life/world { World }
 import ../rules/friendships { Friendships }
 import ./dolls { Doll, skin }
@@ -22,14 +23,9 @@ pub fn Troupe.dress(edit self, friendships: Friendships) {
   for id in census.ids { @dolls[id].dress(outfit(id, friendships)) }
 }
 
-// Draws those who are in the folds, or else those who aren't. The small ones are in front.
-pub fn Troupe.draw(self, pen: Pen, world: World, drape: Drape, camera: Camera, is_folded: Bool) {
-  var ids = List<Int>()
-  for id, figure in world.figures {
-    if figure.is_aboard or not camera.sees(drape.place(figure.feet), 80.0) { continue }
-    if drape.is_folded(strip_at(figure.feet.x)) == is_folded { ids.push(id) }
-  }
-
+// Draws each of these who's on the screen. The small ones are in front.
+pub fn Troupe.draw(self, pen: Pen, world: World, drape: Drape, camera: Camera, cast: [Int]) {
+  ids = cast.filter(id => camera.sees(drape.place(world.figures[id].feet), 80.0))
   outdoors = ids.filter(id => world.block.residents[id].room() is none)
   @draw_each(pen, world, drape, ids.filter(id => world.block.residents[id].room() is not none))
 
@@ -120,17 +116,6 @@ fn close_eyes(pen: Pen, id: Int) {
   line(pen, ink, 1.0, "M-3-47.5q2 2 4 0M2.5-47.5q2 2 4 0")
 }
 
-pub fn Troupe.draw_face(self, pen: Pen, id: Int, center: Point, size: F64) {
-  @dolls[id].draw_face(pen, center, size)
-}
-
-// Fills the elevator's window with faces, however many there are.
-pub fn Troupe.draw_riders(self, pen: Pen, world: World) {
-  riders = census.ids.filter(id => world.figures[id].is_aboard)
-  across = F64(riders.size).sqrt().ceil().to_int_clamped(1)
-  spacing = 38.0 / F64(across)
-  for i, id in riders {
-    center = Point(F64(i % across) + 0.5, F64(i / across) + 0.5) * spacing - Point(19.0, 19.0)
-    @dolls[id].draw_face(pen, center, min(34.0, 1.3 * spacing))
-  }
+pub fn Troupe.draw_faces(self, pen: Pen, faces: [Face]) {
+  for face in faces { @dolls[face.id].draw_face(pen, face.center, face.size) }
 }

@@ -5,6 +5,7 @@ import ../life/drape { Drape }
 import ../life/hand { Hand, tassel }
 import ../life/households { name_plate }
 import ../life/layout { Point, eyelet }
+import ../life/picture { Picture }
 import ../life/world { World }
 import ../rules/friendships { Friendships }
 import ../rules/grid { Room }
@@ -41,17 +42,18 @@ pub fn Scene.new(pen: Pen) -> Scene {
 pub fn Scene.draw(edit self, world: World, drape: Drape, camera: Camera, attention: Attention) {
   @show_friendships(world.block.friendships)
   @clear(camera.size)
+  picture = Picture(world.figures, world.needle.cloth, drape)
   origin = camera.to_screen(Point {})
   placed(@pen, origin.x, origin.y, camera.scale(), () => {
-    @draw_folds(world, drape, camera)
-    @draw_front(world, drape, camera)
+    @draw_folds(world, drape, camera, picture)
+    @draw_front(world, drape, camera, picture)
     if world.news.current is some(story) and drape.shows(story.room) {
       cable.frame(@pen, drape, story.room, dyes.gold)
     }
 
     if attention.chosen is some(room) { threads.draw(@pen, world, drape, room) }
     cable.draw_end(@pen, world.needle.cloth, drape, car.eye(world.needle, drape))
-    car.draw(@pen, world.needle, drape, () => @troupe.draw_riders(@pen, world))
+    car.draw(@pen, world.needle, drape, () => @troupe.draw_faces(@pen, picture.riders))
   })
 
   @draw_prompts(world, drape, camera, attention.hand)
@@ -85,28 +87,26 @@ fn Scene.clear(self, size: Point) {
   @pen.line_join = :round
 }
 
-fn Scene.draw_folds(self, world: World, drape: Drape, camera: Camera) {
+fn Scene.draw_folds(self, world: World, drape: Drape, camera: Camera, picture: Picture) {
   @pen.image_smoothing_enabled = not @is_thrifty
   fabric.draw_folds(@pen, @print, drape, 1.0 / camera.scale())
   @pen.image_smoothing_enabled = true
   cable.draw_stitches(@pen, world.needle.cloth, drape, is_folded: true)
-
-  // Once a fold is shut, those who are in it are drawn at the seam instead.
-  if not world.needle.cloth.is_tight() { @troupe.draw(@pen, world, drape, camera, is_folded: true) }
+  @troupe.draw(@pen, world, drape, camera, picture.in_folds)
 }
 
-fn Scene.draw_front(self, world: World, drape: Drape, camera: Camera) {
+fn Scene.draw_front(self, world: World, drape: Drape, camera: Camera, picture: Picture) {
   cloth = world.needle.cloth
   @pen.image_smoothing_quality = if @is_thrifty and not cloth.is_flat() { :low } else { :medium }
   fabric.draw_front(@pen, @print, drape, 1.0 / camera.scale())
   @pen.image_smoothing_quality = :medium
   seams.draw_doorways(@pen, cloth, drape)
-  @troupe.draw(@pen, world, drape, camera, is_folded: false)
+  @troupe.draw(@pen, world, drape, camera, picture.in_front)
   seams.draw_joined_tables(@pen, cloth, drape)
   cable.draw_pleats(@pen, cloth, drape)
   cable.draw_stitches(@pen, cloth, drape, is_folded: false)
   @emblems.draw(@pen, world, drape)
-  seams.draw_faces(@pen, @troupe, world.figures, cloth, drape)
+  seams.draw_faces(@pen, @troupe, picture)
 }
 
 // The tassel, and the labels that show a newcomer what to take hold of.

@@ -1,7 +1,6 @@
 // The rules say which room or landing a resident is in. A figure is just where they stand there,
 // and it walks to wherever the rules have put them.
 import ../rules/grid { Floor, Room, Side }
-import ../rules/pleats { Pleat }
 import ../rules/resident { Resident }
 import ./census { people }
 import ./layout { Point, corner, headroom, left_of, room_height, room_width, shaft_x, top_of }
@@ -81,17 +80,6 @@ fn Figure.walk_indoors(edit self, id: Int, resident: Resident, room: Room, secon
   goal = @heading_for.map(side => threshold(room, side)) else (corner(room) + Point(spot, headroom))
   @step(goal, strolling_speed, seconds)
   if not @is_walking { @facing = facing_inward(spot) }
-}
-
-// For each floor, those who are inside the pleat's fold.
-pub fn tucked_in(figures: [Figure], pleat: Pleat) -> List<List<Int>> {
-  var floors = List.filled(grid.floor_count, List<Int>())
-  for id, figure in figures {
-    cell = layout.nearest_cell(figure.feet)
-    if pleat.folds(cell.column) and not figure.is_aboard { floors[cell.floor].push(id) }
-  }
-
-  floors
 }
 
 // How far from the shaft each resident's place in the queue is. Each floor has a queue on each

@@ -3,6 +3,7 @@ import ../rules/grid { Room }
 import ../rules/helpers { room }
 import ./census { living_in }
 import ./drape { strip_at }
+import ./picture { Picture }
 
 fn run(edit world: World, seconds: F64) {
   for _ in 0..seconds.floor().to_int_clamped(0) { world.advance(1.0) }
@@ -86,14 +87,10 @@ test "everyone is shown just once: on the front of the cloth, at a seam or in th
   for _ in 0..40 {
     world.advance(0.3)
     hanging = world.drape(is_still: false)
-    var shown = census.ids.filter(
-      id => world.figures[id].is_aboard or not hanging.is_folded(strip_at(world.figures[id].feet.x))
-    )
-    for pleat in world.needle.cloth.pleats {
-      for ids in figures.tucked_in(world.figures, pleat) { shown.extend(ids) }
-    }
-
-    expect shown.sorted() == census.ids
+    shown = Picture(world.figures, world.needle.cloth, hanging)
+    expect shown.in_front.all(id => not hanging.is_folded(strip_at(world.figures[id].feet.x)))
+    faces = (shown.at_seams + shown.riders).map(face => face.id)
+    expect (shown.in_front + shown.in_folds + faces).sorted() == census.ids
   }
 }
 
