@@ -84,7 +84,7 @@ test "a shut seam shows a lit doorway, a joined table and faces, until the cable
   // These heights are on the fourth floor, whose walls and gallery are all dark blue.
   expect warm_pixels(tab, 698.0, 1.0) == 12
   expect warm_pixels(tab, 736.0, 6.0) == 12
-  expect warm_pixels(tab, 763.0, 5.0) >= 9
+  expect warm_pixels(tab, 766.0, 5.0) >= 9
 
   wait(41s)
   expect is_spread_out(tab) and tab.is_disabled("Unpick")

@@ -54,6 +54,7 @@ pub fn Scene.draw(edit self, world: World, drape: Drape, camera: Camera, attenti
     if attention.chosen is some(room) { threads.draw(@pen, world, drape, room) }
     cable.draw_end(@pen, world.needle.cloth, drape, car.eye(world.needle, drape))
     car.draw(@pen, world.needle, drape, () => @troupe.draw_faces(@pen, picture.riders))
+    seams.draw_faces(@pen, @troupe, picture)
   })
 
   @draw_prompts(world, drape, camera, attention.hand)
@@ -106,7 +107,6 @@ fn Scene.draw_front(self, world: World, drape: Drape, camera: Camera, picture: P
   cable.draw_pleats(@pen, cloth, drape)
   cable.draw_stitches(@pen, cloth, drape, is_folded: false)
   @emblems.draw(@pen, world, drape)
-  seams.draw_faces(@pen, @troupe, picture)
 }
 
 // The tassel, and the labels that show a newcomer what to take hold of.

@@ -1,29 +1,9 @@
 import json
-import ../rules/grid { Room }
 import ../rules/helpers { room }
 import ./census { living_in }
 import ./drape { strip_at }
 import ./picture { Picture }
-
-fn run(edit world: World, seconds: F64) {
-  for _ in 0..seconds.floor().to_int_clamped(0) { world.advance(1.0) }
-  world.advance(seconds - seconds.floor())
-}
-
-fn pulled(stops: [Room], effort: F64 = 1.0, seed: Int = 1) -> World {
-  var world = World(seed)
-  world.needle.steer(layout.middle(grid.Cell { column: grid.shaft_column, floor: stops[0].floor }))
-  for stop in stops {
-    world.advance(1.0)
-    world.needle.steer(layout.middle(stop))
-    world.needle.put_down()
-  }
-
-  run(edit world, 1.2)
-  world.needle.pull(effort)
-  run(edit world, 2.0)
-  world
-}
+import ./playing { pulled, run }
 
 test "left alone, the block keeps its elevator busy, but makes no friendships" {
   var world = World(1)
