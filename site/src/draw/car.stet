@@ -13,13 +13,13 @@ const steel = "#e9eef7"
 fn size(needle: Needle) -> F64 { 1.0 - 0.5 * needle.cloth.tightness() }
 
 pub fn eye(needle: Needle, drape: Drape) -> Point {
-  drape.place(needle.position)
+  needle.hanging_at(drape)
     - Point(needle.heading.cos(), needle.heading.sin()) * (60.0 * size(needle))
 }
 
 // `draw_riders` draws in the cabin's window, whose middle is at the origin.
 pub fn draw(pen: Pen, needle: Needle, drape: Drape, draw_riders: fn()) {
-  at = drape.place(needle.position)
+  at = needle.hanging_at(drape)
   placed(pen, at.x, at.y, size(needle), () => {
     pen.rotate(needle.heading - pi / 2.0)
     body = "M0-76Q12-76 11-56L9-40Q25-38 25-26V26Q25 36 10 38L0 96L-10 38Q-25 36-25 26V-26Q-25-38-9-40L-11-56Q-12-76 0-76Z"

@@ -111,7 +111,7 @@ fn Scene.draw_front(self, world: World, drape: Drape, camera: Camera, picture: P
 
 // The tassel, and the labels that show a newcomer what to take hold of.
 fn Scene.draw_prompts(self, world: World, drape: Drape, camera: Camera, hand: Hand?) {
-  needle = camera.to_screen(drape.place(world.needle.position))
+  needle = camera.to_screen(world.needle.hanging_at(drape))
   is_newcomer = world.block.friendships.count() == 0
   if hand is some(holding) and holding.grip == :tassel {
     cable.draw_tassel(@pen, needle, holding.at)

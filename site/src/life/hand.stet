@@ -17,7 +17,7 @@ pub data Hand { grip: Grip, pointer: Int, start: Point, at: Point, has_moved: Bo
 // Where the tassel hangs on the screen, when there's something to pull.
 pub fn tassel(needle: Needle, drape: Drape, camera: Camera) -> Point? {
   if needle.phase != :resting or not needle.can_pull() or needle.effort > 0.0 { return none }
-  camera.to_screen(drape.place(needle.position)) + Point(0.0, tassel_drop)
+  camera.to_screen(needle.hanging_at(drape)) + Point(0.0, tassel_drop)
 }
 
 // The elevator is a moving target, so a press anywhere in its shaft catches it.

@@ -1,7 +1,9 @@
 // The elevator as a needle: steering it, putting it down, pulling its cable and winding it back in.
 import math { pi, tau }
 import ../rules/cloth { Cloth }
+import ../rules/grid { Cell }
 import ../rules/pleats { full_tension }
+import ./drape { Drape }
 import ./layout { Point, easing, eyelet, nearest_cell, room_height, room_width }
 
 // After this many seconds without a hand on it, the cable slips and winds back, so that nobody is
@@ -164,4 +166,18 @@ fn Needle.wind_in(edit self, seconds: F64) {
 
 fn Needle.turn(edit self, direction: Point, share: F64) {
   @heading += share * ((direction.y.atan2(direction.x) - @heading + pi).floor_mod(tau) - pi)
+}
+
+// The cell where the needle lies once the cloth is tight. If it was over a part of the shaft that
+// folds away, that's the room beside the seam.
+pub fn berth(cloth: Cloth) -> Cell? {
+  cell = try cloth.stitches.last()?.cell
+  pleat = cloth.pleats.first_where(it => it.folds(cell.column)) else return cell
+  Cell { column: pleat.left.column, floor: cell.floor }
+}
+
+pub fn Needle.hanging_at(self, drape: Drape) -> Point {
+  at = drape.place(@position)
+  cell = berth(@cloth) else return at
+  at + (drape.place(eyelet(cell)) - at) * @cloth.tightness()
 }

@@ -27,7 +27,7 @@ fn covers(pocket: Pocket, point: Point) -> Bool {
 fn faults(world: World) -> List<Text> {
   drape = world.drape(is_still: false)
   picture = Picture(world.figures, world.needle.cloth, drape)
-  cabin = drape.place(world.needle.position)
+  cabin = world.needle.hanging_at(drape)
   var found = List<Text>()
   if not world.needle.cloth.is_tight() { found.push("the cloth is slack") }
   for id in picture.in_front {
@@ -80,6 +80,21 @@ test "with knots at 5A, 5R and 5T, nobody's head is covered" {
 
 test "the most crowded floor fits the narrowest pocket, between another seam and the cabin" {
   expect faults(pulled([room(0, 0), room(2, 4), room(18, 0)])) == []
+}
+
+test "nobody's head is covered by a needle that's pulled while it's over the shaft" {
+  var world = World(1)
+  for column in [each(0, 6, 8, 12), each(10, 15, 18)] {
+    world.needle.steer(layout.middle(room(column, 3)))
+    world.needle.put_down()
+  }
+
+  world.needle.steer(layout.middle(grid.Cell { column: grid.shaft_column, floor: each(0..9) }))
+  world.needle.pull(1.0)
+  for _ in 0..3 {
+    run(edit world, 4.0)
+    expect faults(world) == []
+  }
 }
 
 type Stops = List<Room> where 1 <= it.size <= 5

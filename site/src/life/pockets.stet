@@ -5,6 +5,7 @@ import ../rules/grid { Floor }
 import ../rules/pleats { Pleat }
 import ./drape { Drape }
 import ./layout { Point, headroom, left_of, room_width, top_of }
+import ./needle { berth }
 
 // Any deeper, and it would cover the face of someone who's jumping in the room below.
 const greatest_depth = 28.0
@@ -53,9 +54,7 @@ pub fn Pocket.new(
 // How far a pocket on this floor may reach into a column that's beside its seam. It stops short
 // of the needle's cabin, and leaves half for another seam's pocket.
 fn reach(cloth: Cloth, column: Int, floor: Int) -> F64 {
-  is_over_cabin = cloth.stitches.last() is some(stitch)
-    and stitch.cell.column == column
-    and stitch.cell.floor == floor - 1
+  is_over_cabin = berth(cloth) is some(cell) and cell.column == column and cell.floor == floor - 1
   seams = cloth.pleats.count(pleat => column == pleat.left.column or column == pleat.right.column)
   if is_over_cabin { room_width / 2.0 - 22.0 } else { room_width / F64(seams) - 3.0 }
 }
