@@ -1,5 +1,5 @@
 import test_tabs { BrowserTab, becomes_true, css, wait }
-import ./steps { is_blue, open_page, point_at_room, sew }
+import ./steps { canvas, is_blue, open_page, pixel, point_at_room, sew }
 
 with test_tabs
 
@@ -51,4 +51,29 @@ test "the card knows when its home is in a fold, and a drag chooses nothing" {
   expect tab.count(css(".home li")) == 5
   tab.click("Close the card")
   expect tab.count(css(".home")) == 0
+}
+
+test "a rider who's carried off in the needle looks out of its window" {
+  set_time_limit(3m)
+  tab = open_page()
+  choose(tab, 10, 4)
+  sew(tab, 9, 14)
+  tab.click("Pull")
+  expect soon_says(tab, " is visiting 5P.")
+  expect bare_window(tab) == 9
+  tab.click("Let go")
+  expect soon_says(tab, "queuing for the elevator home.")
+    and soon_says(tab, "riding the elevator home.")
+  sew(tab, 9, 14)
+  tab.click("Pull")
+  wait(4s)
+  expect soon_says(tab, "in the needle, holding on.") and bare_window(tab) <= 4
+}
+
+// Of nine pixels in the window of a needle that's pulled tight at 5P, how many are its own gold.
+fn bare_window(tab: BrowserTab) -> Int {
+  List
+    .filled_by(9, i => pixel(tab, 1615.0 + 5.0 * F64(i % 3), 582.0 + 5.0 * F64(i / 3)))
+    .map(((across, down)) => tab.color_at(canvas(), across, down))
+    .count(color => (color.r, color.g, color.b) == (247, 187, 60))
 }

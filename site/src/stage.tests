@@ -1,4 +1,9 @@
 import test_tabs { BrowserTab, wait }
+import ./life/census { living_in, people }
+import ./life/drape { Drape }
+import ./life/figures
+import ./life/picture { Picture }
+import ./rules/helpers { room, sewn_through }
 import ./steps { canvas, hint, is_spread_out, open_page, pixel, point_at_room, room_pixel, sew }
 
 with test_tabs
@@ -100,4 +105,69 @@ test "the camera closes in on the knots, and comes back out afterward" {
   tab.click("Let go")
   wait(4s)
   expect tab.is_disabled("Zoom out")
+}
+
+// Whether the canvas has the brown of someone's skin here, or else the cream of an animal's head.
+fn has_face(tab: BrowserTab, id: Int, at: Point) -> Bool {
+  (x, y) = pixel(tab, at.x, at.y)
+  color = tab.color_at(canvas(), x, y)
+  if people[id].body.is_animal() { return color.r > 170 and color.g > 160 and color.b > 150 }
+  color.b < color.g < color.r and 80 < color.r < 190
+}
+
+test "with knots at 5A, 5R and 5T, the canvas has the faces in the pockets, and the heads below" {
+  set_time_limit(3m)
+  tab = open_page()
+  tab.resize(2000, 1300, pixel_ratio: 2.0)
+
+  // The needle leaves before anyone can start an errand, so everyone in the folds is at home.
+  tab.reload()
+  for (key, times) in [
+    ("down", 2), ("left", 9), ("k", 1), ("right", 16), ("k", 1), ("right", 2), ("p", 1),
+  ] {
+    for _ in 0..times { tab.press(key) }
+  }
+
+  var cloth = sewn_through([room(0, 4), room(16, 4), room(18, 4)])
+  cloth.pull(1000)
+  (drape, at_home) = (Drape(cloth, 0.0, 0.0), figures.at_home())
+  wait(4s)
+
+  // The committee is slow to get up.
+  expect living_in(room(0, 4))
+    .all(id => has_face(tab, id, drape.place(at_home[id].feet) - Point(0.0, 41.0)))
+
+  wait(10s)
+  faces = Picture(at_home, cloth, drape).at_seams
+  expect faces.size == people.count(person => person.home.column is not 0 | 16 | 18)
+
+  // A pixel is slow to read, so this tries a quarter of them, on the cheek or else the nose.
+  for i in 0..faces.size by 4 {
+    face = faces[i]
+    spots = if people[face.id].body.is_animal() {
+      [Point(-2.0, 3.0), Point(0.0, 4.0)]
+    } else {
+      [Point(-2.5, 8.0), Point(1.7, 5.5)]
+    }
+
+    expect spots.any(spot => has_face(tab, face.id, face.center + spot * (face.size / 26.0)))
+  }
+}
+
+test "someone in a fold that's half shut is still drawn there" {
+  set_time_limit(2m)
+  tab = open_page()
+  tab.resize(2000, 1300, pixel_ratio: 2.0)
+  wait(1s)
+  sew(tab, 9, 16)
+  point_at_room(tab, 16, 4, below: 62.0)
+  tab.pointer_down()
+  point_at_room(tab, 16, 4, below: 62.0 + 55.0)
+  wait(2s)
+  var cloth = sewn_through([room(16, 4)])
+  cloth.pull(500)
+  (drape, at_home) = (Drape(cloth, 0.0, 0.0), figures.at_home())
+  expect not drape.shows(room(14, 4))
+  expect living_in(room(14, 4))
+    .all(id => has_face(tab, id, drape.place(at_home[id].feet) - Point(0.0, 41.0)))
 }
