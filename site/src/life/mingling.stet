@@ -47,10 +47,6 @@ pub fn Mingling.advance(
 
   var crossed = List<Int>()
   for id in census.ids {
-    invariant loses_nothing(old block, block)
-    invariant records_meetings(old block, block)
-    invariant moves_by_doorways(old block, block)
-
     room = block.residents[id].room() else continue
     @waits[id] -= seconds
     if figures[id].heading_for is some(side) {

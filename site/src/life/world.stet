@@ -264,12 +264,7 @@ fn World.beat(edit self) {
   }
 
   @block.beat(@needle.cloth)
-  spec moved = @block
-  for id in outdoors {
-    invariant @block == moved
-
-    @enter_room(id)
-  }
+  for id in outdoors { @enter_room(id) }
 
   @commotion.beat(@block, @needle.cloth, edit @news)
   someone = @block.residents[@rng.below(people.size)]

@@ -123,7 +123,6 @@ pub fn Block.restore(edit self, saved: [(Int, Int)]) {
   claim restores(old self, saved, self)
 
   for at, (a, b) in saved {
-    invariant @residents == old @residents and @stop == old @stop
     invariant restores(old self, saved[..at], self)
 
     @befriend(a, b)

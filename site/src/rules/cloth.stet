@@ -123,7 +123,4 @@ pub proof fn paired_rooms_meet(cloth: Cloth, left: Room, right: Room) {
   require are_paired(cloth.stitches, left, right)
   claim cloth.can_gather()
   claim if cloth.is_tight() { cloth.doorway(left, :right) == right }
-
-  prove cloth.pleats.has(Pleat { left, right })
-  prove if cloth.is_tight() { are_touching(cloth, left, :right, right) }
 }

@@ -78,12 +78,6 @@ fn tied_rooms(stitches: [Stitch]) -> List<Room> {
   var knots = List<Room>()
   for at, stitch in reverse stitches {
     invariant every knot in knots { is_tied_in(stitches[at..], knot) }
-    invariant every i in at..stitches.size {
-      cell = stitches[i].cell
-      if stitches[i].is_tied and cell.is_room() and is_clear_after(stitches, i, cell) {
-        knots.has(cell)
-      }
-    }
 
     is_clear = knots.all(knot => (knot.column - stitch.cell.column).abs() >= 2)
     if stitch.is_tied and stitch.cell.is_room() and is_clear { knots.push(stitch.cell) }

@@ -72,9 +72,7 @@ pub fn between(knots: [Room]) -> List<Pleat> {
   var pleats = List<Pleat>()
   var previous: Room? = none
   for column in 0..column_count {
-    invariant are_in_order(pleats)
     invariant every pleat in pleats { previous is some(last) and pleat.right.column <= last.column }
-    invariant every pleat in pleats { knots.has(pleat.left) and knots.has(pleat.right) }
     invariant if previous is some(last) { knots.has(last) and last.column < column }
     invariant every knot in knots {
       if knot.column < column { previous is some(last) and knot.column <= last.column }

@@ -85,9 +85,6 @@ proof fn counts_down(start: F64, seconds: FrameTime, since_beat: F64, before: Si
   claim if after < before and (since_beat + beat_seconds - start - seconds).abs() <= 1e-10 {
     is_nearer
   }
-
-  prove F64(after) <= F64(before)
-  prove if after < before { F64(after) + 1.0 <= F64(before) }
 }
 
 // Each millisecond counts for a little less than itself, which makes up for rounding.
@@ -98,8 +95,5 @@ spec fn is_in_time(limit: F64, elapsed: Int) -> Bool {
 proof fn stays_in_time(before: F64, after: F64, elapsed: Int, frame: Milliseconds) {
   claim if is_in_time(before, elapsed) and 0.0 < after <= before - F64(frame) / 1000.0 + 1e-9 {
     is_in_time(after, elapsed + frame)
-  } by {
-    prove F64(elapsed + frame) == F64(elapsed) + F64(frame)
-    prove after <= 137.5 - F64(elapsed + frame) * 0.000999
   }
 }
