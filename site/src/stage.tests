@@ -107,6 +107,12 @@ test "the camera closes in on the knots, and comes back out afterward" {
   expect tab.is_disabled("Zoom out")
 }
 
+// A window this large has enough pixels for a face, but its frames are slow to draw.
+fn look_closely(tab: BrowserTab) {
+  tab.resize(2000, 1300, pixel_ratio: 2.0)
+  wait(2s)
+}
+
 // Whether the canvas has the brown of someone's skin here, or else the cream of an animal's head.
 fn has_face(tab: BrowserTab, id: Int, at: Point) -> Bool {
   (x, y) = pixel(tab, at.x, at.y)
@@ -118,7 +124,6 @@ fn has_face(tab: BrowserTab, id: Int, at: Point) -> Bool {
 test "with knots at 5A, 5R and 5T, the canvas has the faces in the pockets, and the heads below" {
   set_time_limit(3m)
   tab = open_page()
-  tab.resize(2000, 1300, pixel_ratio: 2.0)
 
   // The needle leaves before anyone can start an errand, so everyone in the folds is at home.
   tab.reload()
@@ -131,13 +136,16 @@ test "with knots at 5A, 5R and 5T, the canvas has the faces in the pockets, and 
   var cloth = sewn_through([room(0, 4), room(16, 4), room(18, 4)])
   cloth.pull(1000)
   (drape, at_home) = (Drape(cloth, 0.0, 0.0), figures.at_home())
-  wait(4s)
+  wait(2s)
+  look_closely(tab)
 
   // The committee is slow to get up.
   expect living_in(room(0, 4))
     .all(id => has_face(tab, id, drape.place(at_home[id].feet) - Point(0.0, 41.0)))
 
-  wait(10s)
+  tab.resize(1000, 720)
+  wait(8s)
+  look_closely(tab)
   faces = Picture(at_home, cloth, drape).at_seams
   expect faces.size == people.count(person => person.home.column is not 0 | 16 | 18)
 
@@ -157,8 +165,7 @@ test "with knots at 5A, 5R and 5T, the canvas has the faces in the pockets, and 
 test "someone in a fold that's half shut is still drawn there" {
   set_time_limit(2m)
   tab = open_page()
-  tab.resize(2000, 1300, pixel_ratio: 2.0)
-  wait(1s)
+  look_closely(tab)
   sew(tab, 9, 16)
   point_at_room(tab, 16, 4, below: 62.0)
   tab.pointer_down()
