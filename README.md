@@ -18,18 +18,37 @@ Left alone, people run errands, and crazes spread from room to room: dancing set
 
 ## The rules
 
-| Rule | Proved | Only tested |
-|-|-|-|
-| People cross a pleat exactly when its two sides touch. | Someone who tries a wall gets through if and only if it touches another room across a pleat, with no gap and no step. They end up in that room, and nobody else moves. Doorways open both ways. | That the walls are drawn touching just then, and that residents do choose to try the doorways. |
-| Nobody vanishes in a fold. | No crossing, outing or passing of time removes a resident or changes their home. No doorway opens into a fold. | That everyone is accounted for in the picture: on the front of the cloth, in the elevator, or looking out of a pocket in the seam. |
-| Everyone can eventually get home. | While the elevator is in its shaft, every beat counts down a limit on each traveler's way home, and nobody who's away is sent on another outing. So from any state, 125 beats with no new outings bring everyone home. A beat is 1.1 seconds. | That the needle winds back to its shaft when it's let go after a full pull, or left alone for 40 seconds, and that the figures follow the journeys. |
-| Friendships outlast the stitches. | Whoever crosses befriends everyone from other homes in the room that they enter. Friendship is mutual, and no crossing, outing or passing of time ends one. Merging a save drops none. | Saving and loading, the clothes, the patches and the visits. |
+The page calls `World.advance` in each frame, and the four rules are claimed of that. The compiler checks that the page has no other way to a crossing, a beat or an outing.
 
-It's also proved that each stitch is next to the one before. That the stitches follow the needle, the choice of knots, the gestures, the crazes and the sample book are only tested. The sound has been run in a test, but not listened to.
+### People cross a pleat exactly when its two sides touch
+
+- **Proved:** Someone who tries a wall gets through if and only if it touches another room across a pleat, with no gap and no step, on the needle's cloth as it is just then. They end up in that room, and nobody else moves. Doorways open both ways. In any frame, whoever doesn't cross goes at most one place further by the galleries and the elevator, and enters or leaves a room only by its front door.
+- **Proved of the cable:** Each stitch is next to the one before, and each pleat's knots are on it. The stitches and pleats stay as they are from the first tug until the cloth is flat again. Two tied rooms with a column between them share a doorway when it's tight, if no room is tied in a column between them, and no later knot is in or next to the column of either.
+- **Only tested:** That the walls are drawn touching just then, that residents do choose to try the doorways, and where the seam gathers beyond your knots. That the stitches and knots follow the needle, which is put down in every pair of homes to see that just those far enough apart meet.
+
+### Nobody vanishes in a fold
+
+- **Proved:** Everyone in the census is always in the block, with the same home. No doorway opens into a fold. The `Picture` that a frame is drawn from lists each figure just once: on the front of the cloth, in an open fold, in the elevator or at a shut seam. A face may also set off for the seam before its fold shuts. Nobody is listed on cloth that's inside a shut fold.
+- **Only tested:** That there's a figure for each resident, and that the canvas shows the `Picture`, by reading some faces back from each of those four places. That on a tight cloth no pocket covers a head, and no face in a pocket has its eyes covered by another. That the cabin covers nobody's eyes there, and that no fold hides another before the faces pop out.
+- **Not promised:** People in one room or queue can stand in front of each other, and a label or a craze's emblems can pass over them. Until a seam has shut, its pockets and faces are still moving into place, and can too.
+
+### Everyone can eventually get home
+
+- **Proved:** From any state with the elevator in its shaft, each resident is at home in some frame within 138 seconds of play, whatever outings start meanwhile. The elevator stays there until a hand takes it out. With no new outings, they'd all be home together after 125 beats of 1.1 seconds. A needle that's left alone for 40 seconds starts to wind back.
+- **Only tested:** That the needle then gets all the way back, as it does when it's let go after a full pull, and that the figures follow the journeys.
+
+### Friendships outlast the stitches
+
+- **Proved:** Two residents from different homes become friends if and only if one of them crosses into a room where the other is, or the save lists them. Friendship is mutual, and no frame or load ends one. What's saved and counted is exactly those friendships, each once. Merging that into a save drops none and invents none, the save's JSON reads back the same, and a new world that loads it has every one. The compiler checks that `replace_world` is only reached from the sample book, or on a change to the save in another tab.
+- **Only tested:** That the page saves and loads when it should, with another tab open too, and asks before it cuts a fresh cloth. The clothes, the patches and the visits.
+
+### Where the proofs stop
+
+They're about calls that return, and don't rule out a panic. Indexes and ranges that the compiler can't prove are checked at run time, such as that a frame counts for at most a second. The gestures, the camera, the crazes and the sample book are only tested. The sound has been run in a test, but not listened to.
 
 ## The code
 
-In site/src, rules/ has the proved rules, in whole rooms and beats. life/ turns them into smooth motion and decides what people feel like doing, with no page in it. draw/ paints the canvas. play.stet has the page's state, and the files beside it have the views.
+In site/src, rules/ has the rules, in whole rooms and beats. life/ turns them into smooth motion, and decides what people feel like doing and where they're shown, with no page in it. Its world.stet has the claims about a whole frame. draw/ paints the canvas. play.stet has the page's state, and the files beside it have the views.
 
 The page uses Stet's look, icons, dialog, shortcuts, extra/gestures and extra/zoomable's buttons. It leaves `Zoomable` itself, which enlarges markup and takes every drag, where the canvas has to be redrawn sharp and share its drags with the needle. It leaves toasts, since the gossip never stops and would cover the cloth.
 
