@@ -34,8 +34,8 @@ The page calls `World.advance` in each frame, and the four rules are claimed of 
 
 ### Everyone can eventually get home
 
-- **Proved:** From any state with the elevator in its shaft, each resident is at home in some frame within 138 seconds of play, whatever outings start meanwhile. The elevator stays there until a hand takes it out. With no new outings, they'd all be home together after 125 beats of 1.1 seconds. A needle that's left alone for 40 seconds starts to wind back.
-- **Only tested:** That the needle then gets all the way back, as it does when it's let go after a full pull, and that the figures follow the journeys.
+- **Proved:** While the elevator is in its shaft, every frame takes its length off a limit on each traveler's way home, whatever outings start. So from any state, 138 seconds of frames, in whole milliseconds, have each resident at home at some time. The elevator stays there until a hand takes it out. With no new outings, they'd all be home together after 125 beats of 1.1 seconds. A needle that has counted 40 seconds unattended starts to wind back.
+- **Only tested:** That the needle is told of the time that passes, and then gets all the way back, as it does when it's let go after a full pull, and that the figures follow the journeys.
 
 ### Friendships outlast the stitches
 
