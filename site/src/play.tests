@@ -64,3 +64,12 @@ test "a save keeps what another tab has just saved, even before this one hears o
   wait(2s)
   expect tally(tab)[3] == pairs.size - 1
 }
+
+test "a save from a version with more encounters still has its friendships" {
+  set_time_limit(2m)
+  tab = open_page()
+  tab.store(:local, "memories", `{"friendships": [[0, 50]], "encounters": ["beard", "picnic"]}`)
+  tab.reload()
+  wait(2s)
+  expect tally(tab)[3] == 1 and tab.is_visible("Sample book 1/24")
+}
