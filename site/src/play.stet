@@ -26,7 +26,9 @@ pub var pace = Pace {}
 pub live drape = @world.drape(@is_still or @pace.is_strained())
 pub live is_pulling = @world.needle.effort > 0.0
 
-live saved = storage.slot("memories", Memories {}, on.outside_change: catch_up())
+live saved =
+  storage.slot("memories", Memories {}, from_text: memories.parse, on.outside_change: catch_up())
+
 live progress = @world.block.friendships.count() + @world.found.size
 
 task save {

@@ -5,6 +5,19 @@ import ./encounters { Encounter }
 pub data Memories { friendships: List<(Int, Int)> = [], encounters: List<Encounter> = [] }
 pub Memories is Json
 
+// A save as any version of the page may have written it.
+data AnySave is Json { friendships: List<(Int, Int)> = [], encounters: List<Text> = [] }
+
+// An encounter that this version lacks is passed over, so that it can't cost anyone their friends.
+pub fn parse(text: Str) -> Memories? {
+  if json.try_decode<Memories>(text) is some(memories) { return memories }
+  save = try json.try_decode<AnySave>(text)
+  Memories {
+    friendships: save.friendships,
+    encounters: save.encounters.filter_map(name => Encounter.from_name(name)),
+  }
+}
+
 // Two tabs may both be making friends, so a save adds to what's there.
 pub fn Memories.merge(edit self, other: Memories) {
   claim every pair in old @friendships { @friendships.has(pair) }
@@ -19,5 +32,5 @@ pub fn Memories.merge(edit self, other: Memories) {
 }
 
 pub proof fn a_save_reads_back(memories: Memories) {
-  claim json.try_decode<Memories>(json.encode(memories)) == memories
+  claim parse(json.encode(memories)) == memories
 }

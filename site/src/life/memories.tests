@@ -1,12 +1,10 @@
-import ./world { World }
-
-test "whatever encounters a save names, they and its friendships outlast a load and a save" (
-  names: List<Text>,
+test "whatever else a save names, its friendships and the encounters that this version has are read" (
+  friendships: List<(Int, Int)>,
+  encounters: List<Encounter>,
+  others: List<Text>,
 ) {
-  var saved = json.decode<Memories>(json.fill(`{"friendships": [[0, 50]], "encounters": ?}`, names))
-  var world = World(1)
-  world.remember(saved)
-  saved.merge(world.memories())
-  expect world.block.friendships.has(0, 50) and saved.friendships == [(0, 50)]
-  expect json.encode(saved.encounters) == json.encode(names)
+  unknown = others.filter(name => Encounter.from_name(name) is none)
+  names = unknown + encounters.map(it => "{it.name}") + unknown
+  text = json.fill(`{"friendships": ?, "encounters": ?}`, friendships, names)
+  expect parse(text) == Memories { friendships, encounters }
 }
