@@ -73,3 +73,19 @@ test "a save from a version with more encounters still has its friendships" {
   wait(2s)
   expect tally(tab)[3] == 1 and tab.is_visible("Sample book 1/24")
 }
+
+test "friendships that were made while the storage was full are saved once it has room" {
+  set_time_limit(2m)
+  tab = open_page()
+  tab.set_storage_full(true)
+  sew(tab, 9, 14)
+  tab.click("Pull")
+  wait(6s)
+  tab.click("Let go")
+  friendships = tally(tab)[3]
+  tab.set_storage_full(false)
+  wait(2s)
+  tab.reload()
+  wait(1s)
+  expect friendships > 0 and tally(tab)[3] == friendships
+}
