@@ -74,7 +74,9 @@ test "a save from a version with more encounters still has its friendships" {
   expect tally(tab)[3] == 1 and tab.is_visible("Sample book 1/24")
 }
 
-test "friendships that were made while the storage was full are saved once it has room" {
+type Departure = reload | close | switch_away
+
+test "however the page is left, it saves the friendships that were made while the storage was full" {
   set_time_limit(2m)
   tab = open_page()
   tab.set_storage_full(true)
@@ -84,8 +86,12 @@ test "friendships that were made while the storage was full are saved once it ha
   tab.click("Let go")
   friendships = tally(tab)[3]
   tab.set_storage_full(false)
-  wait(2s)
-  tab.reload()
-  wait(1s)
-  expect friendships > 0 and tally(tab)[3] == friendships
+  match each(Departure.all) {
+    :reload => tab.reload()
+    :close => tab.close()
+    // A phone may discard a hidden tab with no further warning.
+    :switch_away => tab.hide()
+  }
+
+  expect friendships > 0 and tally(open_page())[3] == friendships
 }
