@@ -31,12 +31,25 @@ live saved =
 
 live progress = @world.block.friendships.count() + @world.found.size
 
-task save {
-  restart on @progress
-
-  if @progress == 0 { return }
+fn save() {
   memories = @world.memories()
   @saved.change(it => it.merge(memories))
+}
+
+task save_progress {
+  restart on @progress
+
+  if @progress > 0 { save() }
+}
+
+// Each failure brings up a notice, so a save is only tried again as the page is left or hidden.
+task retry_save {
+  run while @saved.has_failed
+
+  loop {
+    await Window.wait_for(["visibilitychange", "pagehide"])
+    save()
+  }
 }
 
 // Takes in what another tab has saved. If that's nothing at all, it has cut a fresh cloth.
