@@ -1,5 +1,7 @@
 import json
-import test_tabs { wait }
+import test_tabs { open_tab, wait }
+import ./life/census { living_in }
+import ./rules/helpers { room }
 import ./steps { has_blue_patch, open_page, sew, tally }
 
 with test_tabs
@@ -45,6 +47,33 @@ test "a fresh cloth in another tab is a fresh cloth here" {
   expect tally(tab)[3] == 1
   tab.store(:local, "memories", `{"friendships": []}`)
   expect tally(tab)[3] == 0
+}
+
+// What a tab saves once it has cut a fresh cloth, and two residents have met on it.
+fn save_after_fresh_cloth() -> Text {
+  tab = open_tab("/", browser: "elsewhere")
+  for label in ["Sample book 0/24", "Cut a fresh cloth", "Forget everything"] { tab.click(label) }
+  text = tab.stored(:local, "memories") else panic("nothing was saved")
+  tab.close()
+  text.replace(`"friendships":[]`, `"friendships":[[9,70]]`)
+}
+
+test "a hidden tab brings nothing back from before a fresh cloth, even if it slept through that" {
+  set_time_limit(2m)
+  later = save_after_fresh_cloth()
+  tab = open_page()
+  (bather, member) = (living_in(room(10, 4))[0], living_in(room(14, 4))[0])
+  tab.store(:local, "memories", "\{\"friendships\": [[{bather}, {member}]]}")
+  wait(2s)
+  expect has_blue_patch(tab)
+
+  tab.hide()
+  tab.store(:local, "memories", later.replace("[9,70]", ""), is_heard: each(false, true))
+  tab.store(:local, "memories", later)
+  tab.show()
+  wait(2s)
+  expect tab.stored(:local, "memories") == later and tally(tab)[3] == 1
+  expect not has_blue_patch(tab)
 }
 
 test "a save keeps what another tab has just saved, even before this one hears of it" {
