@@ -2,7 +2,12 @@
 import json { Json }
 import ./encounters { Encounter }
 
-pub data Memories { friendships: List<(Int, Int)> = [], encounters: List<Encounter> = [] }
+pub data Memories {
+  friendships: List<(Int, Int)> = [],
+  encounters: List<Encounter> = [],
+  // How many times a fresh cloth had been cut before these were made.
+  cuts: Int = 0,
+}
 pub Memories is Json
 
 // A save as any version of the page may have written it.
@@ -21,8 +26,14 @@ pub fn parse(text: Str) -> Memories? {
 // Two tabs may both be making friends, so a save adds to what's there.
 pub fn Memories.merge(edit self, other: Memories) {
   claim every pair in old @friendships { @friendships.has(pair) }
-  claim every pair in other.friendships { @friendships.has(pair) }
+  claim if other.cuts >= old @cuts {
+    every pair in other.friendships { @friendships.has(pair) }
+  }
   claim every pair in @friendships { (old @friendships).has(pair) or other.friendships.has(pair) }
+
+  // What was forgotten for a fresh cloth stays forgotten, and every tab can tell that it was.
+  claim if other.cuts < old @cuts { self == old self }
+  claim @cuts == max(old @cuts, other.cuts)
 
   known = Set.of(@friendships)
   @friendships.extend(other.friendships.filter(pair => not known.has(pair)))
