@@ -20,7 +20,7 @@ claim never uses Block.beat except [World.advance]
 claim never uses Block.set_out except [World.advance]
 
 // Any friendship that no crossing made has come from the save.
-claim never uses Block.restore except [play.start, play.catch_up]
+claim never uses Block.restore except [play.catch_up]
 
 var listener = shortcuts.Listener()
 

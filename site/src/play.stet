@@ -9,7 +9,7 @@ import ./life/pace { Pace }
 import ./life/world { FrameTime, World }
 import ./rules/grid { Room }
 
-pub var world = new_world()
+pub var world = new_world(0)
 pub var camera = Camera(Point(1200.0, 600.0))
 
 // The pointer that has hold of the needle or the tassel.
@@ -52,26 +52,27 @@ task retry_save {
   }
 }
 
-// Takes in what another tab has saved. If that's nothing at all, it has cut a fresh cloth.
+// Takes in what an earlier visit or another tab has saved, which may be on a newer cloth.
 fn catch_up() {
   memories = @saved.found else return
-  if memories == Memories {} { replace_world() } else { @world.remember(memories) }
+  if memories.cuts > @world.cuts { replace_world(memories.cuts) }
+  @world.remember(memories)
 }
 
-fn new_world() -> World { World(Random.below(1_000_000)) }
+fn new_world(cuts: Int) -> World { World(Random.below(1_000_000), cuts: cuts) }
 
-fn replace_world() {
+fn replace_world(cuts: Int) {
   @hand = none
-  @world = new_world()
+  @world = new_world(cuts)
 }
 
 pub fn cut_fresh_cloth() {
-  replace_world()
-  @saved.set(Memories {})
+  replace_world(@world.cuts.saturating_add(1))
+  @saved.set(@world.memories())
 }
 
 pub fn start(size: Point, prefers_stillness: Bool) {
-  @world.remember(@saved.value)
+  catch_up()
   @camera = Camera(size)
   @is_still = prefers_stillness
 }

@@ -40,13 +40,41 @@ test "another tab's friendships are added to these, and nonsense is ignored" {
   expect tally(tab)[3] == 2
 }
 
-test "a fresh cloth in another tab is a fresh cloth here" {
+test "a fresh cloth in another tab is a fresh cloth here, and a save that's just empty isn't" {
   set_time_limit(2m)
   tab = open_page()
   tab.store(:local, "memories", `{"friendships": [[0, 50]]}`)
   expect tally(tab)[3] == 1
   tab.store(:local, "memories", `{"friendships": []}`)
+  expect tally(tab)[3] == 1
+  tab.store(:local, "memories", `{"friendships": [], "cuts": 1}`)
   expect tally(tab)[3] == 0
+}
+
+test "two tabs share what's made on a fresh cloth, even one that couldn't be saved at first" {
+  set_time_limit(3m)
+  (tab, other) = (open_page(), open_page())
+  tab.store(:local, "memories", `{"friendships": [[0, 50]]}`)
+  tab.set_storage_full(true)
+  for label in ["Sample book 0/24", "Cut a fresh cloth", "Forget everything"] { tab.click(label) }
+  tab.set_storage_full(false)
+  sew(tab, 9, 14)
+  tab.press("p")
+  wait(5s)
+  tab.press("p")
+  pairs = json.decode<Memories>(tab.stored(:local, "memories") else "").friendships
+  expect pairs.size > 0 and not pairs.has((0, 50))
+  expect tally(tab)[3] == pairs.size and tally(other)[3] == pairs.size
+}
+
+test "a tab that hasn't heard of a fresh cloth finds out when it saves" {
+  set_time_limit(2m)
+  tab = open_page()
+  sew(tab, 9, 14)
+  tab.click("Pull")
+  tab.store(:local, "memories", `{"friendships": [[0, 50]], "cuts": 1}`, is_heard: false)
+  wait(6s)
+  expect tally(tab)[3] == 1 and tab.is_disabled("Unpick")
 }
 
 // What a tab saves once it has cut a fresh cloth, and two residents have met on it.

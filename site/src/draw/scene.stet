@@ -31,8 +31,8 @@ pub type Scene {
   emblems: Emblems,
   // Whether to give up some smoothness for speed.
   pub is_thrifty: Bool = false,
-  // How many friendships the print and the clothes show.
-  friendships_shown: Int? = none,
+  // The friendships that the print and the clothes show.
+  friendships_shown: List<(Int, Int)>? = none,
 }
 
 pub fn Scene.new(pen: Pen) -> Scene {
@@ -65,8 +65,8 @@ pub fn Scene.draw(edit self, world: World, drape: Drape, camera: Camera, attenti
 }
 
 fn Scene.show_friendships(edit self, friendships: Friendships) {
-  if @friendships_shown == friendships.count() { return }
-  @friendships_shown = friendships.count()
+  if @friendships_shown == friendships.history { return }
+  @friendships_shown = friendships.history
   @print.update(friendships)
   @troupe.dress(friendships)
 }

@@ -11,7 +11,7 @@ pub data Memories {
 pub Memories is Json
 
 // A save as any version of the page may have written it.
-data AnySave is Json { friendships: List<(Int, Int)> = [], encounters: List<Text> = [] }
+data AnySave is Json { friendships: List<(Int, Int)> = [], encounters: List<Text> = [], cuts: Int = 0 }
 
 // An encounter that this version lacks is passed over, so that it can't cost anyone their friends.
 pub fn parse(text: Str) -> Memories? {
@@ -20,6 +20,7 @@ pub fn parse(text: Str) -> Memories? {
   Memories {
     friendships: save.friendships,
     encounters: save.encounters.filter_map(name => Encounter.from_name(name)),
+    cuts: save.cuts,
   }
 }
 
@@ -35,6 +36,8 @@ pub fn Memories.merge(edit self, other: Memories) {
   claim if other.cuts < old @cuts { self == old self }
   claim @cuts == max(old @cuts, other.cuts)
 
+  if other.cuts < @cuts { return }
+  @cuts = other.cuts
   known = Set.of(@friendships)
   @friendships.extend(other.friendships.filter(pair => not known.has(pair)))
   for encounter in other.encounters {

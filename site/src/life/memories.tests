@@ -2,9 +2,10 @@ test "whatever else a save names, its friendships and the encounters that this v
   friendships: List<(Int, Int)>,
   encounters: List<Encounter>,
   others: List<Text>,
+  cuts: Int,
 ) {
   unknown = others.filter(name => Encounter.from_name(name) is none)
   names = unknown + encounters.map(it => "{it.name}") + unknown
-  text = json.fill(`{"friendships": ?, "encounters": ?}`, friendships, names)
-  expect parse(text) == Memories { friendships, encounters }
+  text = json.fill(`{"friendships": ?, "encounters": ?, "cuts": ?}`, friendships, names, cuts)
+  expect parse(text) == Memories { friendships, encounters, cuts }
 }

@@ -42,6 +42,8 @@ pub type World {
   pub readonly commotion: Commotion = Commotion(),
   pub readonly news: News = News(),
   pub readonly found: Set<Encounter> = Set(),
+  // How many times a fresh cloth had been cut before this one was hung.
+  pub readonly cuts: Int,
   mingling: Mingling,
   rng: Rng,
   pub readonly time: F64 = 0.0,
@@ -55,13 +57,14 @@ pub type World {
   claim 0.0 <= @since_beat < beat_seconds
   claim every method { loses_nothing(old @block, @block) }
 
-pub fn World.new(seed: Int) -> World {
+pub fn World.new(seed: Int, cuts: Int = 0) -> World {
   claim result.block.friendships.count() == 0
 
   block = Block(people.map(person => person.home))
   World {
     needle: Needle(landing(block.stop)),
     block,
+    cuts,
     mingling: Mingling(random.stream(seed, 0)),
     rng: random.stream(seed, 1),
   }
@@ -77,6 +80,7 @@ pub fn World.memories(self) -> Memories {
   Memories {
     friendships: @block.friendships.history,
     encounters: Encounter.all.filter(it => @found.has(it)),
+    cuts: @cuts,
   }
 }
 
@@ -91,7 +95,9 @@ pub fn World.remember(edit self, memories: Memories) {
 // What the page does: it merges a world's memories into the save, and a new world remembers that.
 // Nothing calls this. It's here for its claim.
 pub fn are_friends_after_reload(world: World, saved: Memories, seed: Int, a: Int, b: Int) -> Bool {
-  // Every friendship comes back, and any other was in the save already.
+  // Unless another tab has cut a fresh cloth, every friendship comes back, and any other was in the
+  // save already.
+  require saved.cuts <= world.cuts
   claim if world.block.friendships.has(a, b) { result }
   claim if result {
     world.block.friendships.has(a, b) or lists(saved.friendships, a, b)
