@@ -77,3 +77,17 @@ fn bare_window(tab: BrowserTab) -> Int {
     .map(((across, down)) => tab.color_at(canvas(), across, down))
     .count(color => (color.r, color.g, color.b) == (247, 187, 60))
 }
+
+test "a tap on the home above the needle opens its card, and leaves the knot where it is" {
+  set_time_limit(2m)
+  tab = open_page()
+  sew(tab, 9, 14)
+  point_at_room(tab, 14, 5, below: 15.0)
+  tab.pointer_down()
+  wait(1s)
+  tab.pointer_up()
+  tab.click("Pull")
+  wait(3s)
+  expect steps.hint(tab).starts_with("9 doorways")
+  expect tab.texts(css(".home h2")) == ["6P · dance class"]
+}
