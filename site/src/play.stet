@@ -138,7 +138,9 @@ pub fn drag(pointer: Int, to: Point) {
 }
 
 pub fn release(is_canceled: Bool) {
-  if @hand.take() is some(held) { held.release(edit @world.needle, is_canceled) }
+  held = @hand.take() else return
+  held.release(edit @world.needle, is_canceled)
+  if held.is_tapping_home() and not is_canceled { choose(room_under(held.at)) }
 }
 
 pub fn nudge(across: F64, down: F64) { @world.needle.nudge(across, down) }

@@ -10,7 +10,7 @@ const tassel_drop = 62.0
 const reach = 30.0
 const tap_slack = 6.0
 
-pub type Grip = needle | tassel
+pub type Grip = shaft | needle | tassel
 
 pub data Hand { grip: Grip, pointer: Int, start: Point, at: Point, has_moved: Bool = false }
 
@@ -29,7 +29,7 @@ pub fn grip_at(pixel: Point, needle: Needle, drape: Drape, camera: Camera) -> Gr
   is_on_needle = (point - needle.position).length() < max(85.0, reach / camera.scale())
   is_on_shaft =
     needle.phase == :in_shaft and is_in_building(point) and not nearest_cell(point).is_room()
-  if is_on_needle or is_on_shaft { :needle } else { none }
+  if is_on_shaft { :shaft } else if is_on_needle { :needle } else { none }
 }
 
 pub fn Hand.move(edit self, to: Point) {
@@ -37,17 +37,22 @@ pub fn Hand.move(edit self, to: Point) {
   if (to - @start).length() > tap_slack { @has_moved = true }
 }
 
+// The needle can be picked up from the homes around it. Until that's a drag, it's a tap on a home.
+pub fn Hand.is_tapping_home(self) -> Bool { @grip == :needle and not @has_moved }
+
 pub fn Hand.work(self, edit needle: Needle, camera: Camera) {
+  if @is_tapping_home() { return }
   match @grip {
-    :needle => needle.steer(camera.from_screen(@at))
+    :shaft | :needle => needle.steer(camera.from_screen(@at))
     :tassel => needle.pull((@at - @start).length() / full_pull)
   }
 }
 
 // A tap on the tassel pulls it tight and leaves it so.
 pub fn Hand.release(self, edit needle: Needle, is_canceled: Bool) {
+  if @is_tapping_home() { return }
   match @grip {
-    :needle => needle.put_down()
+    :shaft | :needle => needle.put_down()
     :tassel => if @has_moved or is_canceled { needle.let_go() } else { needle.pull(1.0) }
   }
 }
@@ -56,5 +61,5 @@ pub fn Hand.release(self, edit needle: Needle, is_canceled: Bool) {
 pub fn Hand.scrolling(self, screen: Point) -> Point? {
   edge = 48.0
   inside = Point(max(edge, min(@at.x, screen.x - edge)), max(edge, min(@at.y, screen.y - edge)))
-  if @grip == :needle and inside != @at { (inside - @at) * 8.0 } else { none }
+  if @grip != :tassel and @has_moved and inside != @at { (inside - @at) * 8.0 } else { none }
 }
