@@ -15,3 +15,21 @@ test "holding P down pulls the cloth tight, and holding an arrow keeps steering"
   wait(3s)
   expect steps.hint(tab).starts_with("9 doorways")
 }
+
+test "no key but an arrow does anything by repeating, even one that was pressed in the book" {
+  set_time_limit(2m)
+  tab = open_page()
+  for _ in 0..5 { tab.press("right") }
+  wait(1s)
+  before = steps.hint(tab)
+  for command in commands {
+    if ["left", "right", "up", "down"].any(arrow => command.keys.ends_with(arrow)) { continue }
+    tab.click("Sample book 0/24")
+    tab.key_down(command.keys)
+    if tab.is_visible("Close") { tab.click("Close") }
+    tab.key_repeat(command.keys)
+    tab.key_up(command.keys)
+    wait(1s)
+    expect steps.hint(tab) == before
+  }
+}
