@@ -27,7 +27,7 @@ var listener = shortcuts.Listener()
 view Page() {
   <main
     class="dark"
-    on.keydown={if @listener.press(event, controls.commands) is some(id) { controls.run(id) }}
+    on.keydown={if @listener.press(event, controls.commands) is some(id) { controls.run(id, event.repeat) }}
   >
     <header>
       <h1>"The Elevator " <em>"is a"</em> " Needle"</h1>

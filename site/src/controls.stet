@@ -14,7 +14,9 @@ pub const commands: List<Command<Action>> = [
   Command { id: :unpick, label: "Unpick the cable", keys: "escape" },
 ]
 
-pub fn run(action: Action) {
+// `is_repeat` is true of a key that's being held down.
+pub fn run(action: Action, is_repeat: Bool) {
+  if is_repeat and action is :tie | :pull | :unpick { return }
   match action {
     :left => play.nudge(-1.0, 0.0)
     :right => play.nudge(1.0, 0.0)
