@@ -178,3 +178,15 @@ test "someone in a fold that's half shut is still drawn there" {
   expect living_in(room(14, 4))
     .all(id => has_face(tab, id, drape.place(at_home[id].feet) - Point(0.0, 41.0)))
 }
+
+test "a seam waits while someone reads the name plates, looking for the next home to knot" {
+  set_time_limit(3m)
+  tab = open_page()
+  sew(tab, 9, 14)
+  for column in 0..9 {
+    point_at_room(tab, column, 2)
+    wait(5s)
+  }
+
+  expect tab.is_enabled("Pull")
+}
