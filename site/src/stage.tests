@@ -1,4 +1,4 @@
-import test_tabs { BrowserTab, wait }
+import test_tabs { BrowserTab, css, wait }
 import ./life/census { living_in, people }
 import ./life/drape { Drape }
 import ./life/figures
@@ -189,4 +189,27 @@ test "a seam waits while someone reads the name plates, looking for the next hom
   }
 
   expect tab.is_enabled("Pull")
+}
+
+test "any key, pointer or scroll keeps a seam, even in the book, but an open book alone doesn't" {
+  set_time_limit(4m)
+  tab = open_page()
+  sew(tab, 9, 14)
+
+  // A small window's frames are quick to draw.
+  tab.resize(320, 400)
+  for step in 0..4 {
+    wait(22s)
+    match step {
+      0 => tab.tap("Sample book 0/24")
+      1 => tab.press("down")
+      2 => tab.hover(css(".book h2"))
+      else => tab.scroll_by(css(".book"), 0.0, 100.0)
+    }
+  }
+
+  wait(22s)
+  expect hint(tab).starts_with("Pull the tassel!")
+  wait(22s)
+  expect hint(tab).starts_with("Drag the elevator")
 }
