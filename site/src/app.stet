@@ -27,6 +27,8 @@ var listener = shortcuts.Listener()
 view Page() {
   <main
     class="dark"
+    on.pointermove={play.attend()}
+    on.wheel={play.attend()}
     on.keydown={if @listener.press(event, controls.commands) is some(id) { controls.run(id, event.repeat) }}
   >
     <header>

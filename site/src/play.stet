@@ -71,6 +71,16 @@ pub fn cut_fresh_cloth() {
   @saved.set(@world.memories())
 }
 
+// The cable doesn't slip while there's any sign that someone is there.
+pub fn attend() { @world.needle.attend() }
+
+task notice_input {
+  loop {
+    _ = await Window.wait_for_input(takes_escape: false)
+    attend()
+  }
+}
+
 pub fn start(size: Point, prefers_stillness: Bool) {
   catch_up()
   @camera = Camera(size)
@@ -102,10 +112,7 @@ fn look_at_knots() {
   @camera.close_up((left + right) / 2.0, right.x - left.x + 1.2 * room_width, @drape.breadth())
 }
 
-pub fn move_camera(motion: Motion) {
-  @camera.follow(motion)
-  @world.needle.attend()
-}
+pub fn move_camera(motion: Motion) { @camera.follow(motion) }
 
 pub fn zoom(scale: F64) {
   move_camera(Motion { x: @camera.size.x / 2.0, y: @camera.size.y / 2.0, scale })
@@ -116,10 +123,7 @@ pub fn room_under(pixel: Point) -> Room? {
   if is_in_building(point) { Room.of(nearest_cell(point)) } else { none }
 }
 
-pub fn choose(room: Room?) {
-  @chosen = room
-  @world.needle.attend()
-}
+pub fn choose(room: Room?) { @chosen = room }
 
 pub fn grip_under(pixel: Point) -> Grip? { grip_at(pixel, @world.needle, @drape, @camera) }
 

@@ -6,7 +6,7 @@ import ../rules/pleats { full_tension }
 import ./drape { Drape }
 import ./layout { Point, easing, eyelet, nearest_cell, room_height, room_width }
 
-// After this many seconds without a hand on it, the cable slips and winds back, so that nobody is
+// After this many seconds with no sign of anyone, the cable slips and winds back, so that nobody is
 // left without an elevator for good.
 pub const patience = 40.0
 
