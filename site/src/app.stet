@@ -29,7 +29,9 @@ view Page() {
     class="dark"
     on.pointermove={play.attend()}
     on.wheel={play.attend()}
-    on.keydown={if @listener.press(event, controls.commands) is some(id) { controls.run(id, event.repeat) }}
+    on.keydown={
+      if @listener.press(event, controls.commands) is some(id) { controls.run(id, event.repeat) }
+    }
   >
     <header>
       <h1>"The Elevator " <em>"is a"</em> " Needle"</h1>

@@ -72,3 +72,22 @@ test "an orange diner who knows someone on the committee wears a blue hem" {
   wait(2s)
   expect is_blue(tab, 1290.0, 741.0) and not is_blue(tab, 1290.0, 726.0)
 }
+
+test "on a phone with reduced motion, a cloth that's gathered from end to end is still in view" {
+  set_time_limit(2m)
+  tab = open_page()
+  tab.resize(360, 740)
+  tab.reload()
+  for (from, to) in [(180.0, 2.0), (50.0, 358.0)] {
+    wait(1s)
+    tab.finger_down(css("canvas"), from, 250.0)
+    tab.finger_move(css("canvas"), to, 250.0)
+    wait(4s)
+    tab.finger_up()
+  }
+
+  tab.tap("Pull")
+  wait(3s)
+  expect hint(tab).starts_with("9 doorways")
+  expect tab.color_at(css("canvas"), 180.0, 250.0).a == 255
+}
