@@ -3,7 +3,7 @@ import storage
 import extra/gestures { Motion }
 import ./life/camera { Camera }
 import ./life/hand { Grip, Hand, grip_at }
-import ./life/layout { Point, is_in_building, middle, nearest_cell, room_width }
+import ./life/layout { Point, is_in_building, nearest_cell }
 import ./life/memories { Memories }
 import ./life/pace { Pace }
 import ./life/world { FrameTime, World }
@@ -98,18 +98,10 @@ pub fn advance(seconds: FrameTime, size: Point) {
     hand.work(edit @world.needle, @camera)
   }
 
-  was_tight = @world.needle.cloth.is_tight()
   @world.advance(seconds)
-  if @world.needle.cloth.is_tight() and not was_tight and not @is_still { look_at_knots() }
+  @camera.watch(@world.needle.cloth, @is_still)
   if not @is_pulling { @camera.end_close_up() }
   @camera.advance(seconds)
-}
-
-fn look_at_knots() {
-  pleats = @world.needle.cloth.pleats
-  left = @drape.place(middle(pleats[0].left))
-  right = @drape.place(middle(pleats[pleats.size - 1].right))
-  @camera.close_up((left + right) / 2.0, right.x - left.x + 1.2 * room_width, @drape.breadth())
 }
 
 pub fn move_camera(motion: Motion) { @camera.follow(motion) }

@@ -1,6 +1,8 @@
 // Which part of the cloth is on the screen.
 import extra/gestures { Motion }
-import ./layout { Point, cloth_height, cloth_width, easing }
+import ../rules/cloth { Cloth }
+import ./drape { Drape }
+import ./layout { Point, cloth_height, cloth_width, easing, middle, room_width }
 
 const largest_scale = 3.0
 
@@ -20,6 +22,7 @@ pub type Camera {
   pub readonly shot: Shot = Shot {},
   goal: Shot? = none,
   before_close_up: Shot? = none,
+  was_tight: Bool = false,
 }
 
 pub fn Camera.new(size: Point) -> Camera {
@@ -72,6 +75,18 @@ fn Camera.limited(self, shot: Shot) -> Shot {
   down = if @before_close_up is none { max(0.0, reach.y) } else { cloth_height * 0.8 }
   offset = shot.center - whole
   Shot { center: whole + Point(offset.x.clamp(-across, across), offset.y.clamp(-down, down)), zoom }
+}
+
+// Looks at the knots as the cloth comes tight.
+pub fn Camera.watch(edit self, cloth: Cloth, is_still: Bool) {
+  drape = Drape(cloth, 0.0, 0.0)
+  has_just_shut = cloth.is_tight() and not @was_tight
+  @was_tight = cloth.is_tight()
+  if not has_just_shut or is_still { return }
+
+  left = drape.place(middle(cloth.pleats[0].left))
+  right = drape.place(middle(cloth.pleats[cloth.pleats.size - 1].right))
+  @close_up((left + right) / 2.0, right.x - left.x + 1.2 * room_width, drape.breadth())
 }
 
 // Glides in on a row of rooms that's `width` units long, in a cloth that's gathered to `breadth`.
