@@ -23,6 +23,10 @@ pub type Camera {
   goal: Shot? = none,
   before_close_up: Shot? = none,
   was_tight: Bool = false,
+  // How wide the cloth hangs, and how far slanted pleats have slid any of it up and down.
+  breadth: F64 = cloth_width,
+  rise: F64 = 0.0,
+  drop: F64 = 0.0,
 }
 
 pub fn Camera.new(size: Point) -> Camera {
@@ -65,37 +69,49 @@ pub fn Camera.follow(edit self, motion: Motion) {
   @goal = none
 }
 
-// The nearest shot that doesn't lose the cloth. Slanted pleats make it taller, so the camera can go
-// further up and down than sideways.
+// Cuts to a point, unless it's well in view already.
+pub fn Camera.show(edit self, point: Point) {
+  if @sees(point, -room_width) { return }
+  @shot = @limited(Shot { ..@shot, center: point })
+  @goal = none
+}
+
+// The nearest shot that doesn't lose the cloth.
 fn Camera.limited(self, shot: Shot) -> Shot {
   zoom = max(1.0, min(shot.zoom, largest_scale / @fitting_scale()))
   whole = Shot {}.center
-  reach = whole - @size * (fullness / (2.0 * zoom * @fitting_scale()))
-  across = max(0.0, reach.x)
-  down = if @before_close_up is none { max(0.0, reach.y) } else { cloth_height * 0.8 }
+  reach = (Point(@breadth, cloth_height) - @size * (fullness / (zoom * @fitting_scale()))) / 2.0
+  (across, up, down) = (max(0.0, reach.x), max(0.0, reach.y + @rise), max(0.0, reach.y + @drop))
   offset = shot.center - whole
-  Shot { center: whole + Point(offset.x.clamp(-across, across), offset.y.clamp(-down, down)), zoom }
+  Shot { center: whole + Point(offset.x.clamp(-across, across), offset.y.clamp(-up, down)), zoom }
 }
 
-// Looks at the knots as the cloth comes tight.
+// Keeps the cloth in view as it gathers, and looks at the knots as it comes tight.
 pub fn Camera.watch(edit self, cloth: Cloth, is_still: Bool) {
   drape = Drape(cloth, 0.0, 0.0)
+  (@breadth, @rise, @drop) = (drape.breadth(), 0.0, 0.0)
+  for rib in drape.ribs {
+    if rib.depth == 0.0 {
+      (@rise, @drop) = (max(@rise, -rib.top.y), max(@drop, rib.top.y))
+    }
+  }
+
+  @shot = @limited(@shot)
   has_just_shut = cloth.is_tight() and not @was_tight
   @was_tight = cloth.is_tight()
-  if not has_just_shut or is_still { return }
+  if not has_just_shut { return }
 
   left = drape.place(middle(cloth.pleats[0].left))
   right = drape.place(middle(cloth.pleats[cloth.pleats.size - 1].right))
-  @close_up((left + right) / 2.0, right.x - left.x + 1.2 * room_width, drape.breadth())
+  row = (left + right) / 2.0
+  if is_still { @show(row) } else { @close_up(row, right.x - left.x + 1.2 * room_width) }
 }
 
-// Glides in on a row of rooms that's `width` units long, in a cloth that's gathered to `breadth`.
-pub fn Camera.close_up(edit self, row: Point, width: F64, breadth: F64) {
+// Glides in on a row of rooms that's `width` units long.
+fn Camera.close_up(edit self, row: Point, width: F64) {
   @before_close_up = @before_close_up else @goal else @shot
   scale = min(@size.x / width, max(1.0, @size.y / 560.0))
-  leeway = max(0.0, breadth - fullness * @size.x / scale) / 2.0
-  center = Point(row.x.clamp(cloth_width / 2.0 - leeway, cloth_width / 2.0 + leeway), row.y)
-  @goal = @limited(Shot { center, zoom: scale / @fitting_scale() })
+  @goal = @limited(Shot { center: row, zoom: scale / @fitting_scale() })
 }
 
 pub fn Camera.end_close_up(edit self) {

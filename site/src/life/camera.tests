@@ -18,7 +18,7 @@ test "the cloth can't be dragged off the screen" {
 test "a close-up ends where the person had left the camera, even if another interrupts its return" {
   var camera = Camera(Point(1200.0, 600.0))
   for _ in 0..2 {
-    camera.close_up(Point(1500.0, 300.0), 400.0, 2000.0)
+    camera.close_up(Point(1500.0, 300.0), 400.0)
     camera.advance(9.0)
     expect camera.shot.zoom > 2.0
     camera.end_close_up()
