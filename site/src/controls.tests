@@ -1,4 +1,4 @@
-import test_tabs { wait }
+import test_tabs { BrowserTab, css, wait }
 import ./steps { open_page }
 
 with test_tabs
@@ -33,3 +33,24 @@ test "no key but an arrow does anything by repeating, even one that was pressed 
     expect steps.hint(tab) == before
   }
 }
+
+test "the keys can open a home's card" {
+  set_time_limit(2m)
+  tab = open_page()
+  for key in ["down", "down", "right", "shift+down"] { tab.press(key) }
+  expect tab.count(css(".home")) == 1
+}
+
+test "in a narrow window, the view follows a needle that's steered by the keys" {
+  set_time_limit(2m)
+  tab = open_page()
+  tab.resize(360, 740)
+  tab.reload()
+  wait(1s)
+  expect not shows_right_edge(tab)
+  for _ in 0..9 { tab.press("right") }
+  wait(2s)
+  expect shows_right_edge(tab)
+}
+
+fn shows_right_edge(tab: BrowserTab) -> Bool { tab.color_at(css("canvas"), 358.0, 250.0).a == 0 }
