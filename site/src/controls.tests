@@ -54,3 +54,35 @@ test "in a narrow window, the view follows a needle that's steered by the keys" 
 }
 
 fn shows_right_edge(tab: BrowserTab) -> Bool { tab.color_at(css("canvas"), 358.0, 250.0).a == 0 }
+
+test "the keys reach every home's card, and bring that home into view, without touching the seam" {
+  set_time_limit(3m)
+  tab = open_page()
+  tab.resize(360, 740)
+  tab.reload()
+  for key in ["left", "left", "left", "k"] { tab.press(key) }
+  wait(1s)
+
+  // This goes to 1A, and then to and fro along each floor.
+  for _ in 0..9 {
+    tab.press("shift+left")
+    tab.press("shift+down")
+  }
+
+  var plates = Set<Text>()
+  for floor in 0..9 {
+    along = if floor % 2 == 0 { "shift+right" } else { "shift+left" }
+    for door in 0..18 {
+      for plate in tab.texts(css(".home h2")) { plates.add(plate) }
+      tab.press(if door < 17 { along } else { "shift+up" })
+    }
+  }
+
+  wait(2s)
+  expect plates.size == 162 and tab.texts(css(".home h2")) == ["9T · tailor's shop"]
+  expect shows_right_edge(tab)
+
+  // Escape closes the card before it unpicks anything.
+  tab.press("escape")
+  expect tab.count(css(".home")) == 0 and steps.hint(tab).starts_with("Pull the tassel!")
+}
