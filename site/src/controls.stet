@@ -2,16 +2,31 @@
 import widgets/shortcuts { Command }
 import ./play
 
-pub type Action = left | right | up | down | tie | pull | unpick
+pub type Action =
+  | left
+  | right
+  | up
+  | down
+  | look_left
+  | look_right
+  | look_up
+  | look_down
+  | tie
+  | pull
+  | unpick
 
 pub const commands: List<Command<Action>> = [
   Command { id: :left, label: "Steer left", keys: "left" },
   Command { id: :right, label: "Steer right", keys: "right" },
   Command { id: :up, label: "Steer up", keys: "up" },
   Command { id: :down, label: "Steer down", keys: "down" },
+  Command { id: :look_left, label: "Look in on the home to the left", keys: "shift+left" },
+  Command { id: :look_right, label: "Look in on the home to the right", keys: "shift+right" },
+  Command { id: :look_up, label: "Look in on the home above", keys: "shift+up" },
+  Command { id: :look_down, label: "Look in on the home below", keys: "shift+down" },
   Command { id: :tie, label: "Tie a knot", keys: "k" },
   Command { id: :pull, label: "Pull, or let go", keys: "p" },
-  Command { id: :unpick, label: "Unpick the cable", keys: "escape" },
+  Command { id: :unpick, label: "Close the card, or else unpick", keys: "escape" },
 ]
 
 // `is_repeat` is true of a key that's being held down.
@@ -22,9 +37,13 @@ pub fn run(action: Action, is_repeat: Bool) {
     :right => play.nudge(1.0, 0.0)
     :up => play.nudge(0.0, -1.0)
     :down => play.nudge(0.0, 1.0)
+    :look_left => play.look(-1, 0)
+    :look_right => play.look(1, 0)
+    :look_up => play.look(0, 1)
+    :look_down => play.look(0, -1)
     :tie => play.tie()
     :pull => play.pull_or_let_go()
-    :unpick => play.unpick()
+    :unpick => if play.chosen is none { play.unpick() } else { play.choose(none) }
   }
 }
 

@@ -37,8 +37,12 @@ test "no key but an arrow does anything by repeating, even one that was pressed 
 test "the keys can open a home's card" {
   set_time_limit(2m)
   tab = open_page()
-  for key in ["down", "down", "right", "shift+down"] { tab.press(key) }
-  expect tab.count(css(".home")) == 1
+
+  // By now the elevator has come down to the fifth floor, so these take it to 3K.
+  for key in ["down", "down", "right"] { tab.press(key) }
+  wait(1s)
+  tab.press("shift+down")
+  expect tab.texts(css(".home h2")) == ["2K · playroom"]
 }
 
 test "in a narrow window, the view follows a needle that's steered by the keys" {

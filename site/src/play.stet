@@ -3,11 +3,11 @@ import storage
 import extra/gestures { Motion }
 import ./life/camera { Camera }
 import ./life/hand { Grip, Hand, grip_at }
-import ./life/layout { Point, is_in_building, nearest_cell }
+import ./life/layout { Point, is_in_building, middle, nearest_cell }
 import ./life/memories { Memories }
 import ./life/pace { Pace }
 import ./life/world { FrameTime, World }
-import ./rules/grid { Room }
+import ./rules/grid { Room, Step }
 
 pub var world = new_world(0)
 pub var camera = Camera(Point(1200.0, 600.0))
@@ -117,6 +117,13 @@ pub fn room_under(pixel: Point) -> Room? {
 
 pub fn choose(room: Room?) { @chosen = room }
 
+// Moves the card on to the next home, or opens it next to the needle.
+pub fn look(across: Step, up: Step) {
+  room = (@chosen else nearest_cell(@world.needle.position)).next_room(across, up)
+  choose(room)
+  @camera.show(@drape.place(middle(room)))
+}
+
 pub fn grip_under(pixel: Point) -> Grip? { grip_at(pixel, @world.needle, @drape, @camera) }
 
 // Returns false if there's nothing there to take hold of.
@@ -139,7 +146,11 @@ pub fn release(is_canceled: Bool) {
   if held.is_tapping_home() and not is_canceled { choose(room_under(held.at)) }
 }
 
-pub fn nudge(across: F64, down: F64) { @world.needle.nudge(across, down) }
+pub fn nudge(across: F64, down: F64) {
+  @world.needle.nudge(across, down)
+  if @world.needle.phase is :steered(goal) { @camera.show(goal) }
+}
+
 pub fn tie() { @world.needle.put_down() }
 
 pub fn pull_or_let_go() {

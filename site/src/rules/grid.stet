@@ -28,6 +28,18 @@ pub fn Cell.is_beside(self, other: Cell) -> Bool {
   max((@column - other.column).abs(), (@floor - other.floor).abs()) == 1
 }
 
+pub type Step = Int where -1 <= it <= 1
+
+// The next room to the right and up. It steps over the shaft, and stops at the building's edge.
+pub fn Cell.next_room(self, across: Step, up: Step) -> Room {
+  column = (@column + across).clamp(0, column_count - 1)
+  past_shaft = if across < 0 { shaft_column - 1 } else { shaft_column + 1 }
+  Cell {
+    column: if column == shaft_column { past_shaft } else { column },
+    floor: (@floor + up).clamp(0, floor_count - 1),
+  }
+}
+
 // Every room, from left to right and then from the ground up.
 pub const rooms: List<Room> = list_rooms()
 
