@@ -1,4 +1,5 @@
 import ../rules/helpers { room }
+import ./playing
 
 test "clothes show the latest homes met, and the wall shows them all" {
   var friendships = Friendships(people.size)
@@ -13,4 +14,16 @@ test "clothes show the latest homes met, and the wall shows them all" {
   expect patches(room(10, 4), friendships).map(it => it.title())
     == ["blue keys", "rust combs", "indigo fish", "orange suns"]
   expect patches(room(14, 4), friendships).map(it => it.title()) == ["green ripples"]
+}
+
+test "after one long pull, the stranded wear the motifs of everyone they met" {
+  var world = playing.pulled([room(0, 4), room(4, 4), room(8, 4), room(12, 4), room(16, 4)])
+  playing.run(edit world, 35.0)
+  friendships = world.block.friendships
+  lacking = census.ids.filter(
+    id => friendships.circles[id].any(
+      friend => not outfit(id, friendships).has(pattern_of(people[friend].home))
+    )
+  )
+  expect friendships.count() > 300 and lacking.size == 0
 }
