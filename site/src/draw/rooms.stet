@@ -1,6 +1,7 @@
 // Prints one cell of the building, with its top left corner at the origin.
 import browser
 import ../life/households { address, household_in }
+import ../life/keepsakes { patch_places }
 import ../life/layout { headroom, room_height, room_width }
 import ../life/patterns { Pattern, pattern_of }
 import ../rules/grid { Floor, Room }
@@ -15,24 +16,23 @@ pub fn draw_room(pen: Pen, room: Room, patches: [Pattern]) {
   pen.clip(Path2D("M0 0H{room_width}V{room_height}H0Z"), :nonzero)
   box(pen, dyes.wall, 0.0, 0.0, room_width, room_height)
   motifs.repeat(pen, pattern.motif, dyes.tone, room_width, headroom, 24.0)
-  for i, patch in patches { draw_patch(pen, patch, i) }
+  for i, place in patch_places(patches.size) {
+    placed(pen, place.center.x, place.center.y, place.scale, () => draw_patch(pen, patches[i], i))
+  }
+
   furniture.draw(pen, household_in(room))
   draw_walls(pen)
   box(pen, ink, 49.0, headroom + 2.0, 22.0, 11.0)
   write(pen, cream, 9.0, address(room), 60.0, headroom + 7.5)
 }
 
-// Patches cover the wall from the top down, and then go over each other.
 fn draw_patch(pen: Pen, pattern: Pattern, number: Int) {
   dyes = dyes_of(pattern.colorway)
-  across = [0, 4, 2, 1, 3][number % 5]
-  placed(pen, 16.0 + 22.0 * F64(across), 14.0 + 21.0 * F64(number / 5 % 4), 1.0, () => {
-    pen.rotate(0.09 * F64(number % 3 - 1))
-    stamp(pen, [(dyes.ground, "M-11-11h22v22h-22Z")])
-    line(pen, scarlet, 1.2, "M-5-13v4M5-13v4M-5 9v4M5 9v4M-13-5h4M-13 5h4M9-5h4M9 5h4")
-    pen.scale(0.8, 0.8)
-    fill(pen, dyes.figure, motifs.outline(pattern.motif))
-  })
+  pen.rotate(0.09 * F64(number % 3 - 1))
+  stamp(pen, [(dyes.ground, "M-11-11h22v22h-22Z")])
+  line(pen, scarlet, 1.2, "M-5-13v4M5-13v4M-5 9v4M5 9v4M-13-5h4M-13 5h4M9-5h4M9 5h4")
+  pen.scale(0.8, 0.8)
+  fill(pen, dyes.figure, motifs.outline(pattern.motif))
 }
 
 pub fn draw_landing(pen: Pen, floor: Floor) {

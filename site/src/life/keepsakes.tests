@@ -27,3 +27,15 @@ test "after one long pull, the stranded wear the motifs of everyone they met" {
   )
   expect friendships.count() > 300 and lacking.size == 0
 }
+
+test "however many homes a household has met, each patch is on the wall, and none hides another" {
+  for count in 0..grid.rooms.size {
+    places = patch_places(count)
+    expect places.size == count
+    for i, place in places {
+      half = 11.0 * place.scale
+      expect half < place.center.x < 120.0 - half and half < place.center.y < 89.0 - half
+      expect places[..i].all(other => (other.center - place.center).length() > 1.9 * half)
+    }
+  }
+}

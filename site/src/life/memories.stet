@@ -8,10 +8,15 @@ pub data Memories {
   // How many times a fresh cloth had been cut before these were made.
   cuts: Int = 0,
 }
+
 pub Memories is Json
 
 // A save as any version of the page may have written it.
-data AnySave is Json { friendships: List<(Int, Int)> = [], encounters: List<Text> = [], cuts: Int = 0 }
+data AnySave is Json {
+  friendships: List<(Int, Int)> = [],
+  encounters: List<Text> = [],
+  cuts: Int = 0,
+}
 
 // An encounter that this version lacks is passed over, so that it can't cost anyone their friends.
 pub fn parse(text: Str) -> Memories? {
@@ -30,6 +35,7 @@ pub fn Memories.merge(edit self, other: Memories) {
   claim if other.cuts >= old @cuts {
     every pair in other.friendships { @friendships.has(pair) }
   }
+
   claim every pair in @friendships { (old @friendships).has(pair) or other.friendships.has(pair) }
 
   // What was forgotten for a fresh cloth stays forgotten, and every tab can tell that it was.
