@@ -12,6 +12,9 @@ const density = 3.0
 const half_width = 26.0
 const height = 70.0
 
+// The bands of friends' patterns, below their own.
+const most_bands = 3
+
 const skins: List<Text> = ["#8a4b26", "#6b3a1e", "#a9642f", "#7a4122", "#97562b"]
 
 // A head tie, a cap, a round head of hair, two puffs, and a close crop.
@@ -51,18 +54,34 @@ pub fn Doll.new(id: Int) -> Doll {
   Doll { id, sheet }
 }
 
-// The clothes have a band for each pattern, from the top down.
+// Where one of `count` patterns goes: its band from the top, and how far across that it starts,
+// from 0 to 1. Once each band has a pattern, they're cut into patchwork.
+fn panel(index: Int, count: Int) -> (Int, F64) {
+  if index == 0 { return (0, 0.0) }
+  band = 1 + (index - 1) % most_bands
+  (band, F64((index - 1) / most_bands) / F64((count - band).ceil_div(most_bands)))
+}
+
+expect List.filled_by(6, i => panel(i, 6))
+  == [(0, 0.0), (1, 0.0), (2, 0.0), (3, 0.0), (1, 0.5), (2, 0.5)]
+
 pub fn Doll.dress(edit self, patterns: [Pattern]) {
   if @worn == patterns { return }
   @worn = patterns
   @sheet.clear_rect(-half_width, -height, 2.0 * half_width, height)
   (outline, top, bottom) = garment(people[@id].body, @id)
   stamp(@sheet, [(dyes_of(patterns[0].colorway).ground, outline)])
+  depth = (bottom - top) / F64(min(patterns.size, 1 + most_bands))
   for i, pattern in patterns {
     dyes = dyes_of(pattern.colorway)
+    (band, start) = panel(i, patterns.size)
     placed(@sheet, 0.0, 0.0, 1.0, () => {
       @sheet.clip(Path2D(outline), :nonzero)
-      @sheet.translate(-20.0, top + (bottom - top) * F64(i) / F64(patterns.size))
+      @sheet.translate(-20.0, top + depth * F64(band))
+      if start > 0.0 {
+        @sheet.clip(Path2D("M{10.0 + 20.0 * start} 0h30v{depth}h-30Z"), :nonzero)
+      }
+
       box(@sheet, dyes.ground, 0.0, 0.0, 40.0, 40.0)
       motifs.repeat(@sheet, pattern.motif, dyes.figure, 40.0, 32.0, 9.0)
     })

@@ -5,8 +5,6 @@ import ./census { living_in, people }
 import ./layout { Point }
 import ./patterns { Pattern, pattern_of }
 
-const most_bands = 3
-
 // Whether any of these residents lives there.
 spec fn lives_in(ids: [Int], home: Room) -> Bool {
   any id in ids { 0 <= id < people.size and people[id].home == home }
@@ -47,14 +45,13 @@ pub fn homes_met(ids: [Int], friendships: Friendships) -> List<Room> {
   homes
 }
 
-// A resident wears their own pattern, and below it those of the last few homes that they've met.
+// A resident wears their own pattern, and below it those of all the homes that they've met.
 pub fn outfit(id: Int, friendships: Friendships) -> List<Pattern> {
   claim every home: Room {
     if knows(id, home, friendships) { result.has(pattern_of(home)) }
   }
 
-  met = homes_met([id], friendships)
-  [pattern_of(people[id].home)] + met[max(0, met.size - most_bands)..].map(pattern_of)
+  [pattern_of(people[id].home)] + homes_met([id], friendships).map(pattern_of)
 }
 
 // A room has a patch for every home that anyone who lives there has met.
@@ -64,10 +61,16 @@ pub fn patches(room: Room, friendships: Friendships) -> List<Pattern> {
 
 pub data PatchPlace { center: Point, scale: F64 }
 
-// Patches cover the wall from the top down, and then go over each other.
+// Patches cover the wall from the top down. Once it's full, they all get smaller.
 pub fn patch_places(count: Size) -> List<PatchPlace> {
-  List.filled_by(count, i => PatchPlace {
-    center: Point(16.0 + 22.0 * F64([0, 4, 2, 1, 3][i % 5]), 14.0 + 21.0 * F64(i / 5 % 4)),
-    scale: 1.0,
+  var across = 5
+  while across * (4 * across / 5) < count { across += 1 }
+
+  scale = 5.0 / F64(across)
+  List.filled_by(count, i => {
+    // The first few are spread out.
+    column = if across == 5 { [0, 4, 2, 1, 3][i % 5] } else { i % across }
+    from_corner = Point(11.0 + 22.0 * F64(column), 11.0 + 21.0 * F64(i / across))
+    PatchPlace { center: Point(5.0, 3.0) + from_corner * scale, scale }
   })
 }

@@ -1,7 +1,7 @@
 import ../rules/helpers { room }
 import ./playing
 
-test "clothes show the latest homes met, and the wall shows them all" {
+test "clothes and walls show each home that was met, in order" {
   var friendships = Friendships(people.size)
   bather = living_in(room(10, 4))[0]
   expect outfit(bather, friendships).map(it => it.title()) == ["green ripples"]
@@ -10,7 +10,7 @@ test "clothes show the latest homes met, and the wall shows them all" {
   }
 
   expect outfit(bather, friendships).map(it => it.title())
-    == ["green ripples", "rust combs", "indigo fish", "orange suns"]
+    == ["green ripples", "blue keys", "rust combs", "indigo fish", "orange suns"]
   expect patches(room(10, 4), friendships).map(it => it.title())
     == ["blue keys", "rust combs", "indigo fish", "orange suns"]
   expect patches(room(14, 4), friendships).map(it => it.title()) == ["green ripples"]
