@@ -120,3 +120,28 @@ test "nobody is sent out again in the very beat that they get home" {
     }
   }
 }
+
+// Those who stand still in a room, in the same place as a guest of their own size.
+fn hidden_in_rooms(world: World) -> List<Int> {
+  standing = census.ids.filter(
+    id => not world.figures[id].is_walking and world.block.residents[id].room() is not none
+  )
+  guests = standing.filter(id => not world.block.residents[id].is_home())
+  standing.filter(
+    id => guests.any(
+      guest => guest != id
+        and people[guest].body == people[id].body
+        and (world.figures[guest].feet - world.figures[id].feet).length() < 4.0
+    )
+  )
+}
+
+test "a friend who sneaks back to visit doesn't stand in their host's place" {
+  var world = pulled([room(14, 4)])
+  run(edit world, 10.0)
+  world.needle.let_go()
+  for _ in 0..240 {
+    world.advance(1.0)
+    expect hidden_in_rooms(world) == []
+  }
+}
