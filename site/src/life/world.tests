@@ -4,6 +4,7 @@ import ./census { living_in }
 import ./drape { strip_at }
 import ./picture { Picture }
 import ./playing { pulled, run }
+import ../rules/grid
 
 test "left alone, the block keeps its elevator busy, but makes no friendships" {
   var world = World(1)
@@ -141,6 +142,18 @@ test "a friend who sneaks back to visit doesn't stand in their host's place" {
   run(edit world, 10.0)
   world.needle.let_go()
   for _ in 0..240 {
+    world.advance(1.0)
+    expect hidden_in_rooms(world) == []
+  }
+}
+
+type Stops = List<grid.Room> where 1 <= it.size <= 5
+
+test "whoever comes in, by whichever door, nobody in a room stays hidden" (stops: Stops, seed: u8) {
+  set_time_limit(3m)
+  var world = pulled(stops, seed: seed)
+  for second in 0..120 {
+    if second == 20 { world.needle.rewind() }
     world.advance(1.0)
     expect hidden_in_rooms(world) == []
   }
