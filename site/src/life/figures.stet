@@ -1,8 +1,10 @@
 // The rules say which room or landing a resident is in. A figure is just where they stand there,
 // and it walks to wherever the rules have put them.
+import ../rules/block { Block }
 import ../rules/grid { Floor, Room, Side }
 import ../rules/resident { Resident }
 import ./census { people }
+import ./households { household_in }
 import ./layout { Point, corner, headroom, left_of, room_height, room_width, shaft_x, top_of }
 
 // These are in units of cloth a second.
@@ -12,6 +14,12 @@ const boarding_speed = 800.0
 
 const queue_start = 42.0
 const queue_spacing = 17.0
+
+// A guest who's nearer than this to someone's own spot gives way to them.
+const elbow_room = 12.0
+
+const guest_spots: List<F64> = List.filled_by(50, i => 11.0 + 2.0 * F64(i))
+const spare_chair = 0.72 * room_width
 
 pub data Figure {
   feet: Point,
@@ -66,9 +74,39 @@ pub fn walk(edit figures: [Figure], residents: [Resident], car: Point, seconds: 
 fn gallery_y(floor: Floor) -> F64 { top_of(floor) + room_height - 1.0 }
 
 // How far across their present room they stand.
-pub fn Figure.spot(self, id: Int, resident: Resident) -> F64 {
+fn Figure.spot(self, id: Int, resident: Resident) -> F64 {
   if resident.is_home() { home_spot(id) } else { @guest_spot }
 }
+
+// Finds a spot for a guest who has just come into this room. If it's their own, its guests give way.
+pub fn make_room(edit figures: [Figure], block: Block, id: Int, room: Room) {
+  if not block.residents[id].is_home() { return find_spot(edit figures, block, id, room) }
+  for other in block.occupants(room) {
+    is_in_the_way = (figures[other].guest_spot - home_spot(id)).abs() < elbow_room
+    if is_in_the_way and not block.residents[other].is_home() { find_spot(edit figures, block, other, room) }
+  }
+}
+
+fn find_spot(edit figures: [Figure], block: Block, id: Int, room: Room) {
+  others = block.occupants(room).filter(other => other != id)
+  taken = spots_of(others, figures, block)
+  if household_in(room) == :diner and taken.size == 1 and taken[0] < room_width / 2.0 {
+    figures[id].guest_spot = spare_chair
+    return
+  }
+
+  // In a crowd, it matters most to keep clear of those who are the same size.
+  alike = spots_of(others.filter(other => people[other].body == people[id].body), figures, block)
+  figures[id].guest_spot = guest_spots
+    .max_by(spot => (min(clearance(spot, alike), elbow_room / 2.0), clearance(spot, taken)))
+    else panic("there are no spots")
+}
+
+fn spots_of(ids: [Int], figures: [Figure], block: Block) -> List<F64> {
+  ids.map(id => figures[id].spot(id, block.residents[id]))
+}
+
+fn clearance(spot: F64, taken: [F64]) -> F64 { taken.map(x => (x - spot).abs()).min() else room_width }
 
 // A point on the floor that's just inside one of a room's walls.
 pub fn threshold(room: Room, side: Side) -> Point {

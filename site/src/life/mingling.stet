@@ -6,8 +6,6 @@ import ../rules/grid { Room, Side }
 import ./census { people }
 import ./crossings { moves_by_doorways, records_meetings }
 import ./figures { Figure, threshold }
-import ./households { household_in }
-import ./layout { room_width }
 
 // These are the chances of going through a doorway, each time that someone thinks of it.
 const leaving_guests = 0.2
@@ -102,17 +100,9 @@ fn Mingling.step_through(
   to: Room,
   block: Block,
 ) {
-  taken = block.occupants(to)
-    .filter(other => other != id)
-    .map(other => figures[other].spot(other, block.residents[other]))
-  spots = List.filled_by(12, i => 11.0 + F64(i) * (room_width - 22.0) / 11.0)
-  roomiest = spots.max_by(spot => taken.map(x => (x - spot).abs()).min() else 0.0) else 0.0
-  has_free_chair = household_in(to) == :diner and taken.size == 1 and taken[0] < room_width / 2.0
-
   edit figure = figures[id]
   figure.feet = threshold(to, side.opposite())
   figure.heading_for = none
-  figure.guest_spot = if has_free_chair { 0.72 * room_width } else { roomiest }
 
   // Everyone stays a while to get acquainted.
   for occupant in block.occupants(to) { @waits[occupant] = 6.0 + 6.0 * @rng.float() }

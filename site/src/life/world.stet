@@ -280,7 +280,9 @@ fn World.beat(edit self) {
 
 // This does nothing for someone who's still outdoors.
 fn World.enter_room(edit self, id: Int) {
-  if @block.residents[id].room() is some(room) { @commotion.arrive(id, room, edit @news) }
+  room = @block.residents[id].room() else return
+  figures.make_room(edit @figures, @block, id, room)
+  @commotion.arrive(id, room, edit @news)
 }
 
 fn World.note_encounter(edit self, id: Int) {
