@@ -158,3 +158,29 @@ test "whoever comes in, by whichever door, nobody in a room stays hidden" (stops
     expect hidden_in_rooms(world) == []
   }
 }
+
+// Those who are out of the shaft, with their feet on neither a floor nor a gallery.
+fn in_midair(world: World) -> List<Int> {
+  census.ids.filter(id => {
+    feet = world.figures[id].feet
+    height = (layout.street_y - feet.y).floor_mod(room_height)
+    not world.figures[id].is_aboard and layout.nearest_cell(feet).is_room() and height > 14.5
+  })
+}
+
+test "those who are boarding as the needle is snatched don't fly after it through the homes" {
+  var world = pulled([room(0, 4), room(4, 4), room(8, 4), room(12, 4), room(16, 4)])
+  run(edit world, 10.0)
+  world.needle.let_go()
+  run(edit world, 14.0)
+  riders = world.block.residents.count(resident => resident.place == :riding)
+  while world.block.residents.count(resident => resident.place == :riding) <= riders {
+    world.advance(0.02)
+  }
+
+  world.needle.steer(layout.middle(room(0, 0)))
+  for _ in 0..100 {
+    world.advance(0.02)
+    expect in_midair(world) == []
+  }
+}
