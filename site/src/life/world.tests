@@ -184,3 +184,23 @@ test "those who are boarding as the needle is snatched don't fly after it throug
     expect in_midair(world) == []
   }
 }
+
+data Snatch { after_tenths: u8, to: grid.Room }
+type Snatches = List<Snatch> where it.size <= 3
+
+test "whenever the needle leaves or comes back, everyone keeps to the floors and the shaft" (
+  stops: Stops,
+  snatches: Snatches,
+) {
+  set_time_limit(3m)
+  var world = pulled(stops)
+  run(edit world, 8.0)
+  for snatch in snatches {
+    world.needle.rewind()
+    for tenth in 0..Int(snatch.after_tenths) + 20 {
+      if tenth == snatch.after_tenths { world.needle.steer(layout.middle(snatch.to)) }
+      world.advance(0.1)
+      expect in_midair(world) == []
+    }
+  }
+}
