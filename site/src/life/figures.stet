@@ -54,7 +54,7 @@ pub fn walk(edit figures: [Figure], residents: [Resident], car: Point, seconds: 
   queue_places = line_up(figures, residents)
   for id, resident in residents {
     edit figure = figures[id]
-    if resident.place != :riding { figure.is_aboard = false }
+    if figure.is_aboard and resident.place != :riding { figure.alight(resident.goal.floor) }
     match resident.place {
       :inside(room) => figure.walk_indoors(id, resident, room, seconds)
       :leaving(room) => {
@@ -78,12 +78,15 @@ fn Figure.spot(self, id: Int, resident: Resident) -> F64 {
   if resident.is_home() { home_spot(id) } else { @guest_spot }
 }
 
-// Finds a spot for a guest who has just come into this room. If it's their own, its guests give way.
+// Finds a spot for a guest who has just come into this room. If it's their own, its guests give
+// way.
 pub fn make_room(edit figures: [Figure], block: Block, id: Int, room: Room) {
   if not block.residents[id].is_home() { return find_spot(edit figures, block, id, room) }
   for other in block.occupants(room) {
     is_in_the_way = (figures[other].guest_spot - home_spot(id)).abs() < elbow_room
-    if is_in_the_way and not block.residents[other].is_home() { find_spot(edit figures, block, other, room) }
+    if is_in_the_way and not block.residents[other].is_home() {
+      find_spot(edit figures, block, other, room)
+    }
   }
 }
 
@@ -97,16 +100,18 @@ fn find_spot(edit figures: [Figure], block: Block, id: Int, room: Room) {
 
   // In a crowd, it matters most to keep clear of those who are the same size.
   alike = spots_of(others.filter(other => people[other].body == people[id].body), figures, block)
-  figures[id].guest_spot = guest_spots
-    .max_by(spot => (min(clearance(spot, alike), elbow_room / 2.0), clearance(spot, taken)))
-    else panic("there are no spots")
+  figures[id].guest_spot = guest_spots.max_by(
+    spot => (min(clearance(spot, alike), elbow_room / 2.0), clearance(spot, taken))
+  ) else panic("there are no spots")
 }
 
 fn spots_of(ids: [Int], figures: [Figure], block: Block) -> List<F64> {
   ids.map(id => figures[id].spot(id, block.residents[id]))
 }
 
-fn clearance(spot: F64, taken: [F64]) -> F64 { taken.map(x => (x - spot).abs()).min() else room_width }
+fn clearance(spot: F64, taken: [F64]) -> F64 {
+  taken.map(x => (x - spot).abs()).min() else room_width
+}
 
 // A point on the floor that's just inside one of a room's walls.
 pub fn threshold(room: Room, side: Side) -> Point {
@@ -153,10 +158,19 @@ fn Figure.approach_shaft(edit self, floor: Floor, distance: F64, seconds: F64) {
   }
 }
 
+// They get on and off at a landing, even if the needle has just left it or isn't quite back.
 fn Figure.ride(edit self, car: Point, seconds: F64) {
-  cabin_floor = car + Point(0.0, 40.0)
-  if @is_aboard { @feet = cabin_floor } else { @step(cabin_floor, boarding_speed, seconds) }
-  @is_aboard = @feet == cabin_floor
+  if not @is_aboard {
+    @step(Point(shaft_x, @feet.y), boarding_speed, seconds)
+    @is_aboard = @feet.x == shaft_x
+  }
+
+  if @is_aboard { @feet = car + Point(0.0, 40.0) }
+}
+
+fn Figure.alight(edit self, floor: Floor) {
+  @is_aboard = false
+  @feet = Point(shaft_x, gallery_y(floor))
 }
 
 // Someone who has fallen behind hurries.
