@@ -38,6 +38,12 @@ pub fn Memories.merge(edit self, other: Memories) {
 
   claim every pair in @friendships { (old @friendships).has(pair) or other.friendships.has(pair) }
 
+  // Nor does it take anything out of the sample book.
+  claim every found in old @encounters { @encounters.has(found) }
+  claim if other.cuts >= old @cuts {
+    every found in other.encounters { @encounters.has(found) }
+  }
+
   // What was forgotten for a fresh cloth stays forgotten, and every tab can tell that it was.
   claim if other.cuts < old @cuts { self == old self }
   claim @cuts == max(old @cuts, other.cuts)

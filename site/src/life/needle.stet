@@ -36,6 +36,12 @@ pub type Needle {
 }
   // An elevator that's back in its shaft has left no stitch behind, so it runs.
   claim if @phase == :in_shaft { not @cloth.is_sewn() }
+  // Once it has started to wind back, nothing stops that or sews any more until it's in its shaft.
+  claim every method {
+    if old @phase == :rewinding {
+      @phase is :rewinding | :in_shaft and @cloth.stitches.size <= old @cloth.stitches.size
+    }
+  }
 
 pub fn Needle.new(position: Point) -> Needle { Needle { position } }
 
@@ -120,7 +126,7 @@ pub fn Needle.advance(edit self, seconds: F64, car: Point) {
 }
 
 fn Needle.sew_toward(edit self, goal: Point, reach: F64) {
-  proved require @phase != :in_shaft
+  proved require @phase is :steered(_) | :settling(_)
 
   var left = reach
   while left > 0.0 and @position != goal {
@@ -133,6 +139,8 @@ fn Needle.sew_toward(edit self, goal: Point, reach: F64) {
 }
 
 fn Needle.settle(edit self) {
+  proved require @phase is :settling(_)
+
   if not @cloth.can_gather() { @effort = 0.0 }
   if @effort == 0.0 and not nearest_cell(@position).is_room() { return @rewind() }
   @cloth.tie()

@@ -52,7 +52,7 @@ pub type World {
   flutter: F64 = 0.0,
 }
   // Everyone in the census is always in the block, and has the same home in every world.
-  claim @block.residents.size == people.size
+  claim @block.residents.size == people.size and @figures.size == people.size
   claim every id in 0..people.size { @block.residents[id].home == people[id].home }
   claim 0.0 <= @since_beat < beat_seconds
   claim every method { loses_nothing(old @block, @block) }

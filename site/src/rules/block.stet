@@ -169,6 +169,16 @@ pub fn Block.beat(edit self, cloth: Cloth) {
   // However the cloth lies, a beat takes nobody through a wall.
   claim every id, was in old @residents { is_one_move(was, @residents[id]) }
 
+  // Nobody gets on or off the elevator at any floor but the one that it has come to.
+  claim every id, was in old @residents {
+    now = @residents[id]
+    match (was.place, now.place) {
+      (:queuing(floor), :riding) => floor == elevator.floor_at(@stop)
+      (:riding, :arriving(_)) => now.goal.floor == elevator.floor_at(@stop)
+      else => true
+    }
+  }
+
   // While the needle is out, nobody leaves a room, a queue or the elevator.
   claim if cloth.is_sewn() {
     every id, was in old @residents {
