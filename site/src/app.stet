@@ -9,8 +9,9 @@ import ./rules/block { Block }
 import ./sound { SoundButton }
 import ./stage { Stage }
 
-// The world is only replaced for a fresh cloth, which is cut from the sample book or in another
-// tab.
+// The world is only replaced for a fresh cloth, which is cut in another tab, or from the sample
+// book once the person has said yes.
+claim before play.cut_fresh_cloth() { dialog.confirm returned true }
 claim never uses play.cut_fresh_cloth except [SampleBook]
 claim never uses play.replace_world except [play.cut_fresh_cloth, play.catch_up]
 
@@ -30,7 +31,7 @@ view Page() {
     on.pointermove={play.attend()}
     on.wheel={play.attend()}
     on.keydown={
-      if @listener.press(event, controls.commands) is some(id) { controls.run(id, event.repeat) }
+      if @listener.press(event, controls.commands()) is some(id) { controls.run(id, event.repeat) }
     }
   >
     <header>

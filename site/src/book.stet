@@ -43,7 +43,7 @@ pub view SampleBook() {
         for encounter in Encounter.all { <Sample encounter={encounter}/> }
       </ul>
       <h3>"Sewing by keyboard"</h3>
-      <shortcuts.Sheet commands={controls.commands}/>
+      <shortcuts.Sheet commands={controls.commands()}/>
       <button on.click={start_over()}>"Cut a fresh cloth"</button>
     </dialog.Dialog>
   }

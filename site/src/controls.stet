@@ -15,19 +15,22 @@ pub type Action =
   | pull
   | unpick
 
-pub const commands: List<Command<Action>> = [
-  Command { id: :left, label: "Steer left", keys: "left" },
-  Command { id: :right, label: "Steer right", keys: "right" },
-  Command { id: :up, label: "Steer up", keys: "up" },
-  Command { id: :down, label: "Steer down", keys: "down" },
-  Command { id: :look_left, label: "Look in on the home to the left", keys: "shift+left" },
-  Command { id: :look_right, label: "Look in on the home to the right", keys: "shift+right" },
-  Command { id: :look_up, label: "Look in on the home above", keys: "shift+up" },
-  Command { id: :look_down, label: "Look in on the home below", keys: "shift+down" },
-  Command { id: :tie, label: "Tie a knot", keys: "k" },
-  Command { id: :pull, label: "Pull, or let go", keys: "p" },
-  Command { id: :unpick, label: "Close the card, or else unpick", keys: "escape" },
-]
+// As a constant, this would stop the proof of app.stet's claim about asking first.
+pub fn commands() -> List<Command<Action>> {
+  [
+    Command { id: :left, label: "Steer left", keys: "left" },
+    Command { id: :right, label: "Steer right", keys: "right" },
+    Command { id: :up, label: "Steer up", keys: "up" },
+    Command { id: :down, label: "Steer down", keys: "down" },
+    Command { id: :look_left, label: "Look in on the home to the left", keys: "shift+left" },
+    Command { id: :look_right, label: "Look in on the home to the right", keys: "shift+right" },
+    Command { id: :look_up, label: "Look in on the home above", keys: "shift+up" },
+    Command { id: :look_down, label: "Look in on the home below", keys: "shift+down" },
+    Command { id: :tie, label: "Tie a knot", keys: "k" },
+    Command { id: :pull, label: "Pull, or let go", keys: "p" },
+    Command { id: :unpick, label: "Close the card, or else unpick", keys: "escape" },
+  ]
+}
 
 // `is_repeat` is true of a key that's being held down.
 pub fn run(action: Action, is_repeat: Bool) {

@@ -22,7 +22,7 @@ test "no key but an arrow does anything by repeating, even one that was pressed 
   for _ in 0..5 { tab.press("right") }
   wait(1s)
   before = steps.hint(tab)
-  for command in commands {
+  for command in commands() {
     if ["left", "right", "up", "down"].any(arrow => command.keys.ends_with(arrow)) { continue }
     tab.click("Sample book 0/24")
     tab.key_down(command.keys)
