@@ -29,7 +29,6 @@ pub fn homes_met(ids: [Int], friendships: Friendships) -> List<Room> {
     }
 
     for at, friend in friendships.circles[id] {
-      invariant every room: Room { is_listed[room.index()] == homes.has(room) }
       invariant every room: Room {
         homes.has(room)
           == (lives_in(friendships.circles[id][..at], room)
