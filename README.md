@@ -8,13 +8,13 @@ An apartment block is printed on a length of wax-print cloth, and 431 residents 
 
 ## How to play
 
-1. **Drag the elevator sideways.** It stitches every home that it passes, and ties a knot wherever you put it down. To choose who meets, put it down in one home and then in another, on any floors, with at least one column between them to fold. The shaft counts as a column. If two knots are in the same column or in neighboring ones, such as 1D and then 9D, the later one holds and the earlier is dropped. With more knots, each meets the next one to its left and right. Beyond your knots, the seam gathers every few rooms.
+1. **Drag the elevator sideways.** It stitches every home that it passes, and ties a knot in any home where you put it down. Putting it down in the shaft unpicks the whole seam. To choose who meets, put it down in one home and then in another, on any floors, with at least one column between them to fold. The shaft counts as a column. If two knots are in the same column or in neighboring ones, such as 1D and then 9D, the later one holds and the earlier is dropped. With more knots, each meets the next one to its left and right. Beyond your knots, the seam gathers every few rooms.
 2. **Pull the tassel,** or press Pull. When a pleat shuts, a doorway opens between every two rooms that face each other along it.
-3. **Let go.** The stranded queue for the elevator, wearing the motifs of the last three homes that they met. Their walls get a patch for each home, and later they sneak back to visit.
+3. **Let go.** The stranded queue for the elevator, wearing the motifs of every home that they've met: a band each for three, and then patchwork. Their walls get a patch for each home, and later they sneak back to visit.
 
-Tap a home to see who lives there and whom they know. Drag, pinch or scroll to look closer. The sample book has 24 encounters to bring about. By keyboard, the arrows steer, K ties a knot, P pulls or lets go, and Escape unpicks.
+Tap a home to see who lives there and whom they know. Drag, pinch or scroll to look closer. The sample book has 24 encounters to bring about. By keyboard, the arrows steer, K ties a knot, and P pulls or lets go. Shift and the arrows look in on the homes, and the view follows either. Escape closes a card, or else unpicks. After 40 seconds with no input at all, the cable slips and the elevator goes back to work.
 
-Left alone, people run errands, and crazes spread from room to room: dancing sets the hens laying, eggs become cake, and cake finds a table for one. Friendships are saved in the browser, until you cut a fresh cloth from the sample book. After a reload, everyone starts at home.
+Left alone, people run errands, and crazes spread from room to room: dancing sets the hens laying, eggs become cake, and cake finds a table for one. Friendships are saved in the browser, until you cut a fresh cloth from the sample book. If a save fails, the page says so, and tries again at the next friendship and as you leave. A browser that's killed may lose its last minute of saves. After a reload, everyone starts at home.
 
 ## The rules
 
@@ -22,25 +22,25 @@ The page calls `World.advance` in each frame, and the four rules are claimed of 
 
 ### People cross a pleat exactly when its two sides touch
 
-- **Proved:** Someone who tries a wall gets through if and only if it touches another room across a pleat, with no gap and no step, on the needle's cloth as it is just then. They end up in that room, and nobody else moves. Doorways open both ways. In any frame, whoever doesn't cross goes at most one place further by the galleries and the elevator, and enters or leaves a room only by its front door.
+- **Proved:** Someone who tries a wall gets through if and only if it touches another room across a pleat, with no gap and no step, on the needle's cloth as it is just then. They end up in that room, and nobody else moves. Doorways open both ways. In any frame, whoever doesn't cross goes at most one place further by the galleries and the elevator, and enters or leaves a room only by its front door. A beat lets people on and off the elevator only at the floor that its timetable has reached.
 - **Proved of the cable:** Each stitch is next to the one before, and each pleat's knots are on it. The stitches and pleats stay as they are from the first tug until the cloth is flat again. Two tied rooms with a column between them share a doorway when it's tight, if no room is tied in a column between them, and no later knot is in or next to the column of either.
 - **Only tested:** That the walls are drawn touching just then, that residents do choose to try the doorways, and where the seam gathers beyond your knots. That the stitches and knots follow the needle, which is put down in every pair of homes to see that just those far enough apart meet.
 
 ### Nobody vanishes in a fold
 
-- **Proved:** Everyone in the census is always in the block, with the same home. No doorway opens into a fold. The `Picture` that a frame is drawn from lists each figure just once: on the front of the cloth, in an open fold, in the elevator or at a shut seam. A face may also set off for the seam before its fold shuts. Nobody is listed on cloth that's inside a shut fold.
-- **Only tested:** That there's a figure for each resident, and that the canvas shows the `Picture`, by reading some faces back from each of those four places. That on a tight cloth no pocket covers a head, and no face in a pocket has its eyes covered by another. That the cabin covers nobody's eyes there, and that no fold hides another before the faces pop out.
-- **Not promised:** People in one room or queue can stand in front of each other, and a label or a craze's emblems can pass over them. Until a seam has shut, its pockets and faces are still moving into place, and can too.
+- **Proved:** Everyone in the census is always in the block, with the same home and a figure. No doorway opens into a fold. The `Picture` that a frame is drawn from lists each figure just once: on the front of the cloth, in an open fold, in the elevator or at a shut seam. A face may also set off for the seam before its fold shuts. Nobody is listed on cloth that's inside a shut fold.
+- **Only tested:** That the canvas shows the `Picture`, by reading some faces back from each of those four places. That on a tight cloth no pocket covers a head, and no face in a pocket has its eyes covered by another. That the cabin covers nobody's eyes there, and that no fold hides another before the faces pop out. That no guest stands still in the same place as someone of their own size. That a pull leaves a knot in view, and every home outside the folds can be dragged into view.
+- **Not promised:** People in a crowded room overlap, a queue of over 60 bunches up at its end, and a label or a craze's emblems can pass over them. Until a seam has shut, its pockets and faces are still moving into place, and can too.
 
 ### Everyone can eventually get home
 
-- **Proved:** While the elevator is in its shaft, every frame takes its length off a limit on each traveler's way home, whatever outings start. So from any state, 138 seconds of frames, in whole milliseconds, have each resident at home at some time. The elevator stays there until a hand takes it out. With no new outings, they'd all be home together after 125 beats of 1.1 seconds. A needle that has counted 40 seconds unattended starts to wind back.
-- **Only tested:** That the needle is told of the time that passes, and then gets all the way back, as it does when it's let go after a full pull, and that the figures follow the journeys.
+- **Proved:** While the elevator is in its shaft, every frame takes its length off a limit on each traveler's way home, whatever outings start. So from any state, 138 seconds of frames, in whole milliseconds, have each resident at home at some time. The elevator stays there until a hand takes it out. With no new outings, they'd all be home together after 125 beats of 1.1 seconds. A needle that has counted 40 seconds unattended starts to wind back, and then nothing interrupts that or lengthens the cable until it's in its shaft.
+- **Only tested:** That the needle is told of the time that passes and of any input, and then gets all the way back, as it does when it's let go after a full pull, and that the figures follow the journeys, keeping to the floors and the shaft.
 
 ### Friendships outlast the stitches
 
-- **Proved:** Two residents from different homes become friends if and only if one of them crosses into a room where the other is, or the save lists them. Friendship is mutual, and no frame or load ends one. What's saved and counted is exactly those friendships, each once. Merging that into a save drops none and invents none, the save's JSON reads back the same, and a new world that loads it has every one. The compiler checks that `replace_world` is only reached from the sample book, or on a change to the save in another tab.
-- **Only tested:** That the page saves and loads when it should, with another tab open too, and asks before it cuts a fresh cloth. The clothes, the patches and the visits.
+- **Proved:** Two residents from different homes become friends if and only if one of them crosses into a room where the other is, or the save lists them. Friendship is mutual, and no frame or load ends one. What's saved and counted is exactly those friendships, each once. Merging that into a save drops none and invents none, the save's JSON reads back the same, and a new world that loads it has every one. The exception is a save from a newer cloth, which a merge leaves just as it is. The page only cuts a fresh cloth after a yes to a question, and the compiler checks that the one other way to `replace_world` is on reading the save. Each resident's outfit lists the pattern of every friend's home.
+- **Only tested:** That the page saves and loads when it should, with another tab open or the storage full too, and that only a save from a newer cloth replaces the world. That a save keeps its friendships if it names an encounter that this version lacks, which is dropped. That the outfits are drawn, though no test reads patchwork back from the canvas. The patches and the visits.
 
 ### Where the proofs stop
 
@@ -52,4 +52,4 @@ In site/src, rules/ has the rules, in whole rooms and beats. life/ turns them in
 
 The page uses Stet's look, icons, dialog, shortcuts, extra/gestures and extra/zoomable's buttons. It leaves `Zoomable` itself, which enlarges markup and takes every drag, where the canvas has to be redrawn sharp and share its drags with the needle. It leaves toasts, since the gossip never stops and would cover the cloth.
 
-If frames are slow, as they are with no GPU, the breeze stops and the folds are drawn more coarsely. For someone who prefers reduced motion, there's no breeze and no automatic close-up, though the residents still move.
+If frames are slow, as they are with no GPU, the breeze stops and the folds are drawn more coarsely. For someone who prefers reduced motion, there's no breeze and no automatic close-up, though the residents still move, and the view shifts if the cloth or its knots would leave it.
