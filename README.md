@@ -8,13 +8,31 @@ An apartment block is printed on a length of wax-print cloth, and 431 residents 
 
 ## How to play
 
-1. **Drag the elevator sideways.** It stitches every home that it passes, and ties a knot in any home where you put it down. Putting it down in the shaft unpicks the whole seam. To choose who meets, put it down in one home and then in another, on any floors, with at least one column between them to fold. The shaft counts as a column. If two knots are in the same column or in neighboring ones, such as 1D and then 9D, the later one holds and the earlier is dropped. With more knots, each meets the next one to its left and right. Beyond your knots, the seam gathers every few rooms.
-2. **Pull the tassel,** or press Pull. When a pleat shuts, a doorway opens between every two rooms that face each other along it.
-3. **Let go.** The stranded queue for the elevator, wearing the motifs of every home that they've met: a band each for three, and then patchwork. Their walls get a patch for each home, and later they sneak back to visit.
+1. **Drag the elevator sideways.** It stitches every home that it passes, and ties a knot in any home where you put it down. Putting it down in the shaft unpicks the whole seam. To choose who meets, put it down in one home and then in another, on any floors, with at least one column between them to fold. The shaft counts as a column. If two knots are in the same column or in neighboring ones, such as 1D and then 9D, the later one holds. The earlier is drawn undone, and the page says which two are too close. With more knots, each meets the next one to its left and right. Beyond your knots, the seam gathers every few rooms.
+2. **Pull the tassel,** or press Pull. When a pleat shuts, a doorway opens between every two rooms that face each other along it. Their addresses move up, clear of the pockets that those in the fold look out of.
+3. **Let go.** The stranded queue for the elevator, wearing the motifs of every home that they've met: a band each for three, and then patchwork. Their walls get a patch for each home, which fade as the wall fills so that people stand out, and later they sneak back to visit.
 
-Tap a home to see who lives there and whom they know. Drag, pinch or scroll to look closer. The sample book has 24 encounters to bring about. By keyboard, the arrows steer, K ties a knot, and P pulls or lets go. Shift and the arrows look in on the homes, and the view follows either. Escape closes a card, or else unpicks. After 40 seconds with no input at all, the cable slips and the elevator goes back to work.
+Tap a home to see who lives there and whom they know. Drag, pinch or scroll to look closer. The sample book has 24 encounters to bring about. By keyboard, the arrows steer, K ties a knot, and P pulls or lets go. Shift and the arrows look in on the homes, and the view follows either. 1, 2 and 3 choose a wish. Escape closes a card, or else clears what's chosen, or else unpicks. After 40 seconds with no input at all, the cable slips and the elevator goes back to work.
 
 Left alone, people run errands, and crazes spread from room to room: dancing sets the hens laying, eggs become cake, and cake finds a table for one. Friendships are saved in the browser, until you cut a fresh cloth from the sample book. If a save fails, the page says so, and tries again at the next friendship and as you leave. A browser that's killed may lose its last minute of saves. After a reload, everyone starts at home.
+
+### Wishes
+
+- Three wishes are open at a time, each for a different pair of homes that two knots can join and that have no friendship between them. If fewer such pairs remain, all are open, and if none does, the page says so.
+- A fresh cloth begins with 5K–5P, 8C–2R and 9A–4T. The other pairs follow in an order that's shuffled by the cloth's number, so tabs with the same friendships have the same wishes.
+- A wish is granted exactly when someone from one of its homes befriends someone from the other, wherever they meet. It never expires. Both homes keep a gold embroidered border, and their cards say whom they wished for.
+- Open and granted wishes survive a reload, and tabs share them. Each counts once, until a fresh cloth forgets it. A save from before there were wishes begins with none granted.
+
+### Finding the homes
+
+- Choosing a wish rings its two homes in chalk. A pointer at the screen's edge leads to one that's out of view, and pressing it goes there. A home that's in a fold has neither. A wish says so when none of those who live in one of its homes is in, even if a guest is.
+- Choosing an encounter closes the sample book, and rings one of its kinds in solid white and the other in dashed blue. Once a knot is tied in one, only that home and the partners that could be joined to it stay ringed, until the seam comes out. Of several such knots, the first that still holds counts.
+- One thing is chosen at a time, until it's cleared or comes about. An encounter that's already in the book stays chosen until it happens again. To clear a choice, choose it again, or press Clear or Escape. None of that disturbs a seam.
+
+### Before the pull
+
+- While a seam lies flat, chalk joins every pair of homes that would share a doorway if you pulled now. That counts the knot that a pull ties where the needle is, and a needle that's still on its way gets there at once. The chalk fades as the cloth gathers.
+- A pair is gold if it's an open wish, and green if it's an encounter that isn't in the book yet. A line counts the doorways, the wishes and the different new encounters.
 
 ## The rules
 
