@@ -56,11 +56,7 @@ pub fn Needle.attend(edit self) { @unattended = 0.0 }
 
 pub fn Needle.steer(edit self, goal: Point) {
   // A quick hand can pick the needle up again before it has tied its knot.
-  if @phase is :settling(knot) {
-    @sew_toward(knot, F64.infinity())
-    @settle()
-  }
-
+  @finish_settling()
   if not @can_steer() { return }
   @phase = :steered(layout.within_building(goal))
   if not @cloth.is_sewn() { @cloth.sew(nearest_cell(@position)) }
@@ -83,7 +79,20 @@ pub fn Needle.pull(edit self, effort: F64) {
   @put_down()
   if not @can_pull() and @phase is not :settling(_) { return }
   @effort = effort.clamp(0.0, 1.0)
+
+  // Left to the frames, the corners that it cut would depend on their lengths, and no forecast
+  // could say where the seam will gather.
+  @finish_settling()
   @attend()
+}
+
+// The cloth as it would be if the cable were pulled tight now.
+pub fn Needle.forecast(self) -> Cloth {
+  var pulled = copy self
+  pulled.pull(1.0)
+  var cloth = if pulled.phase == :resting { copy pulled.cloth } else { Cloth() }
+  cloth.pull(full_tension)
+  cloth
 }
 
 // The stitches come out if they've done their work. After a halfhearted pull they stay for another.
@@ -135,6 +144,13 @@ fn Needle.sew_toward(edit self, goal: Point, reach: F64) {
     @position = next
     @cloth.sew(nearest_cell(next))
     left -= longest_step
+  }
+}
+
+fn Needle.finish_settling(edit self) {
+  if @phase is :settling(knot) {
+    @sew_toward(knot, F64.infinity())
+    @settle()
   }
 }
 

@@ -77,9 +77,7 @@ test "pulling while the needle is over the shaft gathers the seam, and doesn't u
 type Frames = Int where 0 <= it < 50
 type Handling = steer(i16, i16) | put_down | pull(u8) | let_go | rewind | wait(Frames)
 
-test "however it's handled, the elevator goes back to work once it's left alone" (
-  steps: List<Handling>,
-) {
+fn handled(steps: [Handling]) -> Needle {
   var needle = Needle(car)
   for step in steps {
     match step {
@@ -92,6 +90,13 @@ test "however it's handled, the elevator goes back to work once it's left alone"
     }
   }
 
+  needle
+}
+
+test "however it's handled, the elevator goes back to work once it's left alone" (
+  steps: List<Handling>,
+) {
+  var needle = handled(steps)
   run(edit needle, 46)
   expect not needle.cloth.is_sewn() and needle.position == car
 }
@@ -122,4 +127,40 @@ test "two homes where it's put down meet, unless they're in the same column or t
 test "of knots at 1D and then 9D, only the one at 9D holds" {
   knots = pulled_between(room(3, 0), room(3, 8)).pleats.flat_map(pleat => [pleat.left, pleat.right])
   expect knots.has(room(3, 8)) and not knots.has(room(3, 0))
+}
+
+fn opens_as_forecast(take needle: Needle, frames_a_second: Int) -> Bool {
+  forecast = needle.forecast().doorways()
+  needle.pull(1.0)
+  for _ in 0..4 * frames_a_second { needle.advance(1.0 / F64(frames_a_second), car) }
+  needle.cloth.doorways() == forecast
+}
+
+test "however it's been handled, a pull opens the doorways that were forecast" (
+  steps: List<Handling>,
+) {
+  needle = handled(steps)
+  if needle.cloth.is_flat() { expect opens_as_forecast(needle, 20) }
+}
+
+test "a needle that's pulled in full flight opens what was forecast, at any frame rate" {
+  rate = each(10, 60, 144)
+  for goal in grid.rooms {
+    var needle = Needle(car)
+    needle.steer(middle(goal))
+    needle.advance(0.03, car)
+    expect opens_as_forecast(needle, rate)
+  }
+}
+
+test "the forecast has the knot that a pull would tie, and nothing once the cable winds back" {
+  var needle = resting_in(10)
+  needle.nudge(4.0, 0.0)
+  needle.put_down()
+  expect needle.forecast().doorways() == List.filled_by(9, up => (room(10, up), room(14, up)))
+  needle.nudge(2.0, 0.0)
+  expect needle.forecast().doorways()
+    == List.filled_by(18, i => (room([10, 14][i % 2], i / 2), room([14, 16][i % 2], i / 2)))
+  needle.rewind()
+  expect needle.forecast().doorways() == []
 }
