@@ -29,7 +29,7 @@ pub live is_pulling = @world.needle.effort > 0.0
 live saved =
   storage.slot("memories", Memories {}, from_text: memories.parse, on.outside_change: catch_up())
 
-live progress = @world.block.friendships.count() + @world.found.size
+live progress = @world.block.friendships.count() + @world.found.size + @world.wishes.granted.size
 
 fn save() {
   memories = @world.memories()

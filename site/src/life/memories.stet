@@ -1,12 +1,14 @@
 // What the block remembers after the page is closed. Everyone starts the next visit at home.
 import json { Json }
 import ./encounters { Encounter }
+import ./wishes { Wish }
 
 pub data Memories {
   friendships: List<(Int, Int)> = [],
   encounters: List<Encounter> = [],
   // How many times a fresh cloth had been cut before these were made.
   cuts: Int = 0,
+  granted: List<Wish> = [],
 }
 
 pub Memories is Json
@@ -16,9 +18,11 @@ data AnySave is Json {
   friendships: List<(Int, Int)> = [],
   encounters: List<Text> = [],
   cuts: Int = 0,
+  granted: List<json.Tree> = [],
 }
 
-// An encounter that this version lacks is passed over, so that it can't cost anyone their friends.
+// An encounter or a wish that this version lacks is passed over, so that it can't cost anyone their
+// friends.
 pub fn parse(text: Str) -> Memories? {
   if json.try_decode<Memories>(text) is some(memories) { return memories }
   save = try json.try_decode<AnySave>(text)
@@ -26,6 +30,7 @@ pub fn parse(text: Str) -> Memories? {
     friendships: save.friendships,
     encounters: save.encounters.filter_map(name => Encounter.from_name(name)),
     cuts: save.cuts,
+    granted: save.granted.filter_map(wish => json.try_decode<Wish>(json.encode(wish))),
   }
 }
 
@@ -55,6 +60,9 @@ pub fn Memories.merge(edit self, other: Memories) {
   for encounter in other.encounters {
     if not @encounters.has(encounter) { @encounters.push(encounter) }
   }
+
+  counted = Set.of(@granted)
+  @granted.extend(other.granted.filter(wish => not counted.has(wish)))
 }
 
 pub proof fn a_save_reads_back(memories: Memories) {

@@ -9,3 +9,10 @@ test "whatever else a save names, its friendships and the encounters that this v
   text = json.fill(`{"friendships": ?, "encounters": ?, "cuts": ?}`, friendships, names, cuts)
   expect parse(text) == Memories { friendships, encounters, cuts }
 }
+
+test "a wish that can't be read costs the save nothing else" {
+  wish = wishes.first_wishes[0]
+  odd = each(`{"left": {"column": 3, "floor": 0}, "right": {"column": 3, "floor": 8}}`, `"5K"`)
+  text = "\{\"friendships\": [[0, 50]], \"granted\": [{odd}, {json.encode(wish)}]}"
+  expect parse(text) == Memories { friendships: [(0, 50)], granted: [wish] }
+}

@@ -1,6 +1,8 @@
 // Ways to play a world, which several files' tests share.
 import ../rules/grid { Room }
+import ./census { living_in }
 import ./layout
+import ./wishes { Wish }
 import ./world { World }
 
 pub fn run(edit world: World, seconds: F64) {
@@ -10,6 +12,11 @@ pub fn run(edit world: World, seconds: F64) {
 
 pub fn pulled(stops: [Room], effort: F64 = 1.0, seed: Int = 1) -> World {
   var world = World(seed)
+  pull_through(edit world, stops, effort: effort)
+  world
+}
+
+pub fn pull_through(edit world: World, stops: [Room], effort: F64 = 1.0) {
   world.needle.steer(layout.middle(grid.Cell { column: grid.shaft_column, floor: stops[0].floor }))
   for stop in stops {
     world.advance(1.0)
@@ -20,5 +27,7 @@ pub fn pulled(stops: [Room], effort: F64 = 1.0, seed: Int = 1) -> World {
   run(edit world, 1.2)
   world.needle.pull(effort)
   run(edit world, 2.0)
-  world
 }
+
+// Someone from each of a wish's homes.
+pub fn friends_for(wish: Wish) -> (Int, Int) { (living_in(wish.left)[0], living_in(wish.right)[0]) }

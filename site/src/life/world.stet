@@ -17,6 +17,7 @@ import ./mingling { Mingling }
 import ./needle { Needle }
 import ./news { News }
 import ./outings
+import ./wishes { Wishes }
 
 part proofs/timing
 
@@ -42,6 +43,7 @@ pub type World {
   pub readonly commotion: Commotion = Commotion(),
   pub readonly news: News = News(),
   pub readonly found: Set<Encounter> = Set(),
+  pub readonly wishes: Wishes,
   // How many times a fresh cloth had been cut before this one was hung.
   pub readonly cuts: Int,
   mingling: Mingling,
@@ -64,6 +66,7 @@ pub fn World.new(seed: Int, cuts: Int = 0) -> World {
   World {
     needle: Needle(landing(block.stop)),
     block,
+    wishes: Wishes(cuts),
     cuts,
     mingling: Mingling(random.stream(seed, 0)),
     rng: random.stream(seed, 1),
@@ -81,6 +84,7 @@ pub fn World.memories(self) -> Memories {
     friendships: @block.friendships.history,
     encounters: Encounter.all.filter(it => @found.has(it)),
     cuts: @cuts,
+    granted: @wishes.granted,
   }
 }
 
@@ -89,6 +93,7 @@ pub fn World.remember(edit self, memories: Memories) {
   claim @block.residents == old @block.residents
 
   @block.restore(memories.friendships)
+  @wishes.recall(memories.granted, @block.friendships)
   for encounter in memories.encounters { @found.add(encounter) }
 }
 
@@ -252,7 +257,9 @@ fn World.step(edit self, seconds: FrameTime) {
   }
 
   figures.walk(edit @figures, @block.residents, @needle.position, seconds)
-  for id in @mingling.advance(edit @block, edit @figures, @needle.cloth, seconds) {
+  crossers = @mingling.advance(edit @block, edit @figures, @needle.cloth, seconds)
+  _ = @wishes.grant(@block.friendships)
+  for id in crossers {
     @enter_room(id)
     @note_encounter(id)
   }

@@ -1,4 +1,5 @@
 // The apartment block is a grid of homes, with the elevator's shaft up the middle.
+import json { Json }
 
 pub const column_count = 19
 pub const floor_count = 9
@@ -10,6 +11,8 @@ pub type Floor = Int where 0 <= it < floor_count
 pub type Side = left | right
 
 pub data Cell { column: Column, floor: Floor }
+
+pub Cell is Json
 
 // A cell that someone can live in.
 pub type Room = Cell where it.column != shaft_column
