@@ -5,6 +5,7 @@
 :root {
   --night: #15101f;
   --panel: #221a33;
+  --ink: #0e1440;
   --cream: #f8edd3;
   --gold: #f7bb3c;
   --scarlet: #ff3355;
@@ -15,7 +16,7 @@ body { background: var(--night) }
 
 main {
   display: grid;
-  grid-template: auto minmax(0, 1fr) auto / minmax(0, 1fr);
+  grid-template: auto auto minmax(0, 1fr) auto / minmax(0, 1fr);
   height: 100dvh;
   color: var(--cream);
   background: var(--night);
@@ -31,6 +32,47 @@ main > header {
 h1 { margin: 0 auto 0 0; font-size: 1.7rem; white-space: nowrap }
 h2, h3 { font-family: var(--font-heading) }
 h1 em { color: var(--gold); font-weight: 400 }
+
+/* It has room for a long reason, so that the cloth doesn't move when a wish changes. */
+.wishes { display: flex; gap: 0.75rem; min-height: 3.1rem; margin: 0; padding: 0 1.5rem }
+.wishes h2 { display: grid; flex: none; align-content: center; margin: 0; min-width: 4.5rem; font-size: 1.1rem; line-height: 1.2 }
+.wishes h2 small { color: var(--gold); font: 700 0.85rem var(--font-sans) }
+.wishes p { align-self: center; margin: 0; font: italic 1.1rem var(--font-heading) }
+
+.wishes .wish {
+  position: relative;
+  display: flex;
+  flex: 1;
+  align-items: center;
+  justify-content: start;
+  gap: 0.1rem 0.6rem;
+  min-width: 0;
+  max-width: 34rem;
+  padding: 0.25rem 0.7rem;
+  border-radius: 4px;
+  color: var(--ink);
+  background: repeating-linear-gradient(#0e144009 0 1px, #0000 1px 3px), var(--label, var(--cream));
+  font: 0.92rem/1.1 var(--font-heading);
+  text-align: start;
+  white-space: normal;
+}
+
+.wish::before { content: ""; position: absolute; inset: 2px; border: 1.5px dashed #bd3d18; border-radius: 3px }
+.wish b { display: flex; flex: none; align-items: center; gap: 0.25em; font-size: 1.15em }
+.wish i { font-size-adjust: ch-width 0.5 }
+.wish .swatch { width: 1.2em; height: 1.2em }
+
+.wish small {
+  position: absolute;
+  z-index: 1;
+  top: 100%;
+  padding: 0.1rem 0.3rem;
+  border-radius: 0 0 4px 4px;
+  color: #fff;
+  background: #bd3d18;
+  font: 600 0.85em var(--font-sans);
+  white-space: nowrap;
+}
 
 .stage { position: relative; background: radial-gradient(closest-side, #3a2542, var(--night) 150%) }
 .stage > canvas { display: block; width: 100%; height: 100%; touch-action: none; user-select: none }
@@ -56,7 +98,7 @@ main > footer {
 
 .gossip { flex: 1; margin: 0; font: 1.1rem/1.25 var(--font-heading) }
 .gossip span { animation: appear 0.5s }
-.gossip b { margin-inline-end: 0.25rem; padding: 0.1rem 0.4rem; border-radius: 4px; background: var(--cream); color: #0e1440 }
+.gossip b { margin-inline-end: 0.25rem; padding: 0.1rem 0.4rem; border-radius: 4px; background: var(--cream); color: var(--ink) }
 
 @keyframes appear { from { opacity: 0 } }
 
@@ -104,12 +146,32 @@ dialog.book { width: min(60rem, 100vw - 1.5rem); max-width: none }
   .tally dt { font-size: 0.72rem }
   .tally dd { font-size: 0.9rem }
   .tally div { gap: 0.2rem }
+  .wishes { gap: 0.25rem; min-height: 3.7rem; padding: 0 0.5rem }
+  .wishes h2 { min-width: 0; font-size: 0.9rem }
+  .wishes h2 small { font-size: 0.72rem }
+  .wishes .wish { flex-direction: column; padding: 0.3rem; font-size: 0.8rem; text-align: center }
 
   /* These have room for their longest lines, so that the stage doesn't jump when they change. */
   .gossip { flex: 0 0 100%; height: 2.6em; font-size: 0.95rem }
   .controls { gap: 0.25rem; height: 3.4rem }
   .hint { font-size: 0.92rem; text-align: start }
   .controls .primary { min-width: 5.5rem }
+}
+
+@media (width < 36rem) {
+  .wishes { min-height: 5.2rem }
+  .wishes h2 { width: 2.9rem; text-align: center }
+  .wishes .wish { font-size: min(0.78rem, 3.2vw); line-height: 1.05 }
+}
+
+/* A phone on its side has width to spare, so the wishes go down the left. */
+@media (height < 30rem) and (width >= 36rem) {
+  main { grid-template: auto minmax(0, 1fr) auto / 10rem minmax(0, 1fr) }
+  main > header, main > footer { grid-column: 1 / -1 }
+  .wishes { flex-direction: column; gap: 0.2rem; padding: 0 0.3rem 0.2rem; overflow-y: auto }
+  .wishes h2 { display: flex; align-items: baseline; justify-content: space-between }
+  .wishes .wish { flex: 1 0 auto; flex-direction: column; padding: 0.3rem; font-size: 0.75rem; text-align: center }
+  .wish small { position: static; border-radius: 4px }
 }
 
 @media (height < 30rem) {

@@ -8,6 +8,7 @@ import ./play
 import ./rules/block { Block }
 import ./sound { SoundButton }
 import ./stage { Stage }
+import ./wishlist { Wishlist }
 
 // The world is only replaced for a fresh cloth, which is cut in another tab, or from the sample
 // book once the person has said yes.
@@ -39,6 +40,7 @@ view Page() {
       <Tally/>
       <div class="tools"><SampleBook/><SoundButton/></div>
     </header>
+    <Wishlist/>
     <Stage/>
     <footer><Gossip/><Controls/></footer>
     <dialog.ConfirmDialog/>

@@ -1,5 +1,8 @@
 // Steps that the page tests share.
+import json
 import test_tabs { BrowserTab, css, open_blank_tab, wait }
+import ./life/memories { Memories }
+import ./life/playing { home_at }
 
 pub fn canvas() -> Text { css("canvas") }
 
@@ -42,6 +45,27 @@ pub fn sew(tab: BrowserTab, from: Int, to: Int) {
   tab.pointer_up()
   wait(1s)
 }
+
+// Takes the needle from the shaft on the fifth floor, and puts it down at each address in turn.
+pub fn knot(tab: BrowserTab, addresses: [Str]) {
+  point_at_room(tab, 9, 4)
+  for home in addresses.map(home_at) {
+    tab.pointer_down()
+    wait(1s)
+    point_at_room(tab, home.column, home.floor)
+    tab.pointer_up()
+    wait(1s)
+  }
+}
+
+pub fn load(tab: BrowserTab, memories: Memories) {
+  tab.store(:local, "memories", json.encode(memories), is_heard: false)
+  tab.reload()
+  wait(2s)
+}
+
+pub fn open_wishes(tab: BrowserTab) -> List<Text> { tab.texts(css(".wish b")) }
+pub fn granted(tab: BrowserTab) -> Text { tab.texts(css(".wishes h2 small"))[0] }
 
 pub fn hint(tab: BrowserTab) -> Text { tab.texts(css(".hint"))[0] }
 

@@ -1,6 +1,7 @@
 // Ways to play a world, which several files' tests share.
 import ../rules/grid { Room }
 import ./census { living_in }
+import ./households
 import ./layout
 import ./wishes { Wish }
 import ./world { World }
@@ -31,3 +32,7 @@ pub fn pull_through(edit world: World, stops: [Room], effort: F64 = 1.0) {
 
 // Someone from each of a wish's homes.
 pub fn friends_for(wish: Wish) -> (Int, Int) { (living_in(wish.left)[0], living_in(wish.right)[0]) }
+
+pub fn home_at(address: Str) -> Room {
+  grid.rooms.first_where(room => households.address(room) == address) else panic("no such home")
+}
