@@ -20,7 +20,7 @@ Left alone, people run errands, and crazes spread from room to room: dancing set
 
 - Three wishes are open at a time, each for a different pair of homes that two knots can join and that have no friendship between them. If fewer such pairs remain, all are open, and if none does, the page says so.
 - A fresh cloth begins with 5K–5P, 8C–2R and 9A–4T. The other pairs follow in an order that's shuffled by the cloth's number, so tabs with the same friendships have the same wishes.
-- A wish is granted exactly when someone from one of its homes befriends someone from the other, wherever they meet. It never expires. Both homes keep a gold embroidered border, and their cards say whom they wished for.
+- A wish is granted exactly when someone from one of its homes befriends someone from the other, wherever they meet. It never expires. Both homes keep a valance of gold embroidery, and their cards say whom they wished for.
 - Open and granted wishes survive a reload, and tabs share them. Each counts once, until a fresh cloth forgets it. A save from before there were wishes begins with none granted.
 
 ### Finding the homes

@@ -136,6 +136,7 @@ dialog.book { width: min(60rem, 100vw - 1.5rem); max-width: none }
 .home h2 { flex: 1; margin: 0; font-size: 1.2rem }
 .home ul { margin: 0.5rem 0; padding: 0; list-style: none }
 .home p { margin: 0.25rem 0; color: var(--gold) }
+.home .wished { padding: 0.25rem 0.5rem; border: 3px double var(--gold); border-radius: 4px; font-style: italic }
 .friends { display: flex; flex-wrap: wrap; gap: 0.4rem }
 .friends button { display: grid; justify-items: center; gap: 0; font-size: 0.8rem }
 

@@ -11,6 +11,7 @@ import ./swatch { Swatch }
 
 pub view HomeCard(room: Room) {
   live friends = homes_met(living_in(room), play.world.block.friendships)
+  live wished_for = play.world.wishes.granted_to(room)
 
   <aside class="home" class.on-left={room.column > shaft_column} aria-label="The chosen home">
     <header>
@@ -25,6 +26,9 @@ pub view HomeCard(room: Room) {
         <li><b>{people[id].full_name()}</b> " is {whereabouts(play.world, id)}."</li>
       }
     </ul>
+    if not @wished_for.is_empty() {
+      <p class="wished">"They wished to meet {@wished_for.map(address).join(", ")}, and they did."</p>
+    }
     if @friends.is_empty() {
       <p>"They don't know anyone yet."</p>
     } else {

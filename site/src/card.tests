@@ -1,13 +1,7 @@
 import test_tabs { BrowserTab, becomes_true, css, wait }
-import ./steps { canvas, is_blue, open_page, pixel, point_at_room, sew }
+import ./steps { canvas, choose, is_blue, open_page, pixel, point_at_room, sew }
 
 with test_tabs
-
-fn choose(tab: BrowserTab, column: Int, floor: Int) {
-  point_at_room(tab, column, floor)
-  tab.pointer_down()
-  tab.pointer_up()
-}
 
 fn soon_says(tab: BrowserTab, words: Str) -> Bool {
   becomes_true(25s, () => tab.texts(css(".home li"))[0].ends_with(words))

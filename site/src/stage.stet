@@ -16,8 +16,9 @@ live hovered_room = if @hover is some(pixel) { play.room_under(pixel) } else { n
 live can_grab = @hover is some(pixel) and play.grip_under(pixel) is not none
 
 fn animate(canvas: HTMLCanvasElement) {
-  var scene = Scene(canvas.get_context("2d") else return)
-  play.start(size_of(canvas), window.match_media("(prefers-reduced-motion: reduce)").matches)
+  is_still = window.match_media("(prefers-reduced-motion: reduce)").matches
+  var scene = Scene(canvas.get_context("2d") else return, is_still)
+  play.start(size_of(canvas), is_still)
   var last_frame = await Window.next_frame()
   loop {
     attention = Attention { hand: play.hand, chosen: play.chosen, hovered: @hovered_room }

@@ -1,6 +1,7 @@
 // Steps that the page tests share.
 import json
 import test_tabs { BrowserTab, css, open_blank_tab, wait }
+import ./life/layout { Point, corner }
 import ./life/memories { Memories }
 import ./life/playing { home_at }
 
@@ -34,6 +35,12 @@ pub fn room_pixel(tab: BrowserTab, column: Int, floor: Int) -> (F64, F64) {
 pub fn point_at_room(tab: BrowserTab, column: Int, floor: Int, below: F64 = 0.0) {
   (x, y) = room_pixel(tab, column, floor)
   tab.point_at(canvas(), x, y + below)
+}
+
+pub fn choose(tab: BrowserTab, column: Int, floor: Int) {
+  point_at_room(tab, column, floor)
+  tab.pointer_down()
+  tab.pointer_up()
 }
 
 // Drags the needle along the fifth floor.
@@ -87,5 +94,18 @@ pub fn is_blue(tab: BrowserTab, x: F64, y: F64) -> Bool {
   colors.sum(color => Int(color.b)) > colors.sum(color => Int(color.r))
 }
 
-// The bathroom at 5K has a yellow wall, and its first patch goes in the top left corner.
-pub fn has_blue_patch(tab: BrowserTab) -> Bool { is_blue(tab, 1276.0, 578.0) }
+// The bathroom at 5K has a yellow wall, and its first patch goes in the top left corner. That's
+// below the embroidery, if its wish has been granted.
+pub fn has_blue_patch(tab: BrowserTab) -> Bool {
+  if granted(tab) == "0 granted" { is_blue(tab, 1276.0, 578.0) } else { is_blue(tab, 1287.0, 598.0) }
+}
+
+// The red, green and blue of the flat cloth, this far from a home's top left corner.
+pub fn color_in(tab: BrowserTab, address: Str, x: F64, y: F64) -> (Int, Int, Int) {
+  at = corner(home_at(address)) + Point(x, y)
+  (across, down) = pixel(tab, at.x, at.y)
+  color = tab.color_at(canvas(), across, down)
+  (color.r, color.g, color.b)
+}
+
+pub fn is_gold(color: (Int, Int, Int)) -> Bool { color.0 > 180 and color.1 > 140 and color.2 < 110 }

@@ -1,34 +1,54 @@
-import test_tabs { becomes_true, css, wait }
+import test_tabs { BrowserTab, becomes_true, css, wait }
 import ./life/memories { Memories }
 import ./life/playing { friends_for }
 import ./life/wishes { all_wishes, first_wishes }
-import ./steps { canvas, granted, knot, load, open_page, open_wishes, tally }
+import ./steps {
+  canvas, choose, color_in, granted, is_gold, knot, load, open_page, open_wishes, tally,
+}
 
 with test_tabs
 
 const first_three: List<Text> = ["5K–5P", "8C–2R", "9A–4T"]
 
-test "a granted wish is counted and replaced, and that lasts until a fresh cloth" {
+fn embroidered(tab: BrowserTab) -> List<Str> {
+  ["7C", "8C", "2R", "5K"].filter(address => is_gold(color_in(tab, address, 38.0, 93.0)))
+}
+
+fn has_banner(tab: BrowserTab) -> Bool {
+  color = tab.color_at(canvas(), 500.0, 66.0)
+  (color.r, color.g, color.b) == (255, 217, 46)
+}
+
+test "a granted wish is celebrated, counted and embroidered, and that lasts until a fresh cloth" {
   set_time_limit(3m)
   tab = open_page()
   expect open_wishes(tab) == first_three and granted(tab) == "0 granted"
   knot(tab, ["8C", "2R"])
   tab.click("Pull")
   expect becomes_true(20s, () => granted(tab) == "1 granted")
+  expect has_banner(tab)
   tab.click("Let go")
+  wait(6s)
+  expect embroidered(tab) == ["8C", "2R"] and not has_banner(tab)
   (open, reasons) = (open_wishes(tab), tab.texts(css(".wish i")))
   expect open[..2] == ["5K–5P", "9A–4T"] and not first_three.has(open[2])
 
   tab.reload()
   wait(2s)
   expect open_wishes(tab) == open and tab.texts(css(".wish i")) == reasons
-  expect granted(tab) == "1 granted"
+  expect granted(tab) == "1 granted" and embroidered(tab) == ["8C", "2R"] and not has_banner(tab)
+  choose(tab, 2, 7)
+  expect tab.texts(css(".wished")) == ["They wished to meet 2R, and they did."]
+  tab.click(css(".friends button"))
+  expect tab.texts(css(".wished")) == ["They wished to meet 8C, and they did."]
+  tab.click("Close the card")
+
   for target in [css(".tools > :first-child"), "Cut a fresh cloth", "Forget everything"] {
     tab.click(target)
   }
 
   wait(2s)
-  expect open_wishes(tab) == first_three and granted(tab) == "0 granted"
+  expect open_wishes(tab) == first_three and granted(tab) == "0 granted" and embroidered(tab) == []
 }
 
 test "a save from before there were wishes keeps its friendship, and has none granted" {

@@ -7,6 +7,7 @@ pub const blue = "#2c55b2"
 pub const sky = "#93b7e6"
 pub const cream = "#f8edd3"
 pub const gold = "#f7bb3c"
+pub const bullion = "#ffd92e"
 pub const orange = "#f07a18"
 pub const rust = "#bd3d18"
 pub const green = "#1c7f6a"

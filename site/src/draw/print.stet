@@ -3,6 +3,7 @@ import browser
 import ../life/keepsakes
 import ../life/layout { Point, cloth_height, cloth_width, corner, room_height, room_width }
 import ../life/patterns { Pattern }
+import ../life/wishes { Wishes }
 import ../rules/friendships { Friendships }
 import ../rules/grid { Cell, Room, floor_count, shaft_column }
 import ./rooms
@@ -16,8 +17,8 @@ pub const density = 2.0
 pub type Print {
   pub readonly sheet: Pen,
   finish: CanvasPattern,
-  // The patches that each room was last printed with.
-  patches: Map<Room, List<Pattern>> = Map(),
+  // The patches that each room was last printed with, and whether it was embroidered.
+  trimmings: Map<Room, (List<Pattern>, Bool)> = Map(),
 }
 
 // The rooms are left for `update` to print.
@@ -39,15 +40,16 @@ pub fn Print.new() -> Print {
   print
 }
 
-// Reprints the rooms whose patches have changed.
-pub fn Print.update(edit self, friendships: Friendships) {
+// Reprints the rooms whose patches or embroidery have changed.
+pub fn Print.update(edit self, friendships: Friendships, wishes: Wishes) {
   for room in grid.rooms {
     patches = keepsakes.patches(room, friendships)
-    if @patches.get(room) == patches { continue }
+    is_embroidered = not wishes.granted_to(room).is_empty()
+    if @trimmings.get(room) == (patches, is_embroidered) { continue }
     at = corner(room)
-    placed(@sheet, at.x, at.y, 1.0, () => rooms.draw_room(@sheet, room, patches))
+    placed(@sheet, at.x, at.y, 1.0, () => rooms.draw_room(@sheet, room, patches, is_embroidered))
     @crackle(at, room_width, room_height)
-    @patches[room] = patches
+    @trimmings[room] = (patches, is_embroidered)
   }
 }
 

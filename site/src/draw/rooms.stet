@@ -7,23 +7,31 @@ import ../life/patterns { Pattern, pattern_of }
 import ../rules/grid { Floor, Room }
 import ./dyes { blue, cream, dyes_of, gold, indigo, ink, orange, scarlet }
 import ./furniture
+import ./goldwork
 import ./motifs
 import ./tools { Pen, box, dot, fill, line, placed, stamp, write }
 
-pub fn draw_room(pen: Pen, room: Room, patches: [Pattern]) {
+pub fn draw_room(pen: Pen, room: Room, patches: [Pattern], is_embroidered: Bool) {
   pattern = pattern_of(room)
   dyes = dyes_of(pattern.colorway)
   pen.clip(Path2D("M0 0H{room_width}V{room_height}H0Z"), :nonzero)
   box(pen, dyes.wall, 0.0, 0.0, room_width, room_height)
   motifs.repeat(pen, pattern.motif, dyes.tone, room_width, headroom, 24.0)
+
+  // The patches make way for the embroidery, so that it hides none.
+  (x, y, scale) = if is_embroidered { (16.0, 23.0, 0.73) } else { (0.0, 0.0, 1.0) }
+  placed(pen, x, y, scale, () => draw_patches(pen, patches))
+  furniture.draw(pen, household_in(room))
+  draw_walls(pen)
+  if is_embroidered { goldwork.embroider(pen) }
+  box(pen, ink, 49.0, headroom + 2.0, 22.0, 11.0)
+  write(pen, cream, 9.0, address(room), 60.0, headroom + 7.5)
+}
+
+fn draw_patches(pen: Pen, patches: [Pattern]) {
   for i, place in patch_places(patches.size) {
     placed(pen, place.center.x, place.center.y, place.scale, () => draw_patch(pen, patches[i], i))
   }
-
-  furniture.draw(pen, household_in(room))
-  draw_walls(pen)
-  box(pen, ink, 49.0, headroom + 2.0, 22.0, 11.0)
-  write(pen, cream, 9.0, address(room), 60.0, headroom + 7.5)
 }
 
 fn draw_patch(pen: Pen, pattern: Pattern, number: Int) {

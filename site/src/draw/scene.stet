@@ -6,14 +6,15 @@ import ../life/hand { Hand, tassel }
 import ../life/households { name_plate }
 import ../life/layout { Point, eyelet }
 import ../life/picture { Picture }
+import ../life/wishes { Wish }
 import ../life/world { World }
-import ../rules/friendships { Friendships }
 import ../rules/grid { Room }
 import ./cable
 import ./car
 import ./dyes
 import ./emblems { Emblems }
 import ./fabric
+import ./goldwork
 import ./labels
 import ./print { Print }
 import ./residents { Troupe }
@@ -31,16 +32,19 @@ pub type Scene {
   emblems: Emblems,
   // Whether to give up some smoothness for speed.
   pub is_thrifty: Bool = false,
-  // The friendships that the print and the clothes show.
+  // Whether the person prefers reduced motion.
+  is_still: Bool,
+  // The friendships and the granted wishes that the print and the clothes show.
   friendships_shown: List<(Int, Int)>? = none,
+  wishes_shown: List<Wish> = [],
 }
 
-pub fn Scene.new(pen: Pen) -> Scene {
-  Scene { pen, print: Print(), troupe: Troupe(), emblems: Emblems() }
+pub fn Scene.new(pen: Pen, is_still: Bool) -> Scene {
+  Scene { pen, print: Print(), troupe: Troupe(), emblems: Emblems(), is_still }
 }
 
 pub fn Scene.draw(edit self, world: World, drape: Drape, camera: Camera, attention: Attention) {
-  @show_friendships(world.block.friendships)
+  @show_keepsakes(world)
   @clear(camera.size)
   picture = Picture(world.figures, world.needle.cloth, drape)
   origin = camera.to_screen(Point {})
@@ -55,8 +59,12 @@ pub fn Scene.draw(edit self, world: World, drape: Drape, camera: Camera, attenti
     cable.draw_end(@pen, world.needle.cloth, drape, car.eye(world.needle, drape))
     car.draw(@pen, world.needle, drape, () => @troupe.draw_faces(@pen, picture.riders))
     seams.draw_faces(@pen, @troupe, picture)
+    for celebration in world.celebrations {
+      goldwork.draw_sequins(@pen, drape, celebration, @is_still)
+    }
   })
 
+  goldwork.draw_banners(@pen, camera, world.celebrations)
   @draw_prompts(world, drape, camera, attention.hand)
   if attention.hovered is some(room) and attention.hand?.grip != :tassel {
     at = camera.to_screen(drape.place(eyelet(room) - Point(0.0, 28.0)))
@@ -64,10 +72,12 @@ pub fn Scene.draw(edit self, world: World, drape: Drape, camera: Camera, attenti
   }
 }
 
-fn Scene.show_friendships(edit self, friendships: Friendships) {
-  if @friendships_shown == friendships.history { return }
+fn Scene.show_keepsakes(edit self, world: World) {
+  friendships = world.block.friendships
+  if @friendships_shown == friendships.history and @wishes_shown == world.wishes.granted { return }
   @friendships_shown = friendships.history
-  @print.update(friendships)
+  @wishes_shown = world.wishes.granted
+  @print.update(friendships, world.wishes)
   @troupe.dress(friendships)
 }
 

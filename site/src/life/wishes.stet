@@ -7,7 +7,8 @@ import ../rules/friendships { Friendships }
 import ../rules/grid { Cell, Room }
 import ./census { people }
 
-pub const most_open = 3
+const most_open = 3
+const celebration_seconds = 5.0
 
 // Two homes that two knots can join.
 pub data Wish { left: Room, right: Room } where left.column + 2 <= right.column
@@ -61,6 +62,12 @@ pub type Wishes {
 // `cuts` is the cloth's number.
 pub fn Wishes.new(cuts: Int) -> Wishes { Wishes { open: first_wishes, cuts } }
 
+// The homes that this one wished for, and has met.
+pub fn Wishes.granted_to(self, home: Room) -> List<Room> {
+  @granted.filter(wish => wish.left == home or wish.right == home)
+    .map(wish => if wish.left == home { wish.right } else { wish.left })
+}
+
 // Grants the open wishes whose homes have met, and returns them.
 pub fn Wishes.grant(edit self, friendships: Friendships) -> List<Wish> {
   met = @open.filter(wish => wish.has_met(friendships))
@@ -98,3 +105,9 @@ fn first_unmet(wishes: [Wish], friendships: Friendships) -> List<Wish> {
 
   unmet
 }
+
+// A wish that was granted `age` seconds ago.
+pub data Celebration { wish: Wish, age: F64 = 0.0 }
+
+// It's over once this reaches 1.
+pub fn Celebration.progress(self) -> F64 { @age / celebration_seconds }

@@ -11,13 +11,14 @@ import ./crossings { moves_by_doorways, moves_fairly, records_meetings }
 import ./drape { Drape }
 import ./encounters { Encounter }
 import ./figures { Figure }
+import ./households { address }
 import ./layout { Point, easing, room_height, shaft_x, top_of }
 import ./memories { Memories }
 import ./mingling { Mingling }
 import ./needle { Needle }
 import ./news { News }
 import ./outings
-import ./wishes { Wishes }
+import ./wishes { Celebration, Wish, Wishes }
 
 part proofs/timing
 
@@ -44,6 +45,7 @@ pub type World {
   pub readonly news: News = News(),
   pub readonly found: Set<Encounter> = Set(),
   pub readonly wishes: Wishes,
+  pub readonly celebrations: List<Celebration> = [],
   // How many times a fresh cloth had been cut before this one was hung.
   pub readonly cuts: Int,
   mingling: Mingling,
@@ -258,7 +260,8 @@ fn World.step(edit self, seconds: FrameTime) {
 
   figures.walk(edit @figures, @block.residents, @needle.position, seconds)
   crossers = @mingling.advance(edit @block, edit @figures, @needle.cloth, seconds)
-  _ = @wishes.grant(@block.friendships)
+  granted = @wishes.grant(@block.friendships)
+  @celebrate(granted, seconds)
   for id in crossers {
     @enter_room(id)
     @note_encounter(id)
@@ -283,6 +286,16 @@ fn World.beat(edit self) {
   someone = @block.residents[@rng.below(people.size)]
   if someone.is_home() and @rng.chance(eruption_chance) { @commotion.erupt(someone.home) }
   if not @needle.cloth.is_sewn() { @start_outings(outdoors) }
+}
+
+fn World.celebrate(edit self, granted: [Wish], seconds: F64) {
+  for edit celebration in @celebrations { celebration.age += seconds }
+  @celebrations.retain(celebration => celebration.progress() < 1.0)
+  for wish in granted {
+    @celebrations.push(Celebration { wish })
+    story = "They've met {address(wish.right)} at last, and are being unbearable about it."
+    @news.report(wish.left, story, :headline)
+  }
 }
 
 // This does nothing for someone who's still outdoors.
