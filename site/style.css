@@ -76,6 +76,10 @@ h1 em { color: var(--gold); font-weight: 400 }
 
 .stage { position: relative; background: radial-gradient(closest-side, #3a2542, var(--night) 150%) }
 .stage > canvas { display: block; width: 100%; height: 100%; touch-action: none; user-select: none }
+
+.slate { position: absolute; inset: auto 7.75rem 0.5rem; display: grid; justify-items: center; gap: 2px; pointer-events: none }
+.slate p { margin: 0; padding: 0.3em 0.6em; border-radius: 4px; color: #fff; background: var(--ink); font: italic 1.15rem/1.15 var(--font-heading) }
+
 .can-grab { cursor: grab }
 .grabbing { cursor: grabbing }
 
@@ -148,6 +152,8 @@ dialog.book { width: min(60rem, 100vw - 1.5rem); max-width: none }
   .tally dd { font-size: 0.9rem }
   .tally div { gap: 0.2rem }
   .wishes { gap: 0.25rem; min-height: 3.7rem; padding: 0 0.5rem }
+  .slate { left: 0.5rem; justify-items: start }
+  .slate p { font-size: 0.85rem }
   .wishes h2 { min-width: 0; font-size: 0.9rem }
   .wishes h2 small { font-size: 0.72rem }
   .wishes .wish { flex-direction: column; padding: 0.3rem; font-size: 0.8rem; text-align: center }

@@ -62,7 +62,7 @@ fn hint() -> Text {
       "{doorways} open. Let go to strand everyone where they stand."
     }
     _ if play.is_pulling => "Tighter… nobody can cross until the sides touch."
-    _ if not needle.can_pull() => "Keep going sideways. A pleat takes three homes."
+    _ if not play.can_pull => "Keep going sideways. A pleat takes three homes."
     :resting => "Pull the tassel! Or drag the needle on, and knot this home to another."
     else => "Put the needle down in a home to tie a knot there."
   }
@@ -76,7 +76,7 @@ pub view Controls() {
     </button>
     <button
       class="primary"
-      disabled={not play.world.needle.can_pull()}
+      disabled={not play.can_pull}
       on.click={play.pull_or_let_go()}
     >
       if play.is_pulling { "Let go" } else { "Pull" }

@@ -2,6 +2,7 @@
 import storage
 import extra/gestures { Motion }
 import ./life/camera { Camera }
+import ./life/chalk { Chalk }
 import ./life/hand { Grip, Hand, grip_at }
 import ./life/layout { Point, is_in_building, middle, nearest_cell }
 import ./life/memories { Memories }
@@ -24,6 +25,8 @@ var is_still = false
 pub var pace = Pace {}
 
 pub live drape = @world.drape(@is_still or @pace.is_strained())
+pub live chalk = Chalk(@world)
+pub live can_pull = not @chalk.marks.is_empty()
 pub live is_pulling = @world.needle.effort > 0.0
 
 live saved =

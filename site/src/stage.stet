@@ -7,6 +7,7 @@ import ./draw/scene { Attention, Scene }
 import ./life/layout { Point }
 import ./life/world { longest_frame }
 import ./play
+import ./slate { Slate }
 
 // The pointers that are panning and zooming.
 var pointers = gestures.Pointers.new()
@@ -21,7 +22,7 @@ fn animate(canvas: HTMLCanvasElement) {
   play.start(size_of(canvas), is_still)
   var last_frame = await Window.next_frame()
   loop {
-    attention = Attention { hand: play.hand, chosen: play.chosen, hovered: @hovered_room }
+    attention = Attention { hand: play.hand, chosen: play.chosen, hovered: @hovered_room, chalk: play.chalk }
     scene.is_thrifty = play.pace.is_strained()
     scene.draw(play.world, play.drape, play.camera, attention)
     now = await Window.next_frame()
@@ -81,6 +82,7 @@ pub view Stage() {
       on.pointerleave={@hover = none}
       on.wheel.prevent={play.move_camera(gestures.wheel(event, always_zooms: true))}
     ></canvas>
+    <Slate/>
     if play.chosen is some(room) { <HomeCard room={room}/> }
     <buttons.Buttons
       can_zoom_in={play.camera.can_zoom_in()}

@@ -4,6 +4,7 @@ import ../life/drape { Drape, strip_at }
 import ../life/layout { Point, cloth_height, corner, eyelet, left_of, room_width, shaft_x }
 import ../rules/cloth { Cloth }
 import ../rules/grid { Cell }
+import ../rules/pleats { Pleat }
 import ./dyes { cream, gold, ink, scarlet }
 import ./fabric { on_cloth }
 import ./surround { spool_y }
@@ -51,8 +52,8 @@ pub fn draw_end(pen: Pen, cloth: Cloth, drape: Drape, eye: Point) {
 }
 
 // Shows what a pull will do, by dimming the cloth that will fold and framing the knotted rooms.
-pub fn draw_pleats(pen: Pen, cloth: Cloth, drape: Drape) {
-  for pleat in cloth.pleats {
+pub fn draw_pleats(pen: Pen, pleats: [Pleat], cloth: Cloth, drape: Drape) {
+  for pleat in pleats {
     if cloth.is_flat() {
       dim(pen, drape, left_of(pleat.left.column + 1), left_of(pleat.right.column))
     } else {

@@ -15,6 +15,9 @@ pub const brown = "#7b421f"
 pub const lamplight = "#fff3c4"
 pub const scarlet = "#ff3355"
 
+pub const chalk_white = "#fbfbff"
+pub const chalk_green = "#6dffb0"
+
 pub fn shadow(opacity: F64) -> Text { "rgb(8 6 36 / {opacity.round_to(3)})" }
 
 // A room's wall and the quiet tone of its wallpaper, and then its clothes and their bold motif.

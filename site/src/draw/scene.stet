@@ -1,6 +1,7 @@
 // Draws one frame.
 import browser
 import ../life/camera { Camera }
+import ../life/chalk { Chalk }
 import ../life/drape { Drape }
 import ../life/hand { Hand, tassel }
 import ../life/households { name_plate }
@@ -11,6 +12,7 @@ import ../life/world { World }
 import ../rules/grid { Room }
 import ./cable
 import ./car
+import ./chalkwork
 import ./dyes
 import ./emblems { Emblems }
 import ./fabric
@@ -23,7 +25,7 @@ import ./threads
 import ./tools { Pen, placed }
 
 // What the person is holding and looking at.
-pub data Attention { hand: Hand?, chosen: Room?, hovered: Room? }
+pub data Attention { hand: Hand?, chosen: Room?, hovered: Room?, chalk: Chalk }
 
 pub type Scene {
   pen: Pen,
@@ -50,11 +52,12 @@ pub fn Scene.draw(edit self, world: World, drape: Drape, camera: Camera, attenti
   origin = camera.to_screen(Point {})
   placed(@pen, origin.x, origin.y, camera.scale(), () => {
     @draw_folds(world, drape, camera, picture)
-    @draw_front(world, drape, camera, picture)
+    @draw_front(world, drape, camera, picture, attention.chalk)
     if world.news.current is some(story) and drape.shows(story.room) {
       cable.frame(@pen, drape, story.room, dyes.gold)
     }
 
+    chalkwork.draw_marks(@pen, drape, attention.chalk.marks, world.needle.cloth.tightness())
     if attention.chosen is some(room) { threads.draw(@pen, world, drape, room) }
     cable.draw_end(@pen, world.needle.cloth, drape, car.eye(world.needle, drape))
     car.draw(@pen, world.needle, drape, () => @troupe.draw_faces(@pen, picture.riders))
@@ -106,7 +109,7 @@ fn Scene.draw_folds(self, world: World, drape: Drape, camera: Camera, picture: P
   @troupe.draw(@pen, world, drape, camera, picture.in_folds)
 }
 
-fn Scene.draw_front(self, world: World, drape: Drape, camera: Camera, picture: Picture) {
+fn Scene.draw_front(self, world: World, drape: Drape, camera: Camera, picture: Picture, chalk: Chalk) {
   cloth = world.needle.cloth
   @pen.image_smoothing_quality = if @is_thrifty and not cloth.is_flat() { :low } else { :medium }
   fabric.draw_front(@pen, @print, drape, 1.0 / camera.scale())
@@ -114,7 +117,8 @@ fn Scene.draw_front(self, world: World, drape: Drape, camera: Camera, picture: P
   seams.draw_doorways(@pen, cloth, drape)
   @troupe.draw(@pen, world, drape, camera, picture.in_front)
   seams.draw_joined_tables(@pen, cloth, drape)
-  cable.draw_pleats(@pen, cloth, drape)
+  pleats = if world.needle.phase == :rewinding { cloth.pleats } else { chalk.pleats }
+  cable.draw_pleats(@pen, pleats, cloth, drape)
   cable.draw_stitches(@pen, cloth, drape, is_folded: false)
   @emblems.draw(@pen, world, drape)
 }

@@ -157,9 +157,10 @@ fn Needle.finish_settling(edit self) {
 fn Needle.settle(edit self) {
   proved require @phase is :settling(_)
 
+  // The knot may make the seam's only pleat, or undo it.
+  @cloth.tie()
   if not @cloth.can_gather() { @effort = 0.0 }
   if @effort == 0.0 and not nearest_cell(@position).is_room() { return @rewind() }
-  @cloth.tie()
   @phase = :resting
 }
 

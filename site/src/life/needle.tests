@@ -164,3 +164,21 @@ test "the forecast has the knot that a pull would tie, and nothing once the cabl
   needle.rewind()
   expect needle.forecast().doorways() == []
 }
+
+test "every short seam opens what was forecast, even if its last knot makes or undoes the pleat" {
+  moves = [(1.0, 0.0), (-1.0, 0.0), (-1.0, 1.0)]
+  for number in 0..4.pow(5) {
+    var needle = Needle(car)
+    for place in 0..5 {
+      if moves.get(number / 4.pow(place) % 4) is some((across, down)) {
+        needle.nudge(across, down)
+      } else {
+        needle.put_down()
+      }
+
+      needle.advance(0.1, car)
+    }
+
+    expect opens_as_forecast(needle, 1)
+  }
+}

@@ -1,0 +1,76 @@
+// Draws in tailor's chalk.
+import browser
+import ../life/chalk { Mark }
+import ../life/drape { Drape }
+import ../life/households { address }
+import ../life/layout { Point, corner, headroom, room_width }
+import ./dyes { bullion, chalk_green, chalk_white, ink }
+import ./tools { Pen, stroke, write }
+
+// Strokes the pen's path. A dark edge sets it off from the print, which shows through in specks.
+fn rub(pen: Pen, dye: Str, width: F64) {
+  stroke(pen, dyes.shadow(0.75), width + 5.0)
+  stroke(pen, dye, width)
+  pen.save()
+  pen.set_line_dash([0.1, 7.0, 2.0, 13.0, 0.1, 4.0, 4.0, 17.0])
+  stroke(pen, dyes.shadow(0.3), 0.35 * width)
+  pen.restore()
+}
+
+// The chalk has gone by the time that the cloth is this tight.
+const fading_tightness = 0.7
+
+// Joins each pair of homes with a line.
+pub fn draw_marks(pen: Pen, drape: Drape, marks: [Mark], tightness: F64) {
+  if tightness >= fading_tightness { return }
+  pen.global_alpha = 1.0 - tightness / fading_tightness
+  for mark in marks.sorted_by(it => it.is_wish) { draw_mark(pen, drape, mark) }
+  pen.global_alpha = 1.0
+}
+
+fn draw_mark(pen: Pen, drape: Drape, mark: Mark) {
+  stands_out = mark.is_wish or mark.new_encounter is not none
+  (dye, sign) = if mark.is_wish {
+    (bullion, "★ ")
+  } else if stands_out {
+    (chalk_green, "✦ ")
+  } else {
+    (chalk_white, "")
+  }
+
+  from = drape.place(corner(mark.left) + Point(room_width - 8.0, 56.0))
+  to = drape.place(corner(mark.right) + Point(8.0, 56.0))
+  pen.begin_path()
+  trace_line(pen, [from, to])
+  for (home, x) in [(mark.left, room_width - 8.0), (mark.right, 8.0)] {
+    // A bracket holds the wall that will open, or else a box holds the whole home.
+    far = if stands_out { room_width - x } else { x + 0.35 * (room_width / 2.0 - x) }
+    corners = [(far, 6.0), (x, 6.0), (x, headroom - 4.0), (far, headroom - 4.0)]
+    trace_line(pen, corners.map(it => drape.place(corner(home) + Point(it.0, it.1))))
+    if stands_out { pen.close_path() }
+  }
+
+  rub(pen, dye, if stands_out { 8.0 } else { 4.0 })
+
+  // A long line is named at both ends, since a phone may show only one.
+  is_long = to.x - from.x > 3.5 * room_width
+  places: List<Point> = if is_long { [from.toward(to, 85.0), to.toward(from, 85.0)] } else { [(from + to) / 2.0] }
+  for at in places {
+    draw_tag(pen, "{sign}{address(mark.left)}–{address(mark.right)}", at, dye)
+  }
+}
+
+fn trace_line(pen: Pen, points: [Point]) {
+  pen.move_to(points[0].x, points[0].y)
+  for point in points[1..] { pen.line_to(point.x, point.y) }
+}
+
+fn draw_tag(pen: Pen, text: Str, at: Point, dye: Str) {
+  pen.font = "bold 24px Georgia, serif"
+  half = pen.measure_text(text).width / 2.0 + 6.0
+  pen.begin_path()
+  pen.round_rect(at.x - half, at.y - 15.0, 2.0 * half, 30.0, 8.0)
+  pen.fill_style = ink
+  pen.fill()
+  write(pen, dye, 24.0, text, at.x, at.y + 1.0)
+}

@@ -1,0 +1,36 @@
+// What the tailor's chalk says a pull would do.
+import ../rules/grid { Room }
+import ../rules/pleats { Pleat }
+import ./encounters { Encounter }
+import ./households { household_in }
+import ./world { World }
+
+// Two homes that would share a doorway.
+pub data Mark { left: Room, right: Room, is_wish: Bool, new_encounter: Encounter? }
+
+pub data Chalk { pleats: List<Pleat>, marks: List<Mark> }
+
+pub fn Chalk.new(world: World) -> Chalk {
+  forecast = world.needle.forecast()
+  Chalk {
+    pleats: forecast.pleats,
+    marks: forecast.doorways().map(((left, right)) => mark(left, right, world)),
+  }
+}
+
+fn mark(left: Room, right: Room, world: World) -> Mark {
+  encounter = encounters.between(household_in(left), household_in(right))
+  Mark {
+    left,
+    right,
+    is_wish: world.wishes.open.any(wish => wish.left == left and wish.right == right),
+    new_encounter: if encounter is some(it) and not world.found.has(it) { it } else { none },
+  }
+}
+
+pub fn Chalk.summary(self) -> Text {
+  doorways = @marks.size.with_noun("doorway", "doorways")
+  wishes = @marks.count(it => it.is_wish).with_noun("wish", "wishes")
+  different = Set.of(@marks.filter_map(it => it.new_encounter))
+  "{doorways}, {wishes} and {different.size.with_noun("new encounter", "new encounters")}"
+}
