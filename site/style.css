@@ -79,6 +79,7 @@ h1 em { color: var(--gold); font-weight: 400 }
 
 .slate { position: absolute; inset: auto 7.75rem 0.5rem; display: grid; justify-items: center; gap: 2px; pointer-events: none }
 .slate p { margin: 0; padding: 0.3em 0.6em; border-radius: 4px; color: #fff; background: var(--ink); font: italic 1.15rem/1.15 var(--font-heading) }
+.slate .clash { background: #a3122f }
 
 .can-grab { cursor: grab }
 .grabbing { cursor: grabbing }

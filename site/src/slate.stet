@@ -2,10 +2,9 @@
 import ./play
 
 pub view Slate() {
-  live is_seam_in = play.world.needle.phase is not :in_shaft | :rewinding
-
   <div class="slate" role="status">
-    if @is_seam_in and not play.world.needle.cloth.is_tight() {
+    for warning in play.chalk.warnings() { <p class="clash">{warning}</p> }
+    if not play.world.needle.seam().is_empty() and not play.world.needle.cloth.is_tight() {
       <p class="counts">{play.chalk.summary()}</p>
     }
   </div>

@@ -52,3 +52,17 @@ test "Pull is offered whenever the chalk shows a doorway, even one that needs th
   wait(3s)
   expect hint(tab).starts_with("9 doorways are open.")
 }
+
+test "a knot that's too close to a later one is drawn undone, and the page names both" {
+  set_time_limit(2m)
+  tab = open_page()
+  expect not has_loose_end(tab, "1D")
+  knot(tab, ["1D", "9D"])
+  expect tab.texts(css(".clash")) == ["1D and 9D are too close: 1D came undone."]
+  expect has_loose_end(tab, "1D") and not has_loose_end(tab, "9D")
+}
+
+fn has_loose_end(tab: BrowserTab, address: Str) -> Bool {
+  (red, green, blue) = color_in(tab, address, 18.0, 62.0)
+  red > 220 and green < 120 and blue > green
+}

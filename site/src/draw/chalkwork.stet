@@ -3,9 +3,11 @@ import browser
 import ../life/chalk { Mark }
 import ../life/drape { Drape }
 import ../life/households { address }
-import ../life/layout { Point, corner, headroom, room_width }
-import ./dyes { bullion, chalk_green, chalk_white, ink }
-import ./tools { Pen, stroke, write }
+import ../life/layout { Point, corner, eyelet, headroom, room_width }
+import ../rules/knots { Clash }
+import ./dyes { bullion, chalk_green, chalk_pink, chalk_white, cream, ink, scarlet }
+import ./fabric { on_cloth }
+import ./tools { Pen, line, stroke, write }
 
 // Strokes the pen's path. A dark edge sets it off from the print, which shows through in specks.
 fn rub(pen: Pen, dye: Str, width: F64) {
@@ -58,6 +60,21 @@ fn draw_mark(pen: Pen, drape: Drape, mark: Mark) {
   for at in places {
     draw_tag(pen, "{sign}{address(mark.left)}–{address(mark.right)}", at, dye)
   }
+}
+
+// A slack loop with two frayed ends hangs where the knot was.
+pub fn draw_undone_knot(pen: Pen, drape: Drape, clash: Clash) {
+  if not drape.shows(clash.undone) { return }
+  slack = "M-42 46C-44 14-14 44 8 22C30-8-30-8-8 22C12 42 40 16 42 48"
+  frays = "M-42 46l-8 10M-42 46v13M-42 46l8 10M42 48l-8 10M42 48v13M42 48l8 10"
+  on_cloth(pen, drape, eyelet(clash.undone), () => {
+    for (dye, width) in [(ink, 14.0), (cream, 10.0), (scarlet, 6.0)] {
+      line(pen, dye, width, slack)
+      line(pen, dye, width / 2.0, frays)
+    }
+
+    draw_tag(pen, "too close to {address(clash.held)}", Point(0.0, 76.0), chalk_pink)
+  })
 }
 
 fn trace_line(pen: Pen, points: [Point]) {

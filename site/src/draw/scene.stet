@@ -58,6 +58,7 @@ pub fn Scene.draw(edit self, world: World, drape: Drape, camera: Camera, attenti
     }
 
     chalkwork.draw_marks(@pen, drape, attention.chalk.marks, world.needle.cloth.tightness())
+    for clash in attention.chalk.clashes { chalkwork.draw_undone_knot(@pen, drape, clash) }
     if attention.chosen is some(room) { threads.draw(@pen, world, drape, room) }
     cable.draw_end(@pen, world.needle.cloth, drape, car.eye(world.needle, drape))
     car.draw(@pen, world.needle, drape, () => @troupe.draw_faces(@pen, picture.riders))

@@ -1,20 +1,22 @@
 // What the tailor's chalk says a pull would do.
 import ../rules/grid { Room }
+import ../rules/knots { Clash }
 import ../rules/pleats { Pleat }
 import ./encounters { Encounter }
-import ./households { household_in }
+import ./households { address, household_in }
 import ./world { World }
 
 // Two homes that would share a doorway.
 pub data Mark { left: Room, right: Room, is_wish: Bool, new_encounter: Encounter? }
 
-pub data Chalk { pleats: List<Pleat>, marks: List<Mark> }
+pub data Chalk { pleats: List<Pleat>, marks: List<Mark>, clashes: List<Clash> }
 
 pub fn Chalk.new(world: World) -> Chalk {
   forecast = world.needle.forecast()
   Chalk {
     pleats: forecast.pleats,
     marks: forecast.doorways().map(((left, right)) => mark(left, right, world)),
+    clashes: knots.clashes(world.needle.seam()),
   }
 }
 
@@ -33,4 +35,11 @@ pub fn Chalk.summary(self) -> Text {
   wishes = @marks.count(it => it.is_wish).with_noun("wish", "wishes")
   different = Set.of(@marks.filter_map(it => it.new_encounter))
   "{doorways}, {wishes} and {different.size.with_noun("new encounter", "new encounters")}"
+}
+
+// Names the latest few pairs of knots that are too close. The rest are only tagged on the cloth.
+pub fn Chalk.warnings(self) -> List<Text> {
+  @clashes[..min(3, @clashes.size)].map(
+    it => "{address(it.undone)} and {address(it.held)} are too close: {address(it.undone)} came undone."
+  )
 }

@@ -27,3 +27,26 @@ test "an encounter that's marked twice counts once, and one that's in the book n
   world.remember(Memories { encounters: [:navy] })
   expect Chalk(world).summary() == "9 doorways, 0 wishes and 2 new encounters"
 }
+
+test "of knots at 1D and then 9D, the first comes undone, and a pull opens just what's marked" {
+  var world = knotted(["1D", "9D"])
+  chalk = Chalk(world)
+  expect chalk.warnings() == ["1D and 9D are too close: 1D came undone."]
+  expect chalk.marks.size > 0 and chalk.marks.all(it => it.left.column != it.right.column)
+  world.needle.pull(1.0)
+  run(edit world, 2.0)
+  expect world.needle.cloth.doorways() == chalk.marks.map(it => (it.left, it.right))
+  world.needle.let_go()
+  expect Chalk(world).clashes == [] and Chalk(world).marks == []
+}
+
+fn too_close(addresses: [Str]) -> List<Text> {
+  Chalk(knotted(addresses)).clashes.map(it => "{address(it.undone)} {address(it.held)}")
+}
+
+expect too_close(["5J", "5K"]) == []
+expect too_close(["5K", "5P", "5K"]) == []
+expect too_close(["1D", "9D", "1D", "9D"]) == ["1D 9D"]
+
+// The first knot holds again once the second has come undone.
+expect too_close(["1C", "2D", "3E"]) == ["2D 3E"]

@@ -2,6 +2,7 @@
 import math { pi, tau }
 import ../rules/cloth { Cloth }
 import ../rules/grid { Cell }
+import ../rules/knots { Stitch }
 import ../rules/pleats { full_tension }
 import ./drape { Drape }
 import ./layout { Point, easing, eyelet, nearest_cell, room_height, room_width }
@@ -50,6 +51,11 @@ pub fn Needle.can_steer(self) -> Bool {
 }
 
 pub fn Needle.can_pull(self) -> Bool { @cloth.can_gather() and @phase != :rewinding }
+
+// The stitches, unless they're on their way out.
+pub fn Needle.seam(self) -> [Stitch] {
+  if @phase == :rewinding { [] } else { @cloth.stitches }
+}
 
 // Notes that someone is still there.
 pub fn Needle.attend(edit self) { @unattended = 0.0 }

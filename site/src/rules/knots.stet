@@ -86,6 +86,23 @@ fn tied_rooms(stitches: [Stitch]) -> List<Room> {
   knots
 }
 
+// A knot that came undone, and the later one that it's too close to.
+pub data Clash { undone: Room, held: Room }
+
+// The latest comes first. A room that was tied more than once is listed once, or else holds.
+pub fn clashes(stitches: [Stitch]) -> List<Clash> {
+  knots = tied_rooms(stitches)
+  var found = List<Clash>()
+  for stitch in reverse stitches {
+    undone = Room.of(stitch.cell) else continue
+    if not stitch.is_tied or knots.has(undone) or found.any(it => it.undone == undone) { continue }
+    held = knots.first_where(knot => (knot.column - undone.column).abs() < 2)
+    found.push(Clash { undone, held: held else panic("only a close knot undoes another") })
+  }
+
+  found
+}
+
 // Works back along the cable, and knots each room that's `width` columns beyond all the knots.
 fn gather(edit knots: List<Room>, stitches: [Stitch], width: Int) {
   require width > 0
