@@ -57,6 +57,7 @@ h1 em { color: var(--gold); font-weight: 400 }
   white-space: normal;
 }
 
+.wish[aria-pressed=true] { --label: var(--gold) }
 .wish::before { content: ""; position: absolute; inset: 2px; border: 1.5px dashed #bd3d18; border-radius: 3px }
 .wish b { display: flex; flex: none; align-items: center; gap: 0.25em; font-size: 1.15em }
 .wish i { font-size-adjust: ch-width 0.5 }
@@ -80,6 +81,26 @@ h1 em { color: var(--gold); font-weight: 400 }
 .slate { position: absolute; inset: auto 7.75rem 0.5rem; display: grid; justify-items: center; gap: 2px; pointer-events: none }
 .slate p { margin: 0; padding: 0.3em 0.6em; border-radius: 4px; color: #fff; background: var(--ink); font: italic 1.15rem/1.15 var(--font-heading) }
 .slate .clash { background: #a3122f }
+
+.legend {
+  position: absolute;
+  top: 1.25rem;
+  left: 50%;
+  display: flex;
+  align-items: center;
+  gap: 0.4rem;
+  padding: 0.25rem;
+  border-radius: 1.2rem;
+  background: var(--ink);
+  font: italic 0.95rem var(--font-heading);
+  white-space: nowrap;
+  translate: -50%;
+  pointer-events: none;
+}
+
+.legend span { padding: 0.15rem 0.6rem; border: 2px solid; border-radius: 1rem; color: #fff }
+.legend .dashed { border-style: dashed; color: #5fe0ff }
+.legend button { border-radius: 1rem; pointer-events: auto }
 
 .can-grab { cursor: grab }
 .grabbing { cursor: grabbing }
@@ -115,9 +136,12 @@ dialog { border: 2px dashed #ff335599; background: var(--panel); color: var(--cr
 dialog.book { width: min(60rem, 100vw - 1.5rem); max-width: none }
 .book > header { display: flex; align-items: center; justify-content: space-between }
 .book h2 { margin: 0; font-size: 1.5rem }
-.book ul { display: grid; grid-template-columns: repeat(auto-fill, minmax(17rem, 1fr)); gap: 0.75rem 1rem; padding: 0 }
-.book li { display: flex; align-items: center; gap: 2px; margin: 0 }
-.book li div { display: grid; margin-inline-start: 0.5rem; line-height: 1.25 }
+.book ul { display: grid; grid-template-columns: repeat(auto-fill, minmax(17rem, 1fr)); gap: 0.15rem 0.4rem; padding: 0 }
+.book li { margin: 0 }
+.book li button { display: flex; align-items: center; justify-content: start; gap: 2px; width: 100%; height: 100%; padding: 0.3rem; border-radius: 6px; text-align: start; white-space: normal }
+.book li button:hover { background: #ffffff14 }
+.book li [aria-pressed=true] { box-shadow: inset 0 0 0 2px #fff }
+.book li span { display: grid; margin-inline-start: 0.5rem; line-height: 1.25 }
 .book li b::first-letter { text-transform: uppercase }
 .book li:not(.found) .swatch { filter: grayscale(1); opacity: 0.45 }
 .book .shortcuts { max-width: 24rem }

@@ -10,6 +10,11 @@ import ./swatch { Swatch }
 pub view SampleBook() {
   var is_open = false
 
+  fn choose(encounter: Encounter) {
+    play.seek(:encounter(encounter))
+    @is_open = false
+  }
+
   action start_over() {
     skip if running
 
@@ -37,10 +42,12 @@ pub view SampleBook() {
       <p>
         "The needle ties a knot wherever you put it down. To introduce two homes, put it down in "
         "one, drag it on to the other, and pull. They can be on any floors, as long as there's a "
-        "column of cloth between them to fold."
+        "column of cloth between them to fold. Choose a sample, and chalk will ring the homes for it."
       </p>
       <ul>
-        for encounter in Encounter.all { <Sample encounter={encounter}/> }
+        for encounter in Encounter.all {
+          <Sample encounter={encounter} on.choose={choose(encounter)}/>
+        }
       </ul>
       <h3>"Sewing by keyboard"</h3>
       <shortcuts.Sheet commands={controls.commands()}/>
@@ -49,17 +56,23 @@ pub view SampleBook() {
   }
 }
 
-view Sample(encounter: Encounter) {
+view Sample(encounter: Encounter, on.choose) {
   live is_found = play.world.found.has(encounter)
 
   <li class.found={@is_found}>
-    <Swatch pattern={Pattern { motif: encounter.first.motif, colorway: :orange }}/>
-    <Swatch pattern={Pattern { motif: encounter.second.motif, colorway: :blue }}/>
-    <div>
-      <b>{encounter.title()}</b>
-      <small>
-        if @is_found { {encounter.story} } else { "Not yet introduced" }
-      </small>
-    </div>
+    <button
+      class="plain"
+      aria-pressed={play.world.quest == :encounter(encounter)}
+      on.click={on.choose()}
+    >
+      <Swatch pattern={Pattern { motif: encounter.first.motif, colorway: :orange }}/>
+      <Swatch pattern={Pattern { motif: encounter.second.motif, colorway: :blue }}/>
+      <span>
+        <b>{encounter.title()}</b>
+        <small>
+          if @is_found { {encounter.story} } else { "Not yet introduced" }
+        </small>
+      </span>
+    </button>
   </li>
 }

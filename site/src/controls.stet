@@ -13,6 +13,7 @@ pub type Action =
   | look_down
   | tie
   | pull
+  | wish(position: Int)
   | unpick
 
 // As a constant, this would stop the proof of app.stet's claim about asking first.
@@ -28,13 +29,16 @@ pub fn commands() -> List<Command<Action>> {
     Command { id: :look_down, label: "Look in on the home below", keys: "shift+down" },
     Command { id: :tie, label: "Tie a knot", keys: "k" },
     Command { id: :pull, label: "Pull, or let go", keys: "p" },
-    Command { id: :unpick, label: "Close the card, or else unpick", keys: "escape" },
+    Command { id: :wish(0), label: "Choose or clear the first wish", keys: "1" },
+    Command { id: :wish(1), label: "Choose or clear the second wish", keys: "2" },
+    Command { id: :wish(2), label: "Choose or clear the third wish", keys: "3" },
+    Command { id: :unpick, label: "Close the card, clear the choice, or else unpick", keys: "escape" },
   ]
 }
 
 // `is_repeat` is true of a key that's being held down.
 pub fn run(action: Action, is_repeat: Bool) {
-  if is_repeat and action is :tie | :pull | :unpick { return }
+  if is_repeat and action is :tie | :pull | :wish(_) | :unpick { return }
   match action {
     :left => play.nudge(-1.0, 0.0)
     :right => play.nudge(1.0, 0.0)
@@ -46,7 +50,10 @@ pub fn run(action: Action, is_repeat: Bool) {
     :look_down => play.look(0, -1)
     :tie => play.tie()
     :pull => play.pull_or_let_go()
-    :unpick => if play.chosen is none { play.unpick() } else { play.choose(none) }
+    :wish(position) => if play.world.wishes.open.get(position) is some(wish) { play.seek(:wish(wish)) }
+    :unpick if play.chosen is not none => play.choose(none)
+    :unpick if play.world.quest is not none => play.seek(none)
+    :unpick => play.unpick()
   }
 }
 

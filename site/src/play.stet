@@ -7,6 +7,7 @@ import ./life/hand { Grip, Hand, grip_at }
 import ./life/layout { Point, is_in_building, middle, nearest_cell }
 import ./life/memories { Memories }
 import ./life/pace { Pace }
+import ./life/quest { Quest }
 import ./life/world { FrameTime, World }
 import ./rules/grid { Room, Step }
 
@@ -119,6 +120,9 @@ pub fn room_under(pixel: Point) -> Room? {
 }
 
 pub fn choose(room: Room?) { @chosen = room }
+
+// Choosing what's already chosen clears it.
+pub fn seek(quest: Quest?) { @world.quest = if quest == @world.quest { none } else { quest } }
 
 // Moves the card on to the next home, or opens it next to the needle.
 pub fn look(across: Step, up: Step) {

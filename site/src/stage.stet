@@ -4,6 +4,7 @@ import extra/gestures
 import extra/zoomable/buttons
 import ./card { HomeCard }
 import ./draw/scene { Attention, Scene }
+import ./finder { Finder }
 import ./life/layout { Point }
 import ./life/world { longest_frame }
 import ./play
@@ -83,6 +84,7 @@ pub view Stage() {
       on.wheel.prevent={play.move_camera(gestures.wheel(event, always_zooms: true))}
     ></canvas>
     <Slate/>
+    if play.world.quest is some(quest) { <Finder quest={quest}/> }
     if play.chosen is some(room) { <HomeCard room={room}/> }
     <buttons.Buttons
       can_zoom_in={play.camera.can_zoom_in()}

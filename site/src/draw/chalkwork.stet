@@ -1,11 +1,13 @@
 // Draws in tailor's chalk.
 import browser
+import math { tau }
 import ../life/chalk { Mark }
 import ../life/drape { Drape }
 import ../life/households { address }
 import ../life/layout { Point, corner, eyelet, headroom, room_width }
+import ../life/quest { Ring }
 import ../rules/knots { Clash }
-import ./dyes { bullion, chalk_green, chalk_pink, chalk_white, cream, ink, scarlet }
+import ./dyes { bullion, chalk_blue, chalk_green, chalk_pink, chalk_white, cream, ink, scarlet }
 import ./fabric { on_cloth }
 import ./tools { Pen, line, stroke, write }
 
@@ -60,6 +62,21 @@ fn draw_mark(pen: Pen, drape: Drape, mark: Mark) {
   for at in places {
     draw_tag(pen, "{sign}{address(mark.left)}–{address(mark.right)}", at, dye)
   }
+}
+
+// It goes a little more than once round, as a hand would.
+pub fn draw_ring(pen: Pen, drape: Drape, ring: Ring) {
+  if not drape.shows(ring.home) { return }
+  center = drape.place(corner(ring.home) + Point(room_width, headroom) / 2.0)
+  pen.begin_path()
+  trace_line(pen, List.filled_by(36, i => {
+    angle = tau * (0.55 + F64(i) / 32.0)
+    center + Point(68.0 * angle.cos(), 54.0 * angle.sin()) * (0.93 + 0.003 * F64(i))
+  }))
+  pen.save()
+  if ring.is_dashed { pen.set_line_dash([20.0, 19.0]) }
+  rub(pen, if ring.is_dashed { chalk_blue } else { chalk_white }, 10.0)
+  pen.restore()
 }
 
 // A slack loop with two frayed ends hangs where the knot was.

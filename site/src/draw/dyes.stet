@@ -16,6 +16,7 @@ pub const lamplight = "#fff3c4"
 pub const scarlet = "#ff3355"
 
 pub const chalk_white = "#fbfbff"
+pub const chalk_blue = "#5fe0ff"
 pub const chalk_pink = "#ffb3c0"
 pub const chalk_green = "#6dffb0"
 

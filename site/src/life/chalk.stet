@@ -1,15 +1,16 @@
-// What the tailor's chalk says a pull would do.
+// What the tailor's chalk shows: what a pull would do, and the homes that are being looked for.
 import ../rules/grid { Room }
 import ../rules/knots { Clash }
 import ../rules/pleats { Pleat }
 import ./encounters { Encounter }
 import ./households { address, household_in }
+import ./quest { Ring }
 import ./world { World }
 
 // Two homes that would share a doorway.
 pub data Mark { left: Room, right: Room, is_wish: Bool, new_encounter: Encounter? }
 
-pub data Chalk { pleats: List<Pleat>, marks: List<Mark>, clashes: List<Clash> }
+pub data Chalk { pleats: List<Pleat>, marks: List<Mark>, clashes: List<Clash>, rings: List<Ring> }
 
 pub fn Chalk.new(world: World) -> Chalk {
   forecast = world.needle.forecast()
@@ -17,6 +18,7 @@ pub fn Chalk.new(world: World) -> Chalk {
     pleats: forecast.pleats,
     marks: forecast.doorways().map(((left, right)) => mark(left, right, world)),
     clashes: knots.clashes(world.needle.seam()),
+    rings: world.quest.map(quest => quest.rings(world.needle.seam())) else [],
   }
 }
 

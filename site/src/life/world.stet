@@ -18,6 +18,7 @@ import ./mingling { Mingling }
 import ./needle { Needle }
 import ./news { News }
 import ./outings
+import ./quest { Quest }
 import ./wishes { Celebration, Wish, Wishes }
 
 part proofs/timing
@@ -46,6 +47,8 @@ pub type World {
   pub readonly found: Set<Encounter> = Set(),
   pub readonly wishes: Wishes,
   pub readonly celebrations: List<Celebration> = [],
+  // This is cleared when it comes about.
+  pub quest: Quest? = none,
   // How many times a fresh cloth had been cut before this one was hung.
   pub readonly cuts: Int,
   mingling: Mingling,
@@ -96,7 +99,15 @@ pub fn World.remember(edit self, memories: Memories) {
 
   @block.restore(memories.friendships)
   @wishes.recall(memories.granted, @block.friendships)
-  for encounter in memories.encounters { @found.add(encounter) }
+  if @quest is some(:wish(wish)) and not @wishes.open.has(wish) { @quest = none }
+  for encounter in memories.encounters {
+    if not @found.has(encounter) { @bring_about(encounter) }
+  }
+}
+
+fn World.bring_about(edit self, encounter: Encounter) {
+  @found.add(encounter)
+  if @quest == :encounter(encounter) { @quest = none }
 }
 
 // What the page does: it merges a world's memories into the save, and a new world remembers that.
@@ -292,6 +303,7 @@ fn World.celebrate(edit self, granted: [Wish], seconds: F64) {
   for edit celebration in @celebrations { celebration.age += seconds }
   @celebrations.retain(celebration => celebration.progress() < 1.0)
   for wish in granted {
+    if @quest == :wish(wish) { @quest = none }
     @celebrations.push(Celebration { wish })
     story = "They've met {address(wish.right)} at last, and are being unbearable about it."
     @news.report(wish.left, story, :headline)
@@ -311,7 +323,7 @@ fn World.note_encounter(edit self, id: Int) {
     if people[other].home == people[id].home { continue }
     encounter = encounters.between(people[id].household(), people[other].household()) else continue
     @news.report(room, encounter.story, if @found.has(encounter) { :notable } else { :headline })
-    @found.add(encounter)
+    @bring_about(encounter)
   }
 }
 
