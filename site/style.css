@@ -102,6 +102,24 @@ h1 em { color: var(--gold); font-weight: 400 }
 .legend .dashed { border-style: dashed; color: #5fe0ff }
 .legend button { border-radius: 1rem; pointer-events: auto }
 
+.stage .signpost {
+  position: absolute;
+  display: flex;
+  align-items: center;
+  justify-content: center;
+  gap: 2px;
+  width: 66px;
+  height: 40px;
+  border: 3px solid #fff;
+  border-radius: 20px;
+  color: #fff;
+  background: var(--ink);
+  font: bold 16px var(--font-heading);
+  translate: -50% -50%;
+}
+
+.signpost span { display: flex }
+
 .can-grab { cursor: grab }
 .grabbing { cursor: grabbing }
 

@@ -1,6 +1,9 @@
-// Says what's ringed in chalk.
+// Says what's ringed in chalk, and points the way to a wish's homes.
+import icons { Icon }
+import ./life/households { address }
 import ./life/quest { Quest }
 import ./life/reasons { title }
+import ./life/signposts { Signpost, signposts }
 import ./play
 
 pub view Finder(quest: Quest) {
@@ -16,4 +19,25 @@ pub view Finder(quest: Quest) {
     }
     <button class="small" on.click={play.seek(none)}>"Clear"</button>
   </div>
+
+  // They don't bob in the breeze, so that they're easy to press.
+  if quest is :wish(wish) {
+    for post in signposts(wish, play.world.drape(is_still: true), play.camera)
+        key post.home.index() {
+      <Pointer post={post}/>
+    }
+  }
+}
+
+view Pointer(post: Signpost) {
+  <button
+    class="plain signpost"
+    aria-label="Go to {address(post.home)}"
+    style.left="{post.at.x.round()}px"
+    style.top="{post.at.y.round()}px"
+    on.click={play.go_to(post.home)}
+  >
+    {address(post.home)}
+    <span style.rotate="{post.heading.round_to(2)}rad"><Icon name={icons.arrow_right}/></span>
+  </button>
 }

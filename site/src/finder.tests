@@ -68,3 +68,21 @@ test "choosing and clearing work by pointer, touch and keyboard, on a flat or a 
     wait(3s)
   }
 }
+
+test "on a phone, a pointer leads to each of a wish's homes that's out of view" {
+  set_time_limit(2m)
+  tab = open_page()
+  tab.resize(390, 800)
+  tab.reload()
+  for key in ["left", "left", "left", "k"] { tab.press(key) }
+  wait(1s)
+  tab.tap(css(".wish:nth-of-type(3)"))
+  expect tab.texts(css(".signpost")) == ["9A", "4T"]
+  expect tab.bounding_box("Go to 9A").x < 10.0 and tab.bounding_box("Go to 4T").x > 310.0
+  tab.tap("Go to 9A")
+  expect tab.texts(css(".signpost")) == ["4T"]
+  tab.tap("Go to 4T")
+  expect tab.texts(css(".signpost")) == ["9A"] and hint(tab).starts_with("Pull the tassel!")
+  tab.tap("Clear")
+  expect tab.count(css(".signpost")) == 0
+}

@@ -124,6 +124,11 @@ pub fn choose(room: Room?) { @chosen = room }
 // Choosing what's already chosen clears it.
 pub fn seek(quest: Quest?) { @world.quest = if quest == @world.quest { none } else { quest } }
 
+// Moving the view under a hand that holds the needle would steer it.
+pub fn go_to(room: Room) {
+  if @hand is none { @camera.show(@drape.place(middle(room))) }
+}
+
 // Moves the card on to the next home, or opens it next to the needle.
 pub fn look(across: Step, up: Step) {
   room = (@chosen else nearest_cell(@world.needle.position)).next_room(across, up)
