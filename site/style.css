@@ -155,7 +155,7 @@ dialog.book { width: min(60rem, 100vw - 1.5rem); max-width: none }
 .book > header { display: flex; align-items: center; justify-content: space-between }
 .book h2 { margin: 0; font-size: 1.5rem }
 .book ul { display: grid; grid-template-columns: repeat(auto-fill, minmax(17rem, 1fr)); gap: 0.15rem 0.4rem; padding: 0 }
-.book li { margin: 0 }
+.book li { margin: 0; list-style: none }
 .book li button { display: flex; align-items: center; justify-content: start; gap: 2px; width: 100%; height: 100%; padding: 0.3rem; border-radius: 6px; text-align: start; white-space: normal }
 .book li button:hover { background: #ffffff14 }
 .book li [aria-pressed=true] { box-shadow: inset 0 0 0 2px #fff }

@@ -5,11 +5,10 @@ with test_tabs
 
 fn legend(tab: BrowserTab) -> List<Text> { tab.texts(css(".legend span")) }
 
-// A ring passes along the home's gallery, which is otherwise dark.
+// A ring passes just beyond the home's right wall, and is brighter than any dye.
 fn ring_round(tab: BrowserTab, address: Str) -> Str {
-  (red, green, blue) = [(42.0, 94.0), (60.0, 98.0), (70.0, 97.0), (80.0, 94.0)]
-    .map(((x, y)) => color_in(tab, address, x, y))
-    .sorted_by(it => -it.2)[0]
+  (red, green, blue) =
+    [28.0, 38.0, 48.0, 58.0].map(y => color_in(tab, address, 126.0, y)).sorted_by(it => -it.2)[0]
   if blue < 220 or green < 170 { "none" } else if red > 200 { "white" } else { "blue" }
 }
 

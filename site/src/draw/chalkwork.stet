@@ -67,6 +67,7 @@ fn draw_mark(pen: Pen, drape: Drape, mark: Mark) {
 // It goes a little more than once round, as a hand would.
 pub fn draw_ring(pen: Pen, drape: Drape, ring: Ring) {
   if not drape.shows(ring.home) { return }
+  dye = if ring.is_dashed { chalk_blue } else { chalk_white }
   center = drape.place(corner(ring.home) + Point(room_width, headroom) / 2.0)
   pen.begin_path()
   trace_line(pen, List.filled_by(36, i => {
@@ -75,8 +76,11 @@ pub fn draw_ring(pen: Pen, drape: Drape, ring: Ring) {
   }))
   pen.save()
   if ring.is_dashed { pen.set_line_dash([20.0, 19.0]) }
-  rub(pen, if ring.is_dashed { chalk_blue } else { chalk_white }, 10.0)
+  rub(pen, dye, 10.0)
   pen.restore()
+
+  // The ring covers the printed address.
+  draw_tag(pen, address(ring.home), center + Point(0.0, 59.0), dye)
 }
 
 // A slack loop with two frayed ends hangs where the knot was.
