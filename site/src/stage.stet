@@ -23,7 +23,13 @@ fn animate(canvas: HTMLCanvasElement) {
   play.start(size_of(canvas), is_still)
   var last_frame = await Window.next_frame()
   loop {
-    attention = Attention { hand: play.hand, chosen: play.chosen, hovered: @hovered_room, chalk: play.chalk }
+    attention = Attention {
+      hand: play.hand,
+      chosen: play.chosen,
+      hovered: @hovered_room,
+      chalk: play.chalk,
+    }
+
     scene.is_thrifty = play.pace.is_strained()
     scene.draw(play.world, play.drape, play.camera, attention)
     now = await Window.next_frame()

@@ -2,7 +2,7 @@ import test_tabs { BrowserTab, css, wait }
 import ./life/census { living_in, people }
 import ./life/drape { Drape }
 import ./life/figures
-import ./life/picture { Picture }
+import ./life/picture { Picture, lifted_plates }
 import ./rules/helpers { room, sewn_through }
 import ./steps { canvas, hint, is_spread_out, open_page, pixel, point_at_room, room_pixel, sew }
 
@@ -121,7 +121,13 @@ fn has_face(tab: BrowserTab, id: Int, at: Point) -> Bool {
   color.b < color.g < color.r and 80 < color.r < 190
 }
 
-test "with knots at 5A, 5R and 5T, the canvas has the faces in the pockets, and the heads below" {
+fn is_cream(tab: BrowserTab, at: Point) -> Bool {
+  (x, y) = pixel(tab, at.x, at.y)
+  color = tab.color_at(canvas(), x, y)
+  color.r > 200 and color.g > 190 and color.b > 170
+}
+
+test "with knots at 5A, 5R and 5T, the canvas has the addresses, the pockets' faces and the heads" {
   set_time_limit(3m)
   tab = open_page()
 
@@ -146,6 +152,12 @@ test "with knots at 5A, 5R and 5T, the canvas has the faces in the pockets, and 
   tab.resize(1000, 720)
   wait(8s)
   look_closely(tab)
+
+  // Each address is on a cream plate, which shows beside its letters.
+  for plate in lifted_plates(cloth).filter(it => it.home.floor is 3..=5) {
+    expect [-9.5, 9.5].any(x => is_cream(tab, drape.place(plate.center + Point(x, 0.0))))
+  }
+
   faces = Picture(at_home, cloth, drape).at_seams
   expect faces.size == people.count(person => person.home.column is not 0 | 16 | 18)
 

@@ -108,7 +108,7 @@ fn Scene.draw_folds(self, world: World, drape: Drape, camera: Camera, picture: P
   fabric.draw_folds(@pen, @print, drape, 1.0 / camera.scale())
   @pen.image_smoothing_enabled = true
   cable.draw_stitches(@pen, world.needle.cloth, drape, is_folded: true)
-  @troupe.draw(@pen, world, drape, camera, picture.in_folds)
+  @troupe.draw(@pen, world, drape, camera, picture.in_folds, () => {})
 }
 
 fn Scene.draw_front(self, world: World, drape: Drape, camera: Camera, picture: Picture, chalk: Chalk) {
@@ -117,7 +117,7 @@ fn Scene.draw_front(self, world: World, drape: Drape, camera: Camera, picture: P
   fabric.draw_front(@pen, @print, drape, 1.0 / camera.scale())
   @pen.image_smoothing_quality = :medium
   seams.draw_doorways(@pen, cloth, drape)
-  @troupe.draw(@pen, world, drape, camera, picture.in_front)
+  @troupe.draw(@pen, world, drape, camera, picture.in_front, () => seams.draw_addresses(@pen, cloth, drape))
   seams.draw_joined_tables(@pen, cloth, drape)
   pleats = if world.needle.phase == :rewinding { cloth.pleats } else { chalk.pleats }
   cable.draw_pleats(@pen, pleats, cloth, drape)

@@ -2,14 +2,15 @@
 // fold.
 import browser
 import ../life/drape { Drape }
-import ../life/households { household_in }
+import ../life/households { address, household_in }
 import ../life/layout { Point, corner, headroom, room_width }
-import ../life/picture { Picture }
+import ../life/picture { Picture, lifted_plates, plate_size }
 import ../rules/cloth { Cloth }
 import ../rules/grid { Room }
-import ./dyes { cream, gold, lamplight, orange, rust, scarlet }
+import ./dyes { cream, gold, ink, lamplight, orange, rust, scarlet }
+import ./fabric { on_cloth }
 import ./residents { Troupe }
-import ./tools { Pen, line, placed, stamp }
+import ./tools { Pen, box, line, placed, stamp, write }
 
 fn foot_of_seam(drape: Drape, left: Room) -> Point {
   drape.place(corner(left) + Point(room_width, headroom))
@@ -22,6 +23,20 @@ pub fn draw_doorways(pen: Pen, cloth: Cloth, drape: Drape) {
       arch = "M-17 1V-48Q-17-63 0-69Q17-63 17-48V1Z"
       line(pen, "rgb(255 220 130 / 0.3)", 14.0, arch)
       stamp(pen, [(scarlet, arch), (lamplight, "M-13 1V-47Q-13-59 0-64Q13-59 13-47V1Z")])
+    })
+  }
+}
+
+pub fn draw_addresses(pen: Pen, cloth: Cloth, drape: Drape) {
+  (width, height) = (plate_size.x, plate_size.y)
+  for plate in lifted_plates(cloth) {
+    to_gallery = corner(plate.home).y + headroom - plate.center.y
+    on_cloth(pen, drape, plate.center, () => {
+      // This blots out the printed one.
+      box(pen, ink, -11.0, to_gallery + 2.0, 22.0, 11.0)
+      box(pen, ink, -width / 2.0, -height / 2.0, width, height)
+      box(pen, cream, 1.0 - width / 2.0, 1.0 - height / 2.0, width - 2.0, height - 2.0)
+      write(pen, ink, 11.0, address(plate.home), 0.0, 0.5)
     })
   }
 }

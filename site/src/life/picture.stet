@@ -1,9 +1,9 @@
 // Who is drawn where in one frame. The code in draw/ only goes through these lists.
 import ../rules/cloth { Cloth }
-import ../rules/grid { floor_count }
+import ../rules/grid { Room, floor_count }
 import ./drape { Drape }
 import ./figures { Figure }
-import ./layout { Point, nearest_cell }
+import ./layout { Point, corner, headroom, nearest_cell, room_width }
 import ./pockets { Pocket }
 
 // Faces start to pop out of a fold when the cloth is this tight.
@@ -137,4 +137,19 @@ fn fill_window(ids: [Int]) -> List<Face> {
       - Point(window_size, window_size) / 2.0,
     size: min(34.0, 1.3 * spacing),
   })
+}
+
+// A home's address, on a plate that has been lifted off the gallery. `center` is on the flat cloth.
+pub data Plate { home: Room, center: Point }
+
+pub const plate_size = Point(24.0, 12.0)
+
+// Pockets lie along the galleries beside each seam. So as the cloth gathers, the addresses there
+// rise to the foot of their rooms, which is above every pocket and below a hen's chin.
+pub fn lifted_plates(cloth: Cloth) -> List<Plate> {
+  if cloth.is_flat() { return [] }
+  y = headroom + 7.5 - 14.0 * min(1.0, cloth.tightness() / peeking_tightness)
+  grid.rooms
+    .filter(home => cloth.pleats.any(it => [it.left.column, it.right.column].has(home.column)))
+    .map(home => Plate { home, center: corner(home) + Point(room_width / 2.0, y) })
 }

@@ -1,6 +1,7 @@
 import ../rules/grid { Room }
 import ../rules/helpers { room, sewn_through }
 import ./census { Body, people }
+import ./households
 import ./playing { pulled, run }
 import ./world { World }
 
@@ -23,7 +24,7 @@ fn covers(pocket: Pocket, point: Point) -> Bool {
   false
 }
 
-// Says who can't be seen in the picture of a tight cloth, and why.
+// Says who or what can't be seen in the picture of a tight cloth, and why.
 fn faults(world: World) -> List<Text> {
   drape = world.drape(is_still: false)
   picture = Picture(world.figures, world.needle.cloth, drape)
@@ -56,6 +57,15 @@ fn faults(world: World) -> List<Text> {
     if face.size < 8.5 { found.push("{face.id} is less than half size") }
   }
 
+  plates = lifted_plates(world.needle.cloth)
+  for (left, right) in world.needle.cloth.doorways() {
+    for home in [left, right] {
+      if not plates.any(plate => plate.home == home and is_clear(plate, picture, drape)) {
+        found.push("a pocket covers the address of {households.address(home)}")
+      }
+    }
+  }
+
   for x in [-9.5, 9.5] {
     if picture.pockets.any(pocket => covers(pocket, cabin + Point(x, -9.5))) {
       found.push("a pocket covers the window")
@@ -63,6 +73,13 @@ fn faults(world: World) -> List<Text> {
   }
 
   found
+}
+
+fn is_clear(plate: Plate, picture: Picture, drape: Drape) -> Bool {
+  [(-0.5, -0.5), (0.5, -0.5), (-0.5, 0.5), (0.5, 0.5)].all(((x, y)) => {
+    at = drape.place(plate.center + Point(x * plate_size.x, y * plate_size.y))
+    not picture.pockets.any(pocket => covers(pocket, at))
+  })
 }
 
 // On a tight cloth, the needle is drawn at half its size.
