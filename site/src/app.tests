@@ -1,7 +1,11 @@
 import test_tabs { css, open_tab, wait }
 import ./life/census { living_in }
+import ./life/keepsakes { patch_places }
+import ./life/memories { Memories }
+import ./life/patterns { pattern_of }
+import ./rules/grid
 import ./rules/helpers { room }
-import ./steps { has_blue_patch, hint, is_blue, open_page, sew, tally }
+import ./steps { color_in, has_blue_patch, hint, is_blue, load, open_page, sew, tally }
 
 with test_tabs
 
@@ -90,4 +94,22 @@ test "on a phone with reduced motion, a cloth that's gathered from end to end is
   wait(3s)
   expect hint(tab).starts_with("9 doorways")
   expect tab.color_at(css("canvas"), 180.0, 250.0).a == 255
+}
+
+test "fifteen indigo patches on a cream wall still show, but far paler than the diner's clothes" {
+  set_time_limit(2m)
+  tab = open_page()
+  diner = living_in(room(0, 8))[0]
+  homes = grid.rooms.filter(home => pattern_of(home).colorway == :indigo)
+  load(tab, Memories { friendships: homes[..15].map(home => (diner, living_in(home)[0])) })
+  tab.resize(2000, 1300)
+  wait(2s)
+
+  // The wall's red is 246, and indigo's is 31. The diner and the table hide part of the lower rows.
+  for i, place in patch_places(15) {
+    if i >= 5 and i % 5 != 1 { continue }
+    expect 140 < color_in(tab, "9A", place.center.x - 7.0, place.center.y - 7.5).0 < 200
+  }
+
+  expect [50.0, 52.0, 54.0].any(y => color_in(tab, "9A", 29.0, y).0 < 110)
 }

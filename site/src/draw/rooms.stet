@@ -21,11 +21,20 @@ pub fn draw_room(pen: Pen, room: Room, patches: [Pattern], is_embroidered: Bool)
   // The patches make way for the embroidery, so that it hides none.
   (x, y, scale) = if is_embroidered { (16.0, 23.0, 0.73) } else { (0.0, 0.0, 1.0) }
   placed(pen, x, y, scale, () => draw_patches(pen, patches))
+  wash(pen, dyes.wall, patches.size)
   furniture.draw(pen, household_in(room))
   draw_walls(pen)
   if is_embroidered { goldwork.embroider(pen) }
   box(pen, ink, 49.0, headroom + 2.0, 22.0, 11.0)
   write(pen, cream, 9.0, address(room), 60.0, headroom + 7.5)
+}
+
+// A wall that fills with patches is dipped in its own dye again, which its residents' clothes were
+// chosen to stand out from. The first few are above their heads, and can stay bright.
+fn wash(pen: Pen, dye: Str, patch_count: Int) {
+  pen.global_alpha = (0.1 * F64(patch_count - 4)).clamp(0.0, 0.72)
+  box(pen, dye, 0.0, 0.0, room_width, headroom)
+  pen.global_alpha = 1.0
 }
 
 fn draw_patches(pen: Pen, patches: [Pattern]) {
