@@ -61,6 +61,9 @@ fn catch_up() {
   memories = @saved.found else return
   if memories.cuts > @world.cuts { replace_world(memories.cuts) }
   @world.remember(memories)
+
+  // A tab that's been open since before there were wishes leaves them out when it saves.
+  if memories.cuts == @world.cuts and memories.granted.size < @world.wishes.granted.size { save() }
 }
 
 fn new_world(cuts: Int) -> World { World(Random.below(1_000_000), cuts: cuts) }

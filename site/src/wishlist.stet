@@ -19,7 +19,11 @@ pub view Wishlist() {
 }
 
 view WishLabel(wish: Wish) {
-  <button class="plain wish" aria-pressed={play.world.quest == :wish(wish)} on.click={play.seek(:wish(wish))}>
+  <button
+    class="plain wish"
+    aria-pressed={play.world.quest == :wish(wish)}
+    on.click={play.seek(:wish(wish))}
+  >
     <b>
       <Swatch pattern={pattern_of(wish.left)}/>
       {title(wish)}

@@ -104,6 +104,17 @@ test "two tabs share their wishes, and one that both bring about counts once" {
   }
 }
 
+test "a granted wish is put back if an older version's tab saves without it" {
+  set_time_limit(2m)
+  tab = open_page()
+  (bather, member) = friends_for(first_wishes[0])
+  load(tab, Memories { friendships: [(bather, member)], granted: [first_wishes[0]] })
+  tab.store(:local, "memories", "\{\"friendships\":[[{bather},{member}]]}")
+  tab.reload()
+  wait(1s)
+  expect granted(tab) == "1 granted"
+}
+
 test "a wish says so when nobody is in at one of its homes" {
   set_time_limit(2m)
   tab = open_page()
