@@ -27,7 +27,9 @@ pub view HomeCard(room: Room) {
       }
     </ul>
     if not @wished_for.is_empty() {
-      <p class="wished">"They wished to meet {@wished_for.map(address).join(", ")}, and they did."</p>
+      <p class="wished">
+        "They wished to meet {@wished_for.map(address).join(", ")}, and they did."
+      </p>
     }
     if @friends.is_empty() {
       <p>"They don't know anyone yet."</p>

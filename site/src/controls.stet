@@ -32,7 +32,11 @@ pub fn commands() -> List<Command<Action>> {
     Command { id: :wish(0), label: "Choose or clear the first wish", keys: "1" },
     Command { id: :wish(1), label: "Choose or clear the second wish", keys: "2" },
     Command { id: :wish(2), label: "Choose or clear the third wish", keys: "3" },
-    Command { id: :unpick, label: "Close the card, clear the choice, or else unpick", keys: "escape" },
+    Command {
+      id: :unpick,
+      label: "Close the card, clear the choice, or else unpick",
+      keys: "escape",
+    },
   ]
 }
 
@@ -50,7 +54,9 @@ pub fn run(action: Action, is_repeat: Bool) {
     :look_down => play.look(0, -1)
     :tie => play.tie()
     :pull => play.pull_or_let_go()
-    :wish(position) => if play.world.wishes.open.get(position) is some(wish) { play.seek(:wish(wish)) }
+    :wish(position) => if play.world.wishes.open.get(position) is some(wish) {
+      play.seek(:wish(wish))
+    }
     :unpick if play.chosen is not none => play.choose(none)
     :unpick if play.world.quest is not none => play.seek(none)
     :unpick => play.unpick()
@@ -81,11 +87,7 @@ pub view Controls() {
     <button class="ghost" disabled={not play.world.needle.cloth.is_sewn()} on.click={play.unpick()}>
       "Unpick"
     </button>
-    <button
-      class="primary"
-      disabled={not play.can_pull}
-      on.click={play.pull_or_let_go()}
-    >
+    <button class="primary" disabled={not play.can_pull} on.click={play.pull_or_let_go()}>
       if play.is_pulling { "Let go" } else { "Pull" }
     </button>
   </div>

@@ -125,7 +125,9 @@ pub fn room_under(pixel: Point) -> Room? {
 pub fn choose(room: Room?) { @chosen = room }
 
 // Choosing what's already chosen clears it.
-pub fn seek(quest: Quest?) { @world.quest = if quest == @world.quest { none } else { quest } }
+pub fn seek(quest: Quest?) {
+  @world.quest = if quest == @world.quest { none } else { quest }
+}
 
 // Moving the view under a hand that holds the needle would steer it.
 pub fn go_to(room: Room) {

@@ -97,7 +97,11 @@ pub fn is_blue(tab: BrowserTab, x: F64, y: F64) -> Bool {
 // The bathroom at 5K has a yellow wall, and its first patch goes in the top left corner. That's
 // below the embroidery, if its wish has been granted.
 pub fn has_blue_patch(tab: BrowserTab) -> Bool {
-  if granted(tab) == "0 granted" { is_blue(tab, 1276.0, 578.0) } else { is_blue(tab, 1287.0, 598.0) }
+  if granted(tab) == "0 granted" {
+    is_blue(tab, 1276.0, 578.0)
+  } else {
+    is_blue(tab, 1287.0, 598.0)
+  }
 }
 
 // The red, green and blue of the flat cloth, this far from a home's top left corner.

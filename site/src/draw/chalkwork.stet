@@ -58,7 +58,12 @@ fn draw_mark(pen: Pen, drape: Drape, mark: Mark) {
 
   // A long line is named at both ends, since a phone may show only one.
   is_long = to.x - from.x > 3.5 * room_width
-  places: List<Point> = if is_long { [from.toward(to, 85.0), to.toward(from, 85.0)] } else { [(from + to) / 2.0] }
+  places: List<Point> = if is_long {
+    [from.toward(to, 85.0), to.toward(from, 85.0)]
+  } else {
+    [(from + to) / 2.0]
+  }
+
   for at in places {
     draw_tag(pen, "{sign}{address(mark.left)}–{address(mark.right)}", at, dye)
   }
@@ -74,6 +79,7 @@ pub fn draw_ring(pen: Pen, drape: Drape, ring: Ring) {
     angle = tau * (0.55 + F64(i) / 32.0)
     center + Point(68.0 * angle.cos(), 54.0 * angle.sin()) * (0.93 + 0.003 * F64(i))
   }))
+
   pen.save()
   if ring.is_dashed { pen.set_line_dash([20.0, 19.0]) }
   rub(pen, dye, 10.0)

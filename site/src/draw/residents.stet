@@ -23,9 +23,17 @@ pub fn Troupe.dress(edit self, friendships: Friendships) {
   for id in census.ids { @dolls[id].dress(outfit(id, friendships)) }
 }
 
-// Draws each of these who's on the screen. The small ones are in front. `draw_fronts` draws in front
-// of those who are indoors, and behind those on the galleries.
-pub fn Troupe.draw(self, pen: Pen, world: World, drape: Drape, camera: Camera, cast: [Int], draw_fronts: fn()) {
+// Draws each of these who's on the screen. The small ones are in front. `draw_fronts` draws in
+// front of those who are indoors, and behind those on the galleries.
+pub fn Troupe.draw(
+  self,
+  pen: Pen,
+  world: World,
+  drape: Drape,
+  camera: Camera,
+  cast: [Int],
+  draw_fronts: fn(),
+) {
   ids = cast.filter(id => camera.sees(drape.place(world.figures[id].feet), 80.0))
   outdoors = ids.filter(id => world.block.residents[id].room() is none)
   @draw_each(pen, world, drape, ids.filter(id => world.block.residents[id].room() is not none))

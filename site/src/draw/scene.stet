@@ -111,13 +111,27 @@ fn Scene.draw_folds(self, world: World, drape: Drape, camera: Camera, picture: P
   @troupe.draw(@pen, world, drape, camera, picture.in_folds, () => {})
 }
 
-fn Scene.draw_front(self, world: World, drape: Drape, camera: Camera, picture: Picture, chalk: Chalk) {
+fn Scene.draw_front(
+  self,
+  world: World,
+  drape: Drape,
+  camera: Camera,
+  picture: Picture,
+  chalk: Chalk,
+) {
   cloth = world.needle.cloth
   @pen.image_smoothing_quality = if @is_thrifty and not cloth.is_flat() { :low } else { :medium }
   fabric.draw_front(@pen, @print, drape, 1.0 / camera.scale())
   @pen.image_smoothing_quality = :medium
   seams.draw_doorways(@pen, cloth, drape)
-  @troupe.draw(@pen, world, drape, camera, picture.in_front, () => seams.draw_addresses(@pen, cloth, drape))
+  @troupe.draw(
+    @pen,
+    world,
+    drape,
+    camera,
+    picture.in_front,
+    () => seams.draw_addresses(@pen, cloth, drape),
+  )
   seams.draw_joined_tables(@pen, cloth, drape)
   pleats = if world.needle.phase == :rewinding { cloth.pleats } else { chalk.pleats }
   cable.draw_pleats(@pen, pleats, cloth, drape)

@@ -29,6 +29,7 @@ pub fn whereabouts(world: World, id: Int) -> Text {
 
 // Names those of these homes that have none of their own residents in. A guest can't grant a wish.
 pub fn absence(world: World, homes: [Room]) -> Text? {
-  empty = homes.filter(home => not world.block.residents.any(it => it.home == home and it.is_home()))
+  empty =
+    homes.filter(home => not world.block.residents.any(it => it.home == home and it.is_home()))
   if empty.is_empty() { none } else { "Nobody's in at {empty.map(address).join(" or ")}" }
 }
