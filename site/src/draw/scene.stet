@@ -60,13 +60,14 @@ pub fn Scene.draw(edit self, world: World, drape: Drape, camera: Camera, attenti
     for ring in attention.chalk.rings { chalkwork.draw_ring(@pen, drape, ring) }
     chalkwork.draw_marks(@pen, drape, attention.chalk.marks, world.needle.cloth.tightness())
     for clash in attention.chalk.clashes { chalkwork.draw_undone_knot(@pen, drape, clash) }
+    for celebration in world.celebrations {
+      goldwork.draw_sequins(@pen, drape, celebration, @is_still)
+    }
+
     if attention.chosen is some(room) { threads.draw(@pen, world, drape, room) }
     cable.draw_end(@pen, world.needle.cloth, drape, car.eye(world.needle, drape))
     car.draw(@pen, world.needle, drape, () => @troupe.draw_faces(@pen, picture.riders))
     seams.draw_faces(@pen, @troupe, picture)
-    for celebration in world.celebrations {
-      goldwork.draw_sequins(@pen, drape, celebration, @is_still)
-    }
   })
 
   goldwork.draw_banners(@pen, camera, world.celebrations)
