@@ -13,6 +13,8 @@ pub data Mark { left: Room, right: Room, is_wish: Bool, new_encounter: Encounter
 pub data Chalk { pleats: List<Pleat>, marks: List<Mark>, clashes: List<Clash>, rings: List<Ring> }
 
 pub fn Chalk.new(world: World) -> Chalk {
+  claim result.marks.map(it => (it.left, it.right)) == world.needle.forecast().doorways()
+
   forecast = world.needle.forecast()
   Chalk {
     pleats: forecast.pleats,

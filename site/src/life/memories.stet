@@ -49,6 +49,12 @@ pub fn Memories.merge(edit self, other: Memories) {
     every found in other.encounters { @encounters.has(found) }
   }
 
+  // It keeps every granted wish, and invents none.
+  claim every wish: Wish {
+    @granted.has(wish)
+      == ((old @granted).has(wish) or (other.cuts >= old @cuts and other.granted.has(wish)))
+  }
+
   // What was forgotten for a fresh cloth stays forgotten, and every tab can tell that it was.
   claim if other.cuts < old @cuts { self == old self }
   claim @cuts == max(old @cuts, other.cuts)

@@ -1,7 +1,7 @@
 // The elevator as a needle: steering it, putting it down, pulling its cable and winding it back in.
 import math { pi, tau }
 import ../rules/cloth { Cloth }
-import ../rules/grid { Cell }
+import ../rules/grid { Cell, Side }
 import ../rules/knots { Stitch }
 import ../rules/pleats { full_tension }
 import ./drape { Drape }
@@ -81,6 +81,9 @@ pub fn Needle.put_down(edit self) {
 }
 
 pub fn Needle.pull(edit self, effort: F64) {
+  // If there's a pleat to shut, the pull takes hold.
+  claim if effort == 1.0 and @phase == :resting and @cloth.can_gather() { @effort == 1.0 }
+
   // A needle that's still on its way may yet sew enough to gather.
   @put_down()
   if not @can_pull() and @phase is not :settling(_) { return }
@@ -101,6 +104,53 @@ pub fn Needle.forecast(self) -> Cloth {
   cloth
 }
 
+spec fn keeps_seam(before: Needle, after: Needle) -> Bool {
+  is_same = after.cloth.pleats == before.cloth.pleats
+  match after.phase {
+    :resting => before.phase == :resting and is_same
+    :rewinding | :in_shaft => after.cloth.is_flat() or (is_same and not before.cloth.is_flat())
+    else => false
+  }
+}
+
+pub type Handiwork = pull(effort: F64) | let_go | frame(seconds: F64)
+
+// Starts a pull, and goes on with it in any way. Nothing calls this. It's here for its claim.
+pub fn cloth_after_pull(needle: Needle, steps: [Handiwork], car: Point) -> Cloth {
+  require needle.cloth.is_flat()
+
+  // Whenever the cloth comes tight, it has just the doorways that were forecast.
+  claim if result.is_tight() {
+    every room: Cell {
+      every side: Side {
+        result.doorway(room, side) == needle.forecast().doorway(room, side)
+      }
+    }
+  }
+
+  var pulled = copy needle
+  pulled.pull(1.0)
+  spec start = pulled
+  for step in steps {
+    invariant pulled.phase is :resting | :rewinding | :in_shaft
+    invariant if pulled.phase == :resting or not pulled.cloth.is_flat() {
+      start.phase == :resting and pulled.cloth.pleats == start.cloth.pleats
+    }
+
+    match step {
+      :pull(effort) => pulled.pull(effort)
+      :let_go => pulled.let_go()
+      :frame(seconds) => pulled.advance(seconds, car)
+    }
+  }
+
+  prove if pulled.cloth.is_tight() {
+    needle.forecast().is_tight() and pulled.cloth.pleats == needle.forecast().pleats
+  }
+
+  pulled.cloth
+}
+
 // The stitches come out if they've done their work. After a halfhearted pull they stay for another.
 pub fn Needle.let_go(edit self) {
   @effort = 0.0
@@ -117,6 +167,9 @@ pub fn Needle.rewind(edit self) {
 pub fn Needle.advance(edit self, seconds: F64, car: Point) {
   // Only a hand takes it out of its shaft.
   claim if old @phase == :in_shaft { @phase == :in_shaft }
+
+  // Once it's been put down, the seam stays as it is until it winds back.
+  claim if old @phase is :resting | :rewinding | :in_shaft { keeps_seam(old self, self) }
 
   // Left alone, it starts to wind back.
   claim identical(@unattended, old @unattended + seconds)

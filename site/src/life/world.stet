@@ -19,7 +19,7 @@ import ./needle { Needle }
 import ./news { News }
 import ./outings
 import ./quest { Quest }
-import ./wishes { Celebration, Wish, Wishes }
+import ./wishes { Celebration, Wish, Wishes, agree, none_expire, stay_granted }
 
 part proofs/timing
 
@@ -63,9 +63,12 @@ pub type World {
   claim every id in 0..people.size { @block.residents[id].home == people[id].home }
   claim 0.0 <= @since_beat < beat_seconds
   claim every method { loses_nothing(old @block, @block) }
+  claim agree(@wishes, @block.friendships)
+  claim every method { stay_granted(old @wishes, @wishes) }
 
 pub fn World.new(seed: Int, cuts: Int = 0) -> World {
   claim result.block.friendships.count() == 0
+  claim result.wishes.open == wishes.first_wishes and result.wishes.granted.is_empty()
 
   block = Block(people.map(person => person.home))
   World {
@@ -96,6 +99,7 @@ pub fn World.memories(self) -> Memories {
 pub fn World.remember(edit self, memories: Memories) {
   claim restores(old @block, memories.friendships, @block)
   claim @block.residents == old @block.residents
+  claim wishes.recalls(old @wishes, memories.granted, @block.friendships, @wishes)
 
   @block.restore(memories.friendships)
   @wishes.recall(memories.granted, @block.friendships)
@@ -131,6 +135,30 @@ pub fn are_friends_after_reload(world: World, saved: Memories, seed: Int, a: Int
   fresh.block.friendships.has(a, b)
 }
 
+// The same for a wish. Nothing calls this either.
+pub fn is_granted_after_reload(world: World, saved: Memories, seed: Int, wish: Wish) -> Bool {
+  require saved.cuts <= world.cuts
+  claim if world.wishes.granted.has(wish) { result }
+  claim if result { world.wishes.granted.has(wish) or saved.granted.has(wish) }
+
+  var merged = copy saved, fresh = World(seed, cuts: world.cuts)
+  merged.merge(world.memories())
+  prove fresh.wishes.open == wishes.first_wishes and fresh.wishes.granted.is_empty()
+  prove merged.granted.has(wish) == (world.wishes.granted.has(wish) or saved.granted.has(wish))
+  prove every a: Int {
+    every b: Int {
+      if world.block.friendships.has(a, b) {
+        lists(merged.friendships, a, b) and block.can_be_friends(fresh.block.residents, a, b)
+      }
+    }
+  }
+
+  fresh.remember(merged)
+  prove friendships.are_kept(world.block.friendships, fresh.block.friendships)
+  prove if world.wishes.granted.has(wish) { wishes.is_met(wish, fresh.block.friendships) }
+  fresh.wishes.granted.has(wish)
+}
+
 spec fn time_until(beats: Size, since_beat: F64) -> F64 { F64(beats) * beat_seconds - since_beat }
 
 // An upper limit on how long someone who's away will take to get home, while the elevator runs.
@@ -159,6 +187,10 @@ pub fn World.advance(edit self, seconds: FrameTime) {
     last Needle.advance(moved) returned _ and cloth == moved.cloth
   }
 
+  // Since the wishes agree with the friendships, an open one is granted if its homes have met, and
+  // otherwise stays open.
+  claim none_expire(old @wishes, @wishes)
+
   // Left alone, the block makes no friendships.
   claim if old @needle.phase == :in_shaft { @block.friendships == old @block.friendships }
 
@@ -184,6 +216,7 @@ pub fn World.advance(edit self, seconds: FrameTime) {
       done,
     )
     invariant loses_nothing(old @block, @block)
+    invariant none_expire(old @wishes, @wishes)
     invariant records_meetings(old @block, @block)
     invariant if has_beaten {
       moves_fairly(old @block, @block)
@@ -243,6 +276,7 @@ pub fn is_ever_home(take world: World, id: Int, frames: [Milliseconds]) -> Bool 
 
 fn World.step(edit self, seconds: FrameTime) {
   spec due = old @since_beat + seconds
+  claim none_expire(old @wishes, @wishes)
   claim records_meetings(old @block, @block)
   claim if due >= beat_seconds {
     moves_fairly(old @block, @block)

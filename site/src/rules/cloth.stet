@@ -13,7 +13,7 @@ pub type Cloth {
   claim are_in_order(@pleats)
   // The cable skips no home on its way.
   claim every i in 1..@stitches.size { @stitches[i].cell.is_beside(@stitches[i - 1].cell) }
-  claim if @stitches.is_empty() { @tension == 0 }
+  claim if @stitches.is_empty() or @pleats.is_empty() { @tension == 0 }
   claim every pleat in @pleats {
     is_on_cable(@stitches, pleat.left) and is_on_cable(@stitches, pleat.right)
   }
