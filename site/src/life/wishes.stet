@@ -64,15 +64,11 @@ pub fn all_wishes() -> List<Wish> {
   claim every wish: Wish { result.has(wish) }
 
   prove every room: Room { grid.rooms.has(room) } by {
-    prove grid.rooms[room.index() - room.floor - room.column / 10] == room by { cases room.index() }
+    prove grid.rooms[room.index() - room.floor - room.column / 10] == room
   }
 
   var wishes = List<Wish>()
   for done, left in grid.rooms {
-    invariant every wish: Wish {
-      if grid.rooms[..done].has(wish.left) { wishes.has(wish) }
-    }
-
     for at, right in grid.rooms {
       invariant every wish: Wish {
         is_done = grid.rooms[..done].has(wish.left)

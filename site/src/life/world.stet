@@ -143,8 +143,6 @@ pub fn is_granted_after_reload(world: World, saved: Memories, seed: Int, wish: W
 
   var merged = copy saved, fresh = World(seed, cuts: world.cuts)
   merged.merge(world.memories())
-  prove fresh.wishes.open == wishes.first_wishes and fresh.wishes.granted.is_empty()
-  prove merged.granted.has(wish) == (world.wishes.granted.has(wish) or saved.granted.has(wish))
   prove every a: Int {
     every b: Int {
       if world.block.friendships.has(a, b) {
@@ -154,7 +152,6 @@ pub fn is_granted_after_reload(world: World, saved: Memories, seed: Int, wish: W
   }
 
   fresh.remember(merged)
-  prove friendships.are_kept(world.block.friendships, fresh.block.friendships)
   prove if world.wishes.granted.has(wish) { wishes.is_met(wish, fresh.block.friendships) }
   fresh.wishes.granted.has(wish)
 }
