@@ -75,6 +75,12 @@ test "the last pair is the only wish, even across the shaft, and then there's no
 // Of the 153 pairs of columns, 16 are neighbors.
 expect Set.of(all_wishes()).size == (153 - 16) * 9 * 9
 
+test "the order of the wishes, which saved cloths rely on, stays as it is" {
+  var world = World(each(1, 2))
+  world.remember(Memories { friendships: [friends_for(first_wishes[0])] })
+  expect world.wishes.open[2].homes().map(address) == ["5A", "1N"]
+}
+
 test "later wishes come from every floor and column, and differ from one cloth to the next" {
   runs = [0, 1].map(cuts => {
     var wishes = Wishes(cuts), friendships = Friendships(people.size)
