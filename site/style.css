@@ -72,7 +72,6 @@ h1 em { color: var(--gold); font-weight: 400 }
   color: #fff;
   background: #bd3d18;
   font: 600 0.85em var(--font-sans);
-  white-space: nowrap;
 }
 
 .stage { position: relative; background: radial-gradient(closest-side, #3a2542, var(--night) 150%) }

@@ -3,7 +3,7 @@ import ./play
 
 pub view Slate() {
   <div class="slate" role="status">
-    for warning in play.chalk.warnings() { <p class="clash">{warning}</p> }
+    if play.chalk.warning() is some(warning) { <p class="clash">{warning}</p> }
     if not play.world.needle.seam().is_empty() and not play.world.needle.cloth.is_tight() {
       <p class="counts">{play.chalk.summary()}</p>
     }

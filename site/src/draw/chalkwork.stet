@@ -1,7 +1,7 @@
 // Draws in tailor's chalk.
 import browser
 import math { tau }
-import ../life/chalk { Mark }
+import ../life/chalk { Chalk, Mark }
 import ../life/drape { Drape }
 import ../life/households { address }
 import ../life/layout { Point, corner, eyelet, headroom, room_width }
@@ -10,6 +10,12 @@ import ../rules/knots { Clash }
 import ./dyes { bullion, chalk_blue, chalk_green, chalk_pink, chalk_white, cream, ink, scarlet }
 import ./fabric { on_cloth }
 import ./tools { Pen, line, stroke, write }
+
+pub fn draw(pen: Pen, drape: Drape, chalk: Chalk, tightness: F64) {
+  for ring in chalk.rings { draw_ring(pen, drape, ring, tightness) }
+  draw_marks(pen, drape, chalk.marks, tightness)
+  for clash in chalk.clashes { draw_undone_knot(pen, drape, clash) }
+}
 
 // Strokes the pen's path. A dark edge sets it off from the print, which shows through in specks.
 fn rub(pen: Pen, dye: Str, width: F64) {
@@ -25,7 +31,7 @@ fn rub(pen: Pen, dye: Str, width: F64) {
 const fading_tightness = 0.7
 
 // Joins each pair of homes with a line.
-pub fn draw_marks(pen: Pen, drape: Drape, marks: [Mark], tightness: F64) {
+fn draw_marks(pen: Pen, drape: Drape, marks: [Mark], tightness: F64) {
   if tightness >= fading_tightness { return }
   pen.global_alpha = 1.0 - tightness / fading_tightness
   for mark in marks.sorted_by(it => it.is_wish) { draw_mark(pen, drape, mark) }
@@ -69,8 +75,9 @@ fn draw_mark(pen: Pen, drape: Drape, mark: Mark) {
   }
 }
 
-// It goes a little more than once round, as a hand would.
-pub fn draw_ring(pen: Pen, drape: Drape, ring: Ring) {
+// It goes a little more than once round, as a hand would. It thins as the cloth gathers, to leave
+// the doorways in view.
+fn draw_ring(pen: Pen, drape: Drape, ring: Ring, tightness: F64) {
   if not drape.shows(ring.home) { return }
   dye = if ring.is_dashed { chalk_blue } else { chalk_white }
   center = drape.place(corner(ring.home) + Point(room_width, headroom) / 2.0)
@@ -82,15 +89,17 @@ pub fn draw_ring(pen: Pen, drape: Drape, ring: Ring) {
 
   pen.save()
   if ring.is_dashed { pen.set_line_dash([20.0, 19.0]) }
-  rub(pen, dye, 10.0)
+  rub(pen, dye, 10.0 - 7.0 * tightness)
   pen.restore()
 
   // The ring covers the printed address.
-  draw_tag(pen, address(ring.home), center + Point(0.0, 59.0), dye)
+  if tightness == 0.0 {
+    draw_tag(pen, address(ring.home), center + Point(0.0, 59.0), dye)
+  }
 }
 
 // A slack loop with two frayed ends hangs where the knot was.
-pub fn draw_undone_knot(pen: Pen, drape: Drape, clash: Clash) {
+fn draw_undone_knot(pen: Pen, drape: Drape, clash: Clash) {
   if not drape.shows(clash.undone) { return }
   slack = "M-42 46C-44 14-14 44 8 22C30-8-30-8-8 22C12 42 40 16 42 48"
   frays = "M-42 46l-8 10M-42 46v13M-42 46l8 10M42 48l-8 10M42 48v13M42 48l8 10"

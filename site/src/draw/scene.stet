@@ -57,9 +57,7 @@ pub fn Scene.draw(edit self, world: World, drape: Drape, camera: Camera, attenti
       cable.frame(@pen, drape, story.room, dyes.gold)
     }
 
-    for ring in attention.chalk.rings { chalkwork.draw_ring(@pen, drape, ring) }
-    chalkwork.draw_marks(@pen, drape, attention.chalk.marks, world.needle.cloth.tightness())
-    for clash in attention.chalk.clashes { chalkwork.draw_undone_knot(@pen, drape, clash) }
+    chalkwork.draw(@pen, drape, attention.chalk, world.needle.cloth.tightness())
     for celebration in world.celebrations {
       goldwork.draw_sequins(@pen, drape, celebration, @is_still)
     }

@@ -41,9 +41,9 @@ pub fn Chalk.summary(self) -> Text {
   "{doorways}, {wishes} and {different.size.with_noun("new encounter", "new encounters")}"
 }
 
-// Names the latest few pairs of knots that are too close. The rest are only tagged on the cloth.
-pub fn Chalk.warnings(self) -> List<Text> {
-  @clashes[..min(3, @clashes.size)].map(
-    it => "{address(it.undone)} and {address(it.held)} are too close: {address(it.undone)} came undone."
-  )
+// Names the latest two knots that are too close. Any others are only tagged on the cloth.
+pub fn Chalk.warning(self) -> Text? {
+  clash = try @clashes.first()
+  undone = address(clash.undone)
+  "{undone} and {address(clash.held)} are too close: {undone} came undone."
 }

@@ -31,7 +31,7 @@ test "an encounter that's marked twice counts once, and one that's in the book n
 test "of knots at 1D and then 9D, the first comes undone, and a pull opens just what's marked" {
   var world = knotted(["1D", "9D"])
   chalk = Chalk(world)
-  expect chalk.warnings() == ["1D and 9D are too close: 1D came undone."]
+  expect chalk.warning() == "1D and 9D are too close: 1D came undone."
   expect chalk.marks.size > 0 and chalk.marks.all(it => it.left.column != it.right.column)
   world.needle.pull(1.0)
   run(edit world, 2.0)
@@ -47,6 +47,7 @@ fn too_close(addresses: [Str]) -> List<Text> {
 expect too_close(["5J", "5K"]) == []
 expect too_close(["5K", "5P", "5K"]) == []
 expect too_close(["1D", "9D", "1D", "9D"]) == ["1D 9D"]
+expect too_close(["1A", "5P", "6P", "2B"]) == ["1A 2B", "5P 6P"]
 
 // The first knot holds again once the second has come undone.
 expect too_close(["1C", "2D", "3E"]) == ["2D 3E"]

@@ -89,15 +89,18 @@ fn tied_rooms(stitches: [Stitch]) -> List<Room> {
 // A knot that came undone, and the later one that it's too close to.
 pub data Clash { undone: Room, held: Room }
 
-// The latest comes first. A room that was tied more than once is listed once, or else holds.
+// Those of the latest knot come first. A room that was tied more than once is listed once, or else
+// holds.
 pub fn clashes(stitches: [Stitch]) -> List<Clash> {
-  knots = tied_rooms(stitches)
+  tied = stitches.filter(it => it.is_tied).filter_map(it => Room.of(it.cell))
   var found = List<Clash>()
-  for stitch in reverse stitches {
-    undone = Room.of(stitch.cell) else continue
-    if not stitch.is_tied or knots.has(undone) or found.any(it => it.undone == undone) { continue }
-    held = knots.first_where(knot => (knot.column - undone.column).abs() < 2)
-    found.push(Clash { undone, held: held else panic("only a close knot undoes another") })
+  for held in tied_rooms(stitches) {
+    for undone in reverse tied {
+      is_close = undone != held and (undone.column - held.column).abs() < 2
+      if is_close and not found.any(it => it.undone == undone) {
+        found.push(Clash { undone, held })
+      }
+    }
   }
 
   found
