@@ -8,7 +8,7 @@ An apartment block is printed on a length of wax-print cloth, and 431 residents 
 
 ## How to play
 
-1. **Drag the elevator sideways.** It stitches every home that it passes, and ties a knot in any home where you put it down. Putting it down in the shaft unpicks the whole seam. To choose who meets, put it down in one home and then in another, on any floors, with at least one column between them to fold. The shaft counts as a column. If two knots are in the same column or in neighboring ones, such as 1D and then 9D, the later one holds. The earlier is drawn undone, and the page says which two are too close. With more knots, each meets the next one to its left and right. Beyond your knots, the seam gathers every few rooms.
+1. **Drag the elevator sideways.** It stitches every home that it passes, and ties a knot in any home where you put it down. Putting it down in the shaft unpicks the whole seam. To choose who meets, put it down in one home and then in another, on any floors, with at least one column between them to fold. The shaft counts as a column. If two knots are in the same column or in neighboring ones, such as 1D and then 9D, the later one holds. The earlier is drawn undone, with a tag that names the later one, and a line names the latest two that are too close. With more knots, each meets the next one to its left and right. Beyond your knots, the seam gathers every few rooms.
 2. **Pull the tassel,** or press Pull. When a pleat shuts, a doorway opens between every two rooms that face each other along it. Their addresses move up, clear of the pockets that those in the fold look out of.
 3. **Let go.** The stranded queue for the elevator, wearing the motifs of every home that they've met: a band each for three, and then patchwork. Their walls get a patch for each home, which fade as the wall fills so that people stand out, and later they sneak back to visit.
 
@@ -36,7 +36,7 @@ Left alone, people run errands, and crazes spread from room to room: dancing set
 
 ## The rules
 
-The page calls `World.advance` in each frame, and the four rules are claimed of that. The compiler checks that the page has no other way to a crossing, a beat or an outing.
+The page calls `World.advance` in each frame, and the rules about people and wishes are claimed of that. The compiler checks that the page has no other way to a crossing, a beat or an outing.
 
 ### People cross a pleat exactly when its two sides touch
 
@@ -47,8 +47,8 @@ The page calls `World.advance` in each frame, and the four rules are claimed of 
 ### Nobody vanishes in a fold
 
 - **Proved:** Everyone in the census is always in the block, with the same home and a figure. No doorway opens into a fold. The `Picture` that a frame is drawn from lists each figure just once: on the front of the cloth, in an open fold, in the elevator or at a shut seam. A face may also set off for the seam before its fold shuts. Nobody is listed on cloth that's inside a shut fold.
-- **Only tested:** That the canvas shows the `Picture`, by reading some faces back from each of those four places. That on a tight cloth no pocket covers a head, and no face in a pocket has its eyes covered by another. That the cabin covers nobody's eyes there, and that no fold hides another before the faces pop out. That no guest stands still in the same place as someone of their own size. That a pull leaves a knot in view, and every home outside the folds can be dragged into view.
-- **Not promised:** People in a crowded room overlap, a queue of over 60 bunches up at its end, and a label or a craze's emblems can pass over them. Until a seam has shut, its pockets and faces are still moving into place, and can too.
+- **Only tested:** That the canvas shows the `Picture`, by reading some faces back from each of those four places. That on a tight cloth no pocket covers a head or the address of a home with a doorway, and no face in a pocket has its eyes covered by another. That the cabin covers nobody's eyes there, and that no fold hides another before the faces pop out. That no guest stands still in the same place as someone of their own size. That a pull leaves a knot in view, and every home outside the folds can be dragged into view.
+- **Not promised:** People in a crowded room overlap, a queue of over 60 bunches up at its end, and a label, chalk, a wish's sequins or a craze's emblems can pass over them. Until a seam has shut, its pockets and faces are still moving into place, and can too.
 
 ### Everyone can eventually get home
 
@@ -58,16 +58,31 @@ The page calls `World.advance` in each frame, and the four rules are claimed of 
 ### Friendships outlast the stitches
 
 - **Proved:** Two residents from different homes become friends if and only if one of them crosses into a room where the other is, or the save lists them. Friendship is mutual, and no frame or load ends one. What's saved and counted is exactly those friendships, each once. Merging that into a save drops none and invents none, the save's JSON reads back the same, and a new world that loads it has every one. The exception is a save from a newer cloth, which a merge leaves just as it is. The page only cuts a fresh cloth after a yes to a question, and the compiler checks that the one other way to `replace_world` is on reading the save. Each resident's outfit lists the pattern of every friend's home.
-- **Only tested:** That the page saves and loads when it should, with another tab open or the storage full too, and that only a save from a newer cloth replaces the world. That a save keeps its friendships if it names an encounter that this version lacks, which is dropped. That the outfits are drawn, though no test reads patchwork back from the canvas. The patches and the visits.
+- **Only tested:** That the page saves and loads when it should, with another tab open or the storage full too, and that only a save from a newer cloth replaces the world. That a save keeps its friendships if it names an encounter that this version lacks, which is dropped. That the outfits are drawn, though no test reads patchwork back from the canvas. The patches, their fading and the visits.
+
+### The chalk never lies
+
+- **Proved:** The chalk's pairs are the doorways of the needle's forecast. Start a pull on a flat cloth, wherever the needle is and whatever it's doing, and follow it with any frames, tugs and lettings go. Whenever the cloth is tight, it has exactly the doorways that were forecast.
+- **Only tested:** That a pull does come tight when there's chalk. That the canvas shows the marks, by reading some back. The three counts, which pairs stand out, and which knots are undone. No test reads the fading back.
+
+### A wish is for homes that one seam can join, and only their friendship grants it
+
+- **Proved:** A seam that's tied in just a wish's two homes gives them a doorway when it's tight. In every world, three different wishes are open, or else every pair that could be. No open wish's homes have a friendship between them, and every granted one's do. After a frame, a wish that was open is granted if its homes have a friendship, and is still open if they don't.
+- **Only tested:** The first three wishes, and the spread of the later ones. That a reload or another tab has the same ones open. The reasons, the celebration, the embroidery and the cards.
+
+### A granted wish stays granted, and counts once
+
+- **Proved:** No frame or load takes a wish out of those granted, and none is listed twice. A merge into the save drops none and invents none. A new world that loads it has every one, and no others but those that the save had. As with friendships, the exception is a save from a newer cloth.
+- **Only tested:** That the page shows that count, saves and loads it with two tabs open, and forgets it on a fresh cloth. That a wish which can't be read costs the save nothing else. An older version's tab drops the granted wishes when it saves, and a tab of this version that's open puts them back.
 
 ### Where the proofs stop
 
-They're about calls that return, and don't rule out a panic. Indexes and ranges that the compiler can't prove are checked at run time, such as that a frame counts for at most a second. The gestures, the camera, the crazes and the sample book are only tested. The sound has been run in a test, but not listened to.
+They're about calls that return, and don't rule out a panic. Indexes and ranges that the compiler can't prove are checked at run time, such as that a frame counts for at most a second. The gestures, the camera, the crazes, the sample book, and choosing with its rings and pointers are only tested. The sound has been run in a test, but not listened to.
 
 ## The code
 
 In site/src, rules/ has the rules, in whole rooms and beats. life/ turns them into smooth motion, and decides what people feel like doing and where they're shown, with no page in it. Its world.stet has the claims about a whole frame. draw/ paints the canvas. play.stet has the page's state, and the files beside it have the views.
 
-The page uses Stet's look, icons, dialog, shortcuts, extra/gestures and extra/zoomable's buttons. It leaves `Zoomable` itself, which enlarges markup and takes every drag, where the canvas has to be redrawn sharp and share its drags with the needle. It leaves toasts, since the gossip never stops and would cover the cloth.
+The page uses Stet's look, icons, dialog, shortcuts, extra/gestures and extra/zoomable's buttons. It leaves `Zoomable` itself, which enlarges markup and takes every drag, where the canvas has to be redrawn sharp and share its drags with the needle. It leaves toasts, since the gossip never stops and would cover the cloth, and a wish is celebrated on the cloth itself.
 
 If frames are slow, as they are with no GPU, the breeze stops and the folds are drawn more coarsely. For someone who prefers reduced motion, there's no breeze and no automatic close-up, though the residents still move, and the view shifts if the cloth or its knots would leave it.
