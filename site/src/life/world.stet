@@ -302,6 +302,7 @@ fn World.step(edit self, seconds: FrameTime) {
 
   figures.walk(edit @figures, @block.residents, @needle.position, seconds)
   crossers = @mingling.advance(edit @block, edit @figures, @needle.cloth, seconds)
+  prove if due >= beat_seconds { moves_fairly(old @block, @block) }
   granted = @wishes.grant(@block.friendships)
   @celebrate(granted, seconds)
   for id in crossers {
@@ -331,6 +332,9 @@ fn World.beat(edit self) {
 }
 
 fn World.celebrate(edit self, granted: [Wish], seconds: F64) {
+  claim identical(@block, old @block) and identical(@wishes, old @wishes)
+  claim identical(@needle, old @needle) and identical(@since_beat, old @since_beat)
+
   for edit celebration in @celebrations { celebration.age += seconds }
   @celebrations.retain(celebration => celebration.progress() < 1.0)
   for wish in granted {
