@@ -16,6 +16,14 @@ Tap a home to see who lives there and whom they know. Drag, pinch or scroll to l
 
 Left alone, people run errands, and crazes spread from room to room: dancing sets the hens laying, eggs become cake, and cake finds a table for one. Friendships are saved in the browser, until you cut a fresh cloth from the sample book. If a save fails, the page says so, and tries again at the next friendship and as you leave. A browser that's killed may lose its last minute of saves. After a reload, everyone starts at home.
 
+### The stairs
+
+- The needle is out from its first stitch until it has wound back into its shaft. In that time, anyone who's queuing, or who comes to a queue, takes the stairs instead. That goes for people and animals, heading home or on an outing. A queue sets off at the next beat, within 1.1 seconds, so it stays put if the needle is back before then.
+- The stairs run up both sides of the shaft, where the queues stand, and everyone takes those on their own side. One floor takes as long as walking past one home. At the floor that they want, they go on along the gallery, as if they'd stepped out of the elevator. Someone who's already on that floor just walks on.
+- Whoever has started on the stairs finishes on foot, even if the elevator comes back.
+- Their card says that they're "taking the stairs home", or "taking the stairs to 1G", even if they're sneaking to a friend. They count as on the way, and make no friends there.
+- Those in the needle hold on, and those in rooms stay. While the elevator runs, nobody starts on the stairs.
+
 ### Wishes
 
 - Three wishes are open at a time, each for a different pair of homes that two knots can join and that have no friendship between them. If fewer such pairs remain, all are open, and if none does, the page says so.
