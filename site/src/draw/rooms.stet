@@ -4,8 +4,9 @@ import ../life/households { address, household_in }
 import ../life/keepsakes { patch_places }
 import ../life/layout { headroom, room_height, room_width }
 import ../life/patterns { Pattern, pattern_of }
-import ../rules/grid { Floor, Room }
-import ./dyes { blue, cream, dyes_of, gold, indigo, ink, orange, scarlet }
+import ../life/stairs { flight_height, inner_end, outer_end }
+import ../rules/grid { Floor, Room, floor_count }
+import ./dyes { blue, cream, dyes_of, gold, indigo, ink, orange, rust, scarlet }
 import ./furniture
 import ./goldwork
 import ./motifs
@@ -54,7 +55,10 @@ fn draw_patch(pen: Pen, pattern: Pattern, number: Int) {
 
 pub fn draw_landing(pen: Pen, floor: Floor) {
   box(pen, cream, 0.0, 0.0, room_width, room_height)
-  for y in 6..80 by 12 { line(pen, orange, 3.5, "M7 {y}l9 6 9-6M95 {y}l9 6 9-6") }
+  is_top = floor == floor_count - 1
+  if is_top {
+    for y in 6..80 by 12 { line(pen, orange, 3.5, "M7 {y}l9 6 9-6M95 {y}l9 6 9-6") }
+  }
 
   draw_walls(pen)
   box(pen, ink, 31.0, 0.0, 58.0, room_height)
@@ -62,6 +66,26 @@ pub fn draw_landing(pen: Pen, floor: Floor) {
   line(pen, blue, 2.0, "M35 0V100M85 0V100")
   dot(pen, indigo, 60.0, 50.0, 13.0)
   write(pen, gold, 17.0, "{floor + 1}", 60.0, 51.0)
+  if is_top { return }
+  for outward in [-1.0, 1.0] {
+    draw_flight(pen, rust, 60.0 + outward * inner_end, room_height, outward)
+    draw_flight(pen, orange, 60.0 + outward * outer_end, flight_height, -outward)
+  }
+}
+
+// A ribbon of five steps, with a spot of wax on each. It rises to the right if `way` is 1, and to
+// the left if it's -1.
+fn draw_flight(pen: Pen, dye: Str, x: F64, y: F64, way: F64) {
+  (run, rise) = ((outer_end - inner_end) / 5.0, flight_height / 5.0)
+  outline = "M-3 0{"v{-rise}h{run}".repeat(5)}h6v{2.0 * rise}L{3.0 * run} 0Z"
+  placed(pen, x, y, 1.0, () => {
+    pen.scale(way, 1.0)
+    fill(pen, dye, outline)
+    line(pen, ink, 1.2, outline)
+    for step in 0..5 {
+      dot(pen, cream, run * F64(step) + 2.0, -rise * (F64(step) + 0.5), 1.6)
+    }
+  })
 }
 
 fn draw_walls(pen: Pen) {

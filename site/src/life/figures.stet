@@ -5,7 +5,7 @@ import ../rules/grid { Floor, Room, Side }
 import ../rules/resident { Resident }
 import ./census { people }
 import ./households { household_in }
-import ./layout { Point, corner, headroom, left_of, room_height, room_width, shaft_x, top_of }
+import ./layout { Point, corner, gallery_y, headroom, left_of, room_width, shaft_x }
 
 // These are in units of cloth a second.
 const strolling_speed = 48.0
@@ -70,8 +70,6 @@ pub fn walk(edit figures: [Figure], residents: [Resident], car: Point, seconds: 
     }
   }
 }
-
-fn gallery_y(floor: Floor) -> F64 { top_of(floor) + room_height - 1.0 }
 
 // How far across their present room they stand.
 fn Figure.spot(self, id: Int, resident: Resident) -> F64 {

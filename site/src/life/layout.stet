@@ -34,6 +34,9 @@ pub fn top_of(floor: Int) -> F64 { street_y - F64(floor + 1) * room_height }
 pub fn corner(cell: Cell) -> Point { Point(left_of(cell.column), top_of(cell.floor)) }
 pub fn middle(cell: Cell) -> Point { corner(cell) + Point(room_width, room_height) / 2.0 }
 
+// The height of the feet of those who are on a gallery.
+pub fn gallery_y(floor: Int) -> F64 { top_of(floor) + room_height - 1.0 }
+
 // Where the cable goes through a cell.
 pub fn eyelet(cell: Cell) -> Point { corner(cell) + Point(room_width / 2.0, cable_depth) }
 
