@@ -5,12 +5,15 @@ import ../rules/grid { Floor, Room, Side }
 import ../rules/resident { Resident }
 import ./census { people }
 import ./households { household_in }
-import ./layout { Point, corner, gallery_y, headroom, left_of, room_width, shaft_x }
+import ./layout { Point, corner, gallery_y, headroom, left_of, room_height, room_width, shaft_x }
+import ./stairs { tread }
+import ./world { beat_seconds }
 
 // These are in units of cloth a second.
 const strolling_speed = 48.0
 const gallery_speed = 112.0
 const boarding_speed = 800.0
+const climbing_speed = room_height / beat_seconds
 
 const queue_start = 42.0
 const queue_spacing = 17.0
@@ -26,6 +29,8 @@ pub data Figure {
   facing: Side,
   is_walking: Bool = false,
   is_aboard: Bool = false,
+  // The floor that they're taking the stairs to.
+  climbing_to: Floor? = none,
   // How far across someone else's room they stand.
   guest_spot: F64,
   // The doorway that they're walking to.
@@ -55,6 +60,13 @@ pub fn walk(edit figures: [Figure], residents: [Resident], car: Point, seconds: 
   for id, resident in residents {
     edit figure = figures[id]
     if figure.is_aboard and resident.place != :riding { figure.alight(resident.goal.floor) }
+
+    // Someone from the back of a queue is still on the stairs when the rules have them further on.
+    if figure.climbing_to is some(floor) {
+      figure.take_stairs(floor, seconds)
+      continue
+    }
+
     match resident.place {
       :inside(room) => figure.walk_indoors(id, resident, room, seconds)
       :leaving(room) => {
@@ -63,6 +75,7 @@ pub fn walk(edit figures: [Figure], residents: [Resident], car: Point, seconds: 
       }
       :queuing(floor) => figure.approach_shaft(floor, queue_places[id], seconds)
       :riding => figure.ride(car, seconds)
+      :on_stairs(_) => figure.take_stairs(resident.goal.floor, seconds)
       :arriving(column) => {
         x = left_of(column) + room_width / 2.0 + scatter(id)
         figure.step(Point(x, gallery_y(resident.goal.floor)), gallery_speed, seconds)
@@ -171,13 +184,32 @@ fn Figure.alight(edit self, floor: Floor) {
   @feet = Point(shaft_x, gallery_y(floor))
 }
 
+// They go along the gallery to the stairs on their own side, at a run if that's far.
+fn Figure.take_stairs(edit self, floor: Floor, seconds: F64) {
+  side: Side = if @feet.x < shaft_x { :left } else { :right }
+  if @feet == tread(side, @feet.y) {
+    reach = climbing_speed * seconds
+    next = tread(side, gallery_y(floor).clamp(@feet.y - reach, @feet.y + reach))
+    @turn_to(next)
+    @feet = next
+  } else {
+    foot = tread(side, gallery_y(layout.nearest_cell(@feet).floor))
+    @step(foot, max(gallery_speed, 2.0 * (foot - @feet).length()), seconds)
+  }
+
+  @climbing_to = if @feet.y == gallery_y(floor) { none } else { floor }
+}
+
 // Someone who has fallen behind hurries.
 fn Figure.step(edit self, goal: Point, speed: F64, seconds: F64) {
-  @is_walking = @feet != goal
+  @turn_to(goal)
   if not @is_walking { return }
+  @feet = @feet.toward(goal, max(speed, 0.7 * (goal - @feet).length()) * seconds)
+}
+
+fn Figure.turn_to(edit self, goal: Point) {
+  @is_walking = @feet != goal
   if goal.x != @feet.x {
     @facing = if goal.x < @feet.x { :left } else { :right }
   }
-
-  @feet = @feet.toward(goal, max(speed, 0.7 * (goal - @feet).length()) * seconds)
 }

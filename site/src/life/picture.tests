@@ -142,12 +142,14 @@ test "nobody's head is covered by a second pull, while the galleries and the ele
   }
 
   world.needle.pull(1.0)
-  for _ in 0..4 {
-    run(edit world, 3.0)
+  run(edit world, 2.0)
+  expect world.block.headcount().traveling > 20
+  for _ in 0..=10 {
     expect faults(world) == []
+    world.advance(1.0)
   }
 
-  expect world.block.headcount().traveling > 20 and world.figures.any(figure => figure.is_aboard)
+  expect world.figures.any(figure => figure.is_aboard)
 }
 
 test "until the faces pop out, no part of a fold is behind another" (stops: Stops) {

@@ -19,6 +19,7 @@ pub fn whereabouts(world: World, id: Int) -> Text {
       "on the way {goal}"
     }
     :queuing(_) => "queuing for the elevator {goal}"
+    :on_stairs(_) => "taking the stairs {goal}"
     :riding => if cloth.is_sewn() {
       "in the needle, holding on"
     } else {

@@ -3,7 +3,7 @@ import ../rules/helpers { room }
 import ./census { living_in }
 import ./drape { strip_at }
 import ./picture { Picture }
-import ./playing { pulled, run }
+import ./playing { home_at, pulled, run }
 import ../rules/grid
 
 test "left alone, the block keeps its elevator busy, but makes no friendships" {
@@ -203,4 +203,17 @@ test "whenever the needle leaves or comes back, everyone keeps to the floors and
       expect in_midair(world) == []
     }
   }
+}
+
+// A world in which someone has gone on an outing, and has got as far as this place on a journey to
+// `goal`.
+pub fn caught_out(id: Int, outing: Str, place: resident.Place, goal: Str) -> World {
+  var world = World(1)
+  world.block.set_out(id, home_at(outing))
+  while world.block.residents[id].place != place
+      or world.block.residents[id].goal != home_at(goal) {
+    world.advance(0.1)
+  }
+
+  world
 }

@@ -179,10 +179,16 @@ pub fn Block.beat(edit self, cloth: Cloth) {
     }
   }
 
-  // While the needle is out, nobody leaves a room, a queue or the elevator.
+  // While the needle is out, nobody leaves a room or the elevator. Nobody else gets on it, or is
+  // left in a queue.
   claim if cloth.is_sewn() {
     every id, was in old @residents {
-      if was.place is :inside(_) | :queuing(_) | :riding { @residents[id] == was }
+      now = @residents[id]
+      if was.place is :inside(_) | :riding {
+        now == was
+      } else {
+        now.goal == was.goal and now.place is not :queuing(_) | :riding
+      }
     }
   }
 
@@ -194,7 +200,7 @@ pub fn Block.beat(edit self, cloth: Cloth) {
   }
 
   if cloth.is_sewn() {
-    @residents = @residents.map(resident => resident.walked())
+    @residents = @residents.map(resident => resident.went_on_foot())
   } else {
     stop = @stop
     @residents = @residents.map(resident => resident.traveled(stop))

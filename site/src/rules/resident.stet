@@ -1,5 +1,5 @@
 // Where one resident is, and how they get home. Journeys move in beats, and in one beat someone
-// walks past a room, or the elevator goes to its next stop.
+// walks past a room or takes the stairs for a floor, or the elevator goes to its next stop.
 import ./elevator { Stop, stop_count }
 import ./grid { Cell, Column, Floor, Room, shaft_column }
 
@@ -11,7 +11,14 @@ pub const longest_way_home = 125
 pub type Stay = Int where 0 <= it <= longest_stay
 
 // No place is "in a fold". A fold hides part of the cloth, and whoever is there is still in a room.
-pub type Place = inside(Room) | leaving(Room) | queuing(Floor) | riding | arriving(Column)
+pub type Place =
+  | inside(Room)
+  | leaving(Room)
+  | queuing(Floor)
+  | riding
+  // Between this floor and the next one toward their goal.
+  | on_stairs(Floor)
+  | arriving(Column)
 
 pub data Resident {
   home: Room,
@@ -45,19 +52,28 @@ pub spec fn beats_from_home(resident: Resident, stop: Stop) -> Int {
     :leaving(room) => (room.column - shaft_column).abs() + after_walk + detour
     :queuing(floor) => elevator.wait(stop, elevator.pickup(floor)) + after_queue + detour
     :riding => elevator.wait(stop, elevator.drop_off(resident.goal.floor)) + after_ride + detour
+    :on_stairs(floor) => (floor - resident.goal.floor).abs() + 1 + after_ride + detour
     :arriving(column) => (column - resident.goal.column).abs() + 1 + detour
   }
 }
 
-// Whether they've stayed put, or gone one place further by the galleries and the elevator. The only
-// way into or out of a room is its own front door.
+// Whether they've stayed put, or gone one place further by the galleries, the stairs and the
+// elevator. The only way into or out of a room is its own front door.
 pub spec fn is_one_move(before: Resident, after: Resident) -> Bool {
   match (before.place, after.place) {
     (:inside(room), :leaving(door)) => door == room
     (:leaving(from), :leaving(to)) =>
       to.floor == from.floor and (to.column - from.column).abs() <= 1
-    (:leaving(from), :queuing(floor)) =>
+    (:leaving(from), :queuing(floor) | :on_stairs(floor)) =>
       floor == from.floor and (from.column - shaft_column).abs() == 1
+    (:leaving(from), :arriving(column)) => column == shaft_column
+      and after.goal.floor == from.floor
+      and (from.column - column).abs() == 1
+    (:queuing(floor), :arriving(column)) => column == shaft_column and after.goal.floor == floor
+    (:queuing(from), :on_stairs(to)) => to == from
+    (:on_stairs(from), :on_stairs(to)) => (to - from).abs() <= 1
+    (:on_stairs(floor), :arriving(column)) =>
+      column == shaft_column and (after.goal.floor - floor).abs() <= 1
     (:queuing(_), :riding) => true
     (:riding, :arriving(column)) => column == shaft_column
     (:arriving(from), :arriving(to)) =>
@@ -67,7 +83,7 @@ pub spec fn is_one_move(before: Resident, after: Resident) -> Bool {
   }
 }
 
-// One beat's walk along the gallery, which needs no elevator.
+// One beat's walk along the gallery or on the stairs, which needs no elevator.
 pub fn Resident.walked(self) -> Resident {
   claim result.home == @home
   claim if @place is :inside(_) { result == self }
@@ -80,6 +96,7 @@ pub fn Resident.walked(self) -> Resident {
         place: if ahead.is_room() { :leaving(ahead) } else { :queuing(room.floor) },
       }
     }
+    :on_stairs(floor) => @on_foot_from(floor + (@goal.floor - floor).clamp(-1, 1))
     :arriving(column) if column == @goal.column => Resident {
       ..self,
       place: :inside(@goal),
@@ -87,6 +104,21 @@ pub fn Resident.walked(self) -> Resident {
     }
     :arriving(column) => Resident { ..self, place: :arriving(step_toward(column, @goal.column)) }
     :inside(_) | :queuing(_) | :riding => self
+  }
+}
+
+// One beat while the needle is out, in which whoever would be left queuing goes on foot.
+pub fn Resident.went_on_foot(self) -> Resident {
+  claim result.home == @home
+
+  later = @walked()
+  if later.place is :queuing(floor) { later.on_foot_from(floor) } else { later }
+}
+
+fn Resident.on_foot_from(self, floor: Floor) -> Resident {
+  Resident {
+    ..self,
+    place: if floor == @goal.floor { :arriving(shaft_column) } else { :on_stairs(floor) },
   }
 }
 

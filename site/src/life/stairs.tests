@@ -1,0 +1,121 @@
+import ../rules/helpers { room }
+import ./census { living_in, people }
+import ./playing { home_at, run }
+import ./whereabouts { absence, whereabouts }
+import ./wishes { first_wishes }
+import ./world { World, caught_out }
+
+const kojo = living_in(room(10, 4))[0]
+
+fn tie(edit world: World, address: Str) {
+  world.needle.steer(layout.middle(home_at(address)))
+  world.needle.put_down()
+}
+
+// Plays until someone is in a room. Returns each thing that their card says meanwhile, and the
+// seconds after which it first does.
+fn follow(edit world: World, id: Int) -> Map<Text, F64> {
+  var card = Map<Text, F64>()
+  for tenth in 0..400 {
+    _ = card.get_or_insert(whereabouts(world, id), F64(tenth) / 10.0)
+    if world.block.residents[id].room() is not none { break }
+    world.advance(0.1)
+  }
+
+  card
+}
+
+test "Kojo gives up on the first floor's queue, and climbs home with the needle still out" {
+  var world = caught_out(kojo, "1L", :queuing(0), "5K")
+  world.advance(each(0.0, 0.5, 0.9))
+  tie(edit world, "5L")
+  card = follow(edit world, kojo)
+  expect card.keys()
+    == ["queuing for the elevator home", "taking the stairs home", "on the way home", "at home"]
+  expect card.values()[1] <= 2.0 and 4.0 < card.values()[3] < 10.0
+  expect layout.nearest_cell(world.needle.position) == home_at("5L")
+}
+
+test "if the elevator comes back as Kojo passes the second floor, he's home on foot just as soon" {
+  var world = caught_out(kojo, "1L", :queuing(0), "5K")
+  tie(edit world, "5L")
+  while world.figures[kojo].feet.y > gallery_y(1) { world.advance(0.1) }
+  var unpicked = copy world
+  unpicked.needle.rewind()
+  card = follow(edit unpicked, kojo)
+  expect card.keys() == ["taking the stairs home", "on the way home", "at home"]
+  expect card == follow(edit world, kojo)
+  expect unpicked.needle.phase == :in_shaft and unpicked.block.stop != world.block.stop
+}
+
+test "from the queue on his own floor, Kojo just walks home" {
+  var world = caught_out(kojo, "5P", :queuing(4), "5K")
+  tie(edit world, "5L")
+  card = follow(edit world, kojo)
+  expect card.keys() == ["queuing for the elevator home", "on the way home", "at home"]
+  expect card.values()[2] <= 5.0
+}
+
+test "the diner of 9A walks from 1T to the shaft, and climbs eight floors without queuing" {
+  diner = living_in(home_at("9A"))[0]
+  var world = caught_out(diner, "1T", :leaving(home_at("1T")), "9A")
+  tie(edit world, "5L")
+  card = follow(edit world, diner)
+  expect card.keys() == ["on the way home", "taking the stairs home", "at home"]
+  expect card.values()[2] <= 35.0
+  expect layout.nearest_cell(world.figures[diner].feet) == home_at("9A")
+}
+
+test "a tailor takes the stairs down on an errand, stays there and makes no friend" {
+  tailor = living_in(home_at("9B"))[0]
+  var world = caught_out(tailor, "1G", :queuing(8), "1G")
+  tie(edit world, "5L")
+  card = follow(edit world, tailor)
+  expect card.keys()[1..] == ["taking the stairs to 1G", "on the way to 1G", "visiting 1G"]
+  expect card.values()[3] <= 20.0
+  run(edit world, 35.0 - card.values()[3])
+  expect whereabouts(world, tailor) == "visiting 1G" and world.block.friendships.count() == 0
+}
+
+test "a rider holds on in the needle" {
+  var world = caught_out(kojo, "1L", :riding, "5K")
+  tie(edit world, "5L")
+  run(edit world, 30.0)
+  expect whereabouts(world, kojo) == "in the needle, holding on"
+}
+
+test "those who are stranded in rooms by a pull still queue and ride home" {
+  var world = World(1)
+  for address in ["5K", "5P"] { tie(edit world, address) }
+  world.needle.pull(1.0)
+  run(edit world, 17.0)
+  world.needle.let_go()
+  var stranded = census.ids.filter(id => whereabouts(world, id).starts_with("visiting"))
+  var queued = Set<Int>(), rode = Set<Int>()
+  count = stranded.size
+  for _ in 0..138 {
+    world.advance(1.0)
+    for id in stranded {
+      place = world.block.residents[id].place
+      expect place is not :on_stairs(_)
+      if place is :queuing(_) { queued.add(id) }
+      if place == :riding { rode.add(id) }
+    }
+
+    stranded.retain(id => not world.block.residents[id].is_home())
+  }
+
+  expect count > 5 and stranded.is_empty() and queued.size == count and rode.size == count
+}
+
+test "Kojo climbs home to a flat seam, and his wish is granted with no unpicking" {
+  var world = caught_out(kojo, "1L", :queuing(0), "5K")
+  wish = first_wishes[0]
+  expect absence(world, wish.homes()) == "Nobody's in at 5K"
+  for address in ["5K", "5P"] { tie(edit world, address) }
+  run(edit world, 10.0)
+  expect absence(world, wish.homes()) is none and world.wishes.granted.is_empty()
+  world.needle.pull(1.0)
+  run(edit world, 10.0)
+  expect world.wishes.granted == [wish]
+}
