@@ -76,10 +76,7 @@ pub fn walk(edit figures: [Figure], residents: [Resident], car: Point, seconds: 
       :queuing(floor) => figure.approach_shaft(floor, queue_places[id], seconds)
       :riding => figure.ride(car, seconds)
       :on_stairs(_) => figure.take_stairs(resident.goal.floor, seconds)
-      :arriving(column) => {
-        x = left_of(column) + room_width / 2.0 + scatter(id)
-        figure.step(Point(x, gallery_y(resident.goal.floor)), gallery_speed, seconds)
-      }
+      :arriving(column) => figure.leave_shaft(id, column, resident.goal, seconds)
     }
   }
 }
@@ -167,6 +164,21 @@ fn Figure.approach_shaft(edit self, floor: Floor, distance: F64, seconds: F64) {
   if not @is_walking {
     @facing = if @feet.x < shaft_x { :right } else { :left }
   }
+}
+
+// Someone on foot may be past `column` already. They stroll on, and don't turn back to it.
+fn Figure.leave_shaft(edit self, id: Int, column: Int, goal: Room, seconds: F64) {
+  across = room_width / 2.0 + scatter(id)
+  (reached, door) = (left_of(column) + across, left_of(goal.column) + across)
+  x = if door > shaft_x and @feet.x > max(reached, shaft_x) {
+    min(door, @feet.x + strolling_speed * seconds)
+  } else if door < shaft_x and @feet.x < min(reached, shaft_x) {
+    max(door, @feet.x - strolling_speed * seconds)
+  } else {
+    reached
+  }
+
+  @step(Point(x, gallery_y(goal.floor)), gallery_speed, seconds)
 }
 
 // They get on and off at a landing, even if the needle has just left it or isn't quite back.
