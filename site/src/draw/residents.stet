@@ -49,16 +49,28 @@ pub fn Troupe.draw(
   @draw_each(pen, world, drape, outdoors)
 }
 
+table height_of(body: Body) -> F64 {
+  :adult          => 70.0
+  :child or :goat => 52.0
+  :hen            => 38.0
+}
+
 fn draw_glow(pen: Pen, feet: Point, body: Body, dye: Str, rim: F64) {
-  half_height = if body == :adult { 35.0 } else if body == :hen { 19.0 } else { 26.0 }
+  half_height = height_of(body) / 2.0
   pen.fill_style = dye
   pen.begin_path()
   pen.ellipse(feet.x, feet.y + 3.0 - half_height, 20.0 + rim, half_height + rim, 0, 0, math.tau)
   pen.fill()
 }
 
+// On the stairs, a lower head is in front, or the clothes of those above would hide it.
+fn layer(world: World, id: Int) -> (F64, Int) {
+  (figure, body) = (world.figures[id], people[id].body)
+  (if figure.climbing_to is none { 0.0 } else { figure.feet.y - height_of(body) }, Int(body))
+}
+
 fn Troupe.draw_each(self, pen: Pen, world: World, drape: Drape, ids: [Int]) {
-  for id in ids.sorted_by(id => Int(people[id].body)) {
+  for id in ids.sorted_by(id => layer(world, id)) {
     on_cloth(pen, drape, world.figures[id].feet, () => @draw_resident(pen, world, id))
   }
 }
