@@ -53,3 +53,13 @@ test "a visit gets there and back" {
 
   expect seen == Set.of([room(0, 8), room(18, 4)]) and block.residents[3].is_home()
 }
+
+test "two who pass on the stairs count as on the way, and make no friends" {
+  var block = Block([room(10, 0), room(10, 4)])
+  block.set_out(0, room(12, 4))
+  block.set_out(1, room(12, 0))
+  for _ in 0..3 { block.beat(suite(full_tension)) }
+  expect block.residents.all(resident => resident.place == :on_stairs(2))
+  expect block.cross(0, each(Side.left, Side.right), suite(full_tension)) is none
+  expect block.headcount() == Headcount { traveling: 2 } and block.friendships.count() == 0
+}
