@@ -1,6 +1,6 @@
 // Decides who tries a doorway, and when. Whether they get through is up to the block's rules.
 import random { Rng }
-import ../rules/block { Block, loses_nothing }
+import ../rules/block { Block, has_no_queues, loses_nothing }
 import ../rules/cloth { Cloth }
 import ../rules/grid { Room, Side }
 import ./census { people }
@@ -30,6 +30,7 @@ pub fn Mingling.advance(
   claim loses_nothing(old block, block)
   claim records_meetings(old block, block)
   claim moves_by_doorways(old block, block)
+  claim if has_no_queues(old block) { has_no_queues(block) }
   claim before Block.cross(_, _, _, given) { given == cloth }
   claim if not cloth.is_tight() { identical(block, old block) }
 

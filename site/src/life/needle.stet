@@ -35,8 +35,9 @@ pub type Needle {
   has_joined_rooms: Bool = false,
   unattended: F64 = 0.0,
 }
-  // An elevator that's back in its shaft has left no stitch behind, so it runs.
-  claim if @phase == :in_shaft { not @cloth.is_sewn() }
+  // An elevator that's back in its shaft has left no stitch behind, so it runs. Until then, the
+  // cloth has a stitch in it.
+  claim (@phase == :in_shaft) == not @cloth.is_sewn()
   // Once it has started to wind back, nothing stops that or sews any more until it's in its shaft.
   claim every method {
     if old @phase == :rewinding {

@@ -1,6 +1,6 @@
 // Everything that goes on in the block, from one frame to the next.
 import random { Rng }
-import ../rules/block { Block, loses_nothing, restores }
+import ../rules/block { Block, has_no_queues, loses_nothing, none_start_on_stairs, restores }
 import ../rules/elevator
 import ../rules/friendships { lists }
 import ../rules/resident { beats_from_home, is_one_move, longest_way_home }
@@ -174,6 +174,8 @@ spec fn are_nearer_home(before: Block, after: Block) -> Bool {
   }
 }
 
+spec fn has_moved_on(start: F64, seconds: F64, now: F64) -> Bool { now >= start + seconds - 1e-9 }
+
 pub fn World.advance(edit self, seconds: FrameTime) {
   // Only a crossing takes anyone through a wall, or makes a friendship.
   claim moves_fairly(old @block, @block)
@@ -183,6 +185,19 @@ pub fn World.advance(edit self, seconds: FrameTime) {
   claim before Block.cross(_, _, _, cloth) {
     last Needle.advance(moved) returned _ and cloth == moved.cloth
   }
+
+  // So is each beat, which is when people start on the stairs.
+  claim before Block.beat(_, cloth) {
+    last Needle.advance(moved) returned _ and cloth == moved.cloth
+  }
+
+  claim if old @needle.phase == :in_shaft { none_start_on_stairs(old @block, @block) }
+
+  // While the needle is out, a frame either empties the queues, or counts toward the beat that
+  // will.
+  claim @needle.phase == :in_shaft
+    or has_no_queues(@block)
+    or has_moved_on(old @since_beat, seconds, @since_beat)
 
   // Since the wishes agree with the friendships, an open one is granted if its homes have met, and
   // otherwise stays open.
@@ -221,8 +236,10 @@ pub fn World.advance(edit self, seconds: FrameTime) {
       moves_by_doorways(old @block, @block)
     }
 
+    invariant if has_beaten and @needle.phase != :in_shaft { has_no_queues(@block) }
     invariant if old @needle.phase == :in_shaft {
       @needle.phase == :in_shaft
+        and none_start_on_stairs(old @block, @block)
         and @block.friendships == old @block.friendships
         and if has_beaten { are_nearer_home(old @block, @block) } else { @block == old @block }
     }
@@ -271,6 +288,33 @@ pub fn is_ever_home(take world: World, id: Int, frames: [Milliseconds]) -> Bool 
   world.block.residents[id].is_home()
 }
 
+// Plays these frames, with a hand doing whatever it likes to the needle before each one. Nothing
+// calls this. It's here for its claim.
+pub fn queues_in_vain(
+  take world: World,
+  id: Int,
+  frames: [Milliseconds],
+  needles: [Needle],
+) -> Bool {
+  require 0 <= id < people.size, needles.size == frames.size
+
+  // Nobody goes on queuing for 1.2 seconds with the needle out.
+  claim if result { frames.sum() < 1200 }
+
+  for at, frame in frames {
+    invariant has_counted(world.since_beat, frames[..at].sum())
+
+    world.needle = needles[at]
+    spec before = world.since_beat
+    world.advance(F64(frame) / 1000.0)
+    is_queuing = world.block.residents[id].place is :queuing(_)
+    if world.needle.phase == :in_shaft or not is_queuing { return false }
+    proof goes_on_counting(before, world.since_beat, frames[..at].sum(), frame)
+  }
+
+  true
+}
+
 fn World.step(edit self, seconds: FrameTime) {
   spec due = old @since_beat + seconds
   claim none_expire(old @wishes, @wishes)
@@ -282,8 +326,10 @@ fn World.step(edit self, seconds: FrameTime) {
   }
 
   claim @since_beat == if due >= beat_seconds { due - beat_seconds } else { due }
+  claim if due >= beat_seconds and @needle.phase != :in_shaft { has_no_queues(@block) }
   claim if old @needle.phase == :in_shaft {
     @needle.phase == :in_shaft
+      and none_start_on_stairs(old @block, @block)
       and @block.friendships == old @block.friendships
       and if due >= beat_seconds {
         are_nearer_home(old @block, @block)
@@ -315,7 +361,11 @@ fn World.step(edit self, seconds: FrameTime) {
 
 fn World.beat(edit self) {
   claim identical(@needle, old @needle) and identical(@since_beat, old @since_beat)
-  claim if not @needle.cloth.is_sewn() { are_nearer_home(old @block, @block) }
+  claim if @needle.cloth.is_sewn() {
+    has_no_queues(@block)
+  } else {
+    are_nearer_home(old @block, @block) and none_start_on_stairs(old @block, @block)
+  }
 
   outdoors = census.ids.filter(id => @block.residents[id].room() is none)
   prove every id, was in @block.residents { was.place is :inside(_) or outdoors.has(id) } by {

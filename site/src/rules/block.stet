@@ -3,7 +3,7 @@ import ./cloth { Cloth, are_touching }
 import ./elevator { Stop }
 import ./friendships { Friendships, are_kept, lists }
 import ./grid { Cell, Room, Side }
-import ./resident { Resident, beats_from_home, is_one_move, longest_way_home }
+import ./resident { Resident, beats_from_home, floor_on_foot, is_one_move, longest_way_home }
 
 // Someone who's stranded looks around for this many beats before setting off.
 const stranded_stay = 1
@@ -192,6 +192,17 @@ pub fn Block.beat(edit self, cloth: Cloth) {
     }
   }
 
+  claim if not cloth.is_sewn() { none_start_on_stairs(old self, self) }
+
+  // Wherever the elevator is, those on the stairs go just one floor nearer to the one that they
+  // want, and step off there.
+  claim every id, was in old @residents {
+    now = @residents[id]
+    if was.place is :on_stairs(floor) {
+      now.goal == was.goal and floor_on_foot(now) == max(floor - 1, min(floor + 1, was.goal.floor))
+    }
+  }
+
   claim if not cloth.is_sewn() {
     every id in 0..@residents.size {
       beats_from_home(@residents[id], @stop)
@@ -206,6 +217,16 @@ pub fn Block.beat(edit self, cloth: Cloth) {
     @residents = @residents.map(resident => resident.traveled(stop))
     @stop = elevator.next(stop)
   }
+}
+
+pub spec fn none_start_on_stairs(before: Block, after: Block) -> Bool {
+  after.residents.size == before.residents.size and every id, now in after.residents {
+    if now.place is :on_stairs(_) { before.residents[id].place is :on_stairs(_) }
+  }
+}
+
+pub spec fn has_no_queues(block: Block) -> Bool {
+  every resident in block.residents { resident.place is not :queuing(_) }
 }
 
 spec fn after_beats(block: Block, beats: Int) -> Block {

@@ -83,6 +83,15 @@ pub spec fn is_one_move(before: Resident, after: Resident) -> Bool {
   }
 }
 
+// The floor that someone has reached, if they're on the stairs or just going on from the shaft.
+pub spec fn floor_on_foot(resident: Resident) -> Int? {
+  match resident.place {
+    :on_stairs(floor) if floor != resident.goal.floor => floor
+    :arriving(column) if column == shaft_column => resident.goal.floor
+    else => none
+  }
+}
+
 // One beat's walk along the gallery or on the stairs, which needs no elevator.
 pub fn Resident.walked(self) -> Resident {
   claim result.home == @home

@@ -58,6 +58,7 @@ proof fn a_frame_counts_down(
   require 0.0 <= start < beat_seconds, 0.0 <= since_beat < beat_seconds
   require steps <= 10, steps > 0 or seconds < 1e-12
   require keeps_time(start, part_of(seconds, steps, steps), has_beaten, since_beat, steps)
+  claim has_beaten or has_moved_on(start, seconds, since_beat)
   claim every before in 0..=longest_way_home {
     every after in 0..=before {
       if after < before or not has_beaten {
@@ -96,4 +97,15 @@ proof fn stays_in_time(before: F64, after: F64, elapsed: Int, frame: Millisecond
   claim if is_in_time(before, elapsed) and 0.0 < after <= before - F64(frame) / 1000.0 + 1e-9 {
     is_in_time(after, elapsed + frame)
   }
+}
+
+// Whether this many milliseconds have all gone toward the next beat.
+spec fn has_counted(since_beat: F64, elapsed: Int) -> Bool {
+  0 <= elapsed < 1200 and F64(elapsed) * 0.000999 <= since_beat < beat_seconds
+}
+
+proof fn goes_on_counting(before: F64, after: F64, elapsed: Int, frame: Milliseconds) {
+  require has_counted(before, elapsed), after < beat_seconds
+  require has_moved_on(before, F64(frame) / 1000.0, after)
+  claim has_counted(after, elapsed + frame)
 }
