@@ -54,8 +54,20 @@ fn facing_inward(spot: F64) -> Side {
 // A resident's own offset, which keeps a group from walking in a heap.
 fn scatter(id: Int) -> F64 { F64(id * 34 % 89 - 44) }
 
+// On a landing, they keep clear of the stairs and the heads of the queues.
+fn gallery_spot(id: Int, column: Int) -> F64 {
+  spread = if column == grid.shaft_column { 0.7 } else { 1.0 }
+  left_of(column) + room_width / 2.0 + spread * scatter(id)
+}
+
 // `car` is where the elevator is.
-pub fn walk(edit figures: [Figure], residents: [Resident], car: Point, seconds: F64) {
+pub fn walk(
+  edit figures: [Figure],
+  residents: [Resident],
+  car: Point,
+  since_beat: F64,
+  seconds: F64,
+) {
   queue_places = line_up(figures, residents)
   for id, resident in residents {
     edit figure = figures[id]
@@ -76,7 +88,7 @@ pub fn walk(edit figures: [Figure], residents: [Resident], car: Point, seconds: 
       :queuing(floor) => figure.approach_shaft(floor, queue_places[id], seconds)
       :riding => figure.ride(car, seconds)
       :on_stairs(_) => figure.take_stairs(resident.goal.floor, seconds)
-      :arriving(column) => figure.leave_shaft(id, column, resident.goal, seconds)
+      :arriving(column) => figure.leave_shaft(id, column, resident.goal, since_beat, seconds)
     }
   }
 }
@@ -166,14 +178,15 @@ fn Figure.approach_shaft(edit self, floor: Floor, distance: F64, seconds: F64) {
   }
 }
 
-// Someone on foot may be past `column` already. They stroll on, and don't turn back to it.
-fn Figure.leave_shaft(edit self, id: Int, column: Int, goal: Room, seconds: F64) {
-  across = room_width / 2.0 + scatter(id)
-  (reached, door) = (left_of(column) + across, left_of(goal.column) + across)
+// Someone on foot may be past `column` already. They stroll on, and only turn back as far as they
+// must to avoid being left standing at their door.
+fn Figure.leave_shaft(edit self, id: Int, column: Int, goal: Room, since_beat: F64, seconds: F64) {
+  (reached, door) = (gallery_spot(id, column), gallery_spot(id, goal.column))
+  stroll = strolling_speed * max(0.0, F64((goal.column - column).abs()) * beat_seconds - since_beat)
   x = if door > shaft_x and @feet.x > max(reached, shaft_x) {
-    min(door, @feet.x + strolling_speed * seconds)
+    min(door - stroll, @feet.x + strolling_speed * seconds)
   } else if door < shaft_x and @feet.x < min(reached, shaft_x) {
-    max(door, @feet.x - strolling_speed * seconds)
+    max(door + stroll, @feet.x - strolling_speed * seconds)
   } else {
     reached
   }

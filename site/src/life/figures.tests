@@ -7,7 +7,7 @@ test "those who wait for the elevator stand in line on their own side, facing it
   last = people.size - 1
   for id in [0, 1, 2] { residents[id].place = :queuing(0) }
   residents[last].place = :queuing(8)
-  for _ in 0..150 { walk(edit figures, residents, Point {}, 0.1) }
+  for _ in 0..150 { walk(edit figures, residents, Point {}, 0.0, 0.1) }
 
   expect [0, 1, 2].map(id => shaft_x - figures[id].feet.x).sorted() == [42.0, 59.0, 76.0]
   expect figures[last].feet == Point(shaft_x + 42.0, 269.0)
@@ -18,7 +18,7 @@ test "those who wait for the elevator stand in line on their own side, facing it
 fn queue_up(ids: [Int], floor: Floor) -> (List<Figure>, List<Resident>) {
   var figures = at_home(), residents = people.map(person => Resident(person.home))
   for id in ids { residents[id].place = :queuing(floor) }
-  for _ in 0..300 { walk(edit figures, residents, Point {}, 0.1) }
+  for _ in 0..300 { walk(edit figures, residents, Point {}, 0.0, 0.1) }
   (figures, residents)
 }
 
@@ -28,7 +28,8 @@ fn go_on_foot(edit figures: [Figure], edit residents: [Resident], frame: Int, pe
     for edit resident in residents { resident = resident.went_on_foot() }
   }
 
-  walk(edit figures, residents, Point {}, beat_seconds / F64(per_beat))
+  seconds = beat_seconds / F64(per_beat)
+  walk(edit figures, residents, Point {}, F64(frame % per_beat) * seconds, seconds)
 }
 
 test "a queue of hens goes up or down in single file, a floor in each beat" {
@@ -81,4 +82,29 @@ test "on their own floor, nobody stands about, or goes back to the shaft before 
       expect still_frames[id] <= 22
     }
   }
+}
+
+test "on their own floor, whoever leaves a queue or comes to one moves off at once" {
+  is_queuing = each(true, false)
+  var figures = at_home(), residents = people.map(person => Resident(person.home))
+  for edit resident in residents {
+    floor = resident.home.floor
+    resident.place = if is_queuing { :queuing(floor) } else { :leaving(room(10, floor)) }
+  }
+
+  // Each stands where they would if they were alone.
+  side = each(-1.0, 1.0)
+  for id, person in people {
+    distance = if is_queuing { queue_start } else { room_width + scatter(id) }
+    figures[id].feet = Point(shaft_x + side * distance, gallery_y(person.home.floor))
+  }
+
+  var walked = List.filled(people.size, 0.0)
+  for frame in 0..4 {
+    before = copy figures
+    go_on_foot(edit figures, edit residents, frame, 11)
+    for id in census.ids { walked[id] += (figures[id].feet - before[id].feet).length() }
+  }
+
+  expect walked.all(distance => distance > 10.0)
 }

@@ -1,6 +1,7 @@
 import ../rules/helpers { room }
 import ./census { living_in, people }
-import ./playing { home_at, run }
+import ./households
+import ./playing { home_at, pulled, run }
 import ./whereabouts { absence, whereabouts }
 import ./wishes { first_wishes }
 import ./world { World, caught_out }
@@ -118,4 +119,33 @@ test "Kojo climbs home to a flat seam, and his wish is granted with no unpicking
   world.needle.pull(1.0)
   run(edit world, 10.0)
   expect world.wishes.granted == [wish]
+}
+
+data Seam { after_seconds: Int, knot: grid.Room, is_pulled: Bool } where 0 <= after_seconds <= 25
+type Seams = List<Seam> where 1 <= it.size <= 3
+
+test "from one seam to the next, nobody is seen waiting outdoors while the needle is out" (
+  seams: Seams,
+  seed: u8,
+) {
+  set_time_limit(3m)
+  var world = pulled([room(0, 7), room(4, 2), room(8, 6), room(13, 3), room(18, 5)], seed: seed)
+  run(edit world, 8.0)
+  for seam in seams {
+    world.needle.rewind()
+    while world.needle.phase != :in_shaft { world.advance(0.5) }
+    run(edit world, F64(seam.after_seconds))
+    tie(edit world, households.address(seam.knot))
+    if seam.is_pulled { world.needle.pull(1.0) }
+    var idle_tenths = List.filled(people.size, 0)
+    for _ in 0..100 {
+      world.advance(0.1)
+      for id, resident in world.block.residents {
+        is_idle = resident.place is not :inside(_) | :riding and not world.figures[id].is_walking
+        idle_tenths[id] = if is_idle { idle_tenths[id] + 1 } else { 0 }
+      }
+
+      expect idle_tenths.all(tenths => tenths <= 20)
+    }
+  }
 }

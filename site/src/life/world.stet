@@ -346,7 +346,7 @@ fn World.step(edit self, seconds: FrameTime) {
     @beat()
   }
 
-  figures.walk(edit @figures, @block.residents, @needle.position, seconds)
+  figures.walk(edit @figures, @block.residents, @needle.position, @since_beat, seconds)
   crossers = @mingling.advance(edit @block, edit @figures, @needle.cloth, seconds)
   prove if due >= beat_seconds { moves_fairly(old @block, @block) }
   granted = @wishes.grant(@block.friendships)
