@@ -212,6 +212,7 @@ pub fn caught_out(id: Int, outing: Str, place: resident.Place, goal: Str) -> Wor
   world.block.set_out(id, home_at(outing))
   while world.block.residents[id].place != place
       or world.block.residents[id].goal != home_at(goal) {
+    if world.time > 138.0 { panic("they never got there") }
     world.advance(0.1)
   }
 
