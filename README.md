@@ -10,7 +10,7 @@ An apartment block is printed on a length of wax-print cloth, and 431 residents 
 
 1. **Drag the elevator sideways.** It stitches every home that it passes, and ties a knot in any home where you put it down. Putting it down in the shaft unpicks the whole seam. To choose who meets, put it down in one home and then in another, on any floors, with at least one column between them to fold. The shaft counts as a column. If two knots are in the same column or in neighboring ones, such as 1D and then 9D, the later one holds. The earlier is drawn undone, with a tag that names the later one, and a line names the latest two that are too close. With more knots, each meets the next one to its left and right. Beyond your knots, the seam gathers every few rooms.
 2. **Pull the tassel,** or press Pull. When a pleat shuts, a doorway opens between every two rooms that face each other along it. Their addresses move up, clear of the pockets that those in the fold look out of.
-3. **Let go.** The stranded queue for the elevator, wearing the motifs of every home that they've met: a band each for three, and then patchwork. Their walls get a patch for each home, which fade as the wall fills so that people stand out, and later they sneak back to visit.
+3. **Let go.** The stranded queue for the elevator, wearing the motifs of every home that they've met: a band each for three, and then patchwork. Their walls get a patch for each home, which fade as the wall fills so that people stand out, and later they sneak back to visit. If you sew again while they're queuing, they take the stairs.
 
 Tap a home to see who lives there and whom they know. Drag, pinch or scroll to look closer. The sample book has 24 encounters to bring about. By keyboard, the arrows steer, K ties a knot, and P pulls or lets go. Shift and the arrows look in on the homes, and the view follows either. 1, 2 and 3 choose a wish. Escape closes a card, or else clears what's chosen, or else unpicks. After 40 seconds with no input at all, the cable slips and the elevator goes back to work.
 
@@ -48,7 +48,7 @@ The page calls `World.advance` in each frame, and the rules about people and wis
 
 ### People cross a pleat exactly when its two sides touch
 
-- **Proved:** Someone who tries a wall gets through if and only if it touches another room across a pleat, with no gap and no step, on the needle's cloth as it is just then. They end up in that room, and nobody else moves. Doorways open both ways. In any frame, whoever doesn't cross goes at most one place further by the galleries and the elevator, and enters or leaves a room only by its front door. A beat lets people on and off the elevator only at the floor that its timetable has reached.
+- **Proved:** Someone who tries a wall gets through if and only if it touches another room across a pleat, with no gap and no step, on the needle's cloth as it is just then. They end up in that room, and nobody else moves. Doorways open both ways. In any frame, whoever doesn't cross goes at most one place further by the galleries, the stairs and the elevator, and enters or leaves a room only by its front door. A beat lets people on and off the elevator only at the floor that its timetable has reached.
 - **Proved of the cable:** Each stitch is next to the one before, and each pleat's knots are on it. The stitches and pleats stay as they are from the first tug until the cloth is flat again. Two tied rooms with a column between them share a doorway when it's tight, if no room is tied in a column between them, and no later knot is in or next to the column of either.
 - **Only tested:** That the walls are drawn touching just then, that residents do choose to try the doorways, and where the seam gathers beyond your knots. That the stitches and knots follow the needle, which is put down in every pair of homes to see that just those far enough apart meet.
 
@@ -56,12 +56,18 @@ The page calls `World.advance` in each frame, and the rules about people and wis
 
 - **Proved:** Everyone in the census is always in the block, with the same home and a figure. No doorway opens into a fold. The `Picture` that a frame is drawn from lists each figure just once: on the front of the cloth, in an open fold, in the elevator or at a shut seam. A face may also set off for the seam before its fold shuts. Nobody is listed on cloth that's inside a shut fold.
 - **Only tested:** That the canvas shows the `Picture`, by reading some faces back from each of those four places. That on a tight cloth no pocket covers a head or the address of a home with a doorway, and no face in a pocket has its eyes covered by another. That the cabin covers nobody's eyes there, and that no fold hides another before the faces pop out. That no guest stands still in the same place as someone of their own size. That a pull leaves a knot in view, and every home outside the folds can be dragged into view.
-- **Not promised:** People in a crowded room overlap, a queue of over 60 bunches up at its end, and a label, chalk, a wish's sequins or a craze's emblems can pass over them. Until a seam has shut, its pockets and faces are still moving into place, and can too.
+- **Not promised:** People in a crowded room or on busy stairs overlap, a queue of over 60 bunches up at its end, and a label, chalk, a wish's sequins or a craze's emblems can pass over them. Until a seam has shut, its pockets and faces are still moving into place, and can too.
 
 ### Everyone can eventually get home
 
 - **Proved:** While the elevator is in its shaft, every frame takes its length off a limit on each traveler's way home, whatever outings start. So from any state, 138 seconds of frames, in whole milliseconds, have each resident at home at some time. The elevator stays there until a hand takes it out. With no new outings, they'd all be home together after 125 beats of 1.1 seconds. A needle that has counted 40 seconds unattended starts to wind back, and then nothing interrupts that or lengthens the cable until it's in its shaft.
-- **Only tested:** That the needle is told of the time that passes and of any input, and then gets all the way back, as it does when it's let go after a full pull, and that the figures follow the journeys, keeping to the floors and the shaft.
+- **Only tested:** That the needle is told of the time that passes and of any input, and then gets all the way back, as it does when it's let go after a full pull, and that the figures follow the journeys, keeping to the floors, the stairs and the shaft.
+
+### While the needle is out, people take the stairs
+
+- **Proved:** Nobody goes on queuing through 1.2 seconds of frames, in whole milliseconds, with the needle out, whatever a hand does with it meanwhile. While it's out, no beat takes anyone out of a room, or puts them on or off the elevator. Nobody starts on the stairs in a frame that begins with the elevator in its shaft, or in a beat that comes after it's back. Wherever the elevator is, each beat takes someone on the stairs just one floor nearer to the one that they want, where they step off. The stairs make no friendships, since only a crossing into a room does.
+- **Only tested:** That someone who's already on their floor just walks on. The cards and the tally. That the stairs and a climber are drawn, by reading some pixels back. That the figures climb a floor in each beat, that none stands outdoors for over two seconds while the needle is out, and that each is off the stairs before it counts as home, even if all 431 queue on one floor.
+- **Not promised:** Someone at the back of a long queue runs for the stairs, and is drawn up to two seconds behind their card. When the shaft is in a shut fold, so are the stairs, and those on them look out of each floor's pocket in turn.
 
 ### Friendships outlast the stitches
 
