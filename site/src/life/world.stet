@@ -237,9 +237,9 @@ pub fn World.advance(edit self, seconds: FrameTime) {
     }
 
     invariant if has_beaten and @needle.phase != :in_shaft { has_no_queues(@block) }
+    invariant if old @needle.phase == :in_shaft { none_start_on_stairs(old @block, @block) }
     invariant if old @needle.phase == :in_shaft {
       @needle.phase == :in_shaft
-        and none_start_on_stairs(old @block, @block)
         and @block.friendships == old @block.friendships
         and if has_beaten { are_nearer_home(old @block, @block) } else { @block == old @block }
     }
@@ -326,10 +326,13 @@ fn World.step(edit self, seconds: FrameTime) {
   }
 
   claim @since_beat == if due >= beat_seconds { due - beat_seconds } else { due }
-  claim if due >= beat_seconds and @needle.phase != :in_shaft { has_no_queues(@block) }
+  claim if @needle.phase != :in_shaft and (due >= beat_seconds or has_no_queues(old @block)) {
+    has_no_queues(@block)
+  }
+
+  claim if old @needle.phase == :in_shaft { none_start_on_stairs(old @block, @block) }
   claim if old @needle.phase == :in_shaft {
     @needle.phase == :in_shaft
-      and none_start_on_stairs(old @block, @block)
       and @block.friendships == old @block.friendships
       and if due >= beat_seconds {
         are_nearer_home(old @block, @block)
