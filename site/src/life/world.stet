@@ -305,11 +305,9 @@ pub fn queues_in_vain(
     invariant has_counted(world.since_beat, frames[..at].sum())
 
     world.needle = needles[at]
-    spec before = world.since_beat
     world.advance(F64(frame) / 1000.0)
     is_queuing = world.block.residents[id].place is :queuing(_)
     if world.needle.phase == :in_shaft or not is_queuing { return false }
-    proof goes_on_counting(before, world.since_beat, frames[..at].sum(), frame)
   }
 
   true

@@ -103,9 +103,3 @@ proof fn stays_in_time(before: F64, after: F64, elapsed: Int, frame: Millisecond
 spec fn has_counted(since_beat: F64, elapsed: Int) -> Bool {
   0 <= elapsed < 1200 and F64(elapsed) * 0.000999 <= since_beat < beat_seconds
 }
-
-proof fn goes_on_counting(before: F64, after: F64, elapsed: Int, frame: Milliseconds) {
-  require has_counted(before, elapsed), after < beat_seconds
-  require has_moved_on(before, F64(frame) / 1000.0, after)
-  claim has_counted(after, elapsed + frame)
-}
