@@ -25,6 +25,9 @@ test "the tally follows everyone out through the doorways and into the queue" {
   tab = open_page()
   expect tally(tab)[1] == 0 and tally(tab)[3] == 0
   sew(tab, 9, 14)
+
+  // One person is out on an errand. They get there on foot, and are still there at the end.
+  expect tally(tab) == [430, 0, 1, 0]
   tab.click("Pull")
   wait(10s)
   [at_home, visiting, traveling, friendships] = tally(tab)[..] else panic("a figure is missing")
@@ -34,7 +37,7 @@ test "the tally follows everyone out through the doorways and into the queue" {
   expect visiting >= 13 and friendships >= 28
   tab.click("Let go")
   wait(7s)
-  expect tally(tab)[1] == 0 and tally(tab)[2] >= visiting and tally(tab)[3] == friendships
+  expect tally(tab)[1] == 1 and tally(tab)[2] >= visiting and tally(tab)[3] == friendships
 }
 
 test "the committee's blue pattern stays on the bathroom's wall after the stitches have gone" {
