@@ -44,54 +44,58 @@ Left alone, people run errands, and crazes spread from room to room: dancing set
 
 ## The rules
 
-The page calls `World.advance` in each frame, and the rules about people and wishes are claimed of that. The compiler checks that the page has no other way to a crossing, a beat or an outing.
+The proofs are about the block as the page keeps it, and not about what's drawn. They cover each frame, which is one call of `World.advance`, and the compiler checks that the page has no other way to a crossing, a beat or an outing. Three things apply throughout:
+
+- **Time** is what the frames count, in whole milliseconds. A frame counts for at most a second, and a hidden tab has none. Journeys move on in *beats* of 1.1 seconds.
+- **The elevator is either running, or out as a needle.** It's out from the moment that you steer it, even just up or down its shaft, until it has wound back.
+- **A fresh cloth forgets everything,** in every tab, so what's promised of friendships and wishes lasts until then. It's proved that the page only cuts one after you've said yes, and that a tab with an older cloth can't add to the new one's save. That nothing else starts the block afresh is only tested.
 
 ### People cross a pleat exactly when its two sides touch
 
-- **Proved:** Someone who tries a wall gets through if and only if it touches another room across a pleat, with no gap and no step, on the needle's cloth as it is just then. They end up in that room, and nobody else moves. Doorways open both ways. In any frame, whoever doesn't cross goes at most one place further by the galleries, the stairs and the elevator, and enters or leaves a room only by its front door. A beat lets people on and off the elevator only at the floor that its timetable has reached.
-- **Proved of the cable:** Each stitch is next to the one before, and each pleat's knots are on it. The stitches and pleats stay as they are from the first tug until the cloth is flat again. Two tied rooms with a column between them share a doorway when it's tight, if no room is tied in a column between them, and no later knot is in or next to the column of either.
+- **Proved:** Someone who tries a wall gets through if and only if it's touching another room across a pleat, with no gap and no step. They end up in that room, and nobody else moves. Doorways open both ways. Everyone else goes at most one place further in a frame, by the galleries, the stairs or the elevator, and enters or leaves a room only by its front door. They get on and off the elevator only at the floor that its timetable has reached.
+- **Proved of the cable:** Each stitch is next to the one before, and each pleat's knots are on the cable. The stitches and pleats don't change from the first tug until the cloth is flat again. Two knotted homes with at least one column between them share a doorway when it's tight, unless there's a knot in one of those columns, or a later knot is too close to either.
 - **Only tested:** That the walls are drawn touching just then, that residents do choose to try the doorways, and where the seam gathers beyond your knots. That the stitches and knots follow the needle, which is put down in every pair of homes to see that just those far enough apart meet.
 
 ### Nobody vanishes in a fold
 
-- **Proved:** Everyone in the census is always in the block, with the same home and a figure. No doorway opens into a fold. The `Picture` that a frame is drawn from lists each figure just once: on the front of the cloth, in an open fold, in the elevator or at a shut seam. A face may also set off for the seam before its fold shuts. Nobody is listed on cloth that's inside a shut fold.
-- **Only tested:** That the canvas shows the `Picture`, by reading some faces back from each of those four places. That on a tight cloth no pocket covers a head or the address of a home with a doorway, and no face in a pocket has its eyes covered by another. That the cabin covers nobody's eyes there, and that no fold hides another before the faces pop out. That no guest stands still in the same place as someone of their own size. That a pull leaves a knot in view, and every home outside the folds can be dragged into view.
+- **Proved:** All the residents are always in the block, and keep their homes. No doorway opens into a fold. Each frame's list of whom to draw has everyone just once: on the front of the cloth, in an open fold, in the elevator or at a shut seam. A face may also set off for the seam before its fold shuts. Nobody is listed inside a shut fold.
+- **Only tested:** That the canvas shows that list, by reading some faces back from each of those four places. That on a tight cloth no pocket covers a head or the address of a home with a doorway, and no face in a pocket has its eyes covered by another. That the cabin covers nobody's eyes there, and that no fold hides another before the faces pop out. That no guest stands still in the same place as someone of their own size. That a pull leaves a knot in view, and every home outside the folds can be dragged into view.
 - **Not promised:** People in a crowded room or on busy stairs overlap, a queue of over 60 bunches up at its end, and a label, chalk, a wish's sequins or a craze's emblems can pass over them. Until a seam has shut, its pockets and faces are still moving into place, and can too.
 
 ### Everyone can eventually get home
 
-- **Proved:** While the elevator is in its shaft, every frame takes its length off a limit on each traveler's way home, whatever outings start. So from any state, 138 seconds of frames, in whole milliseconds, have each resident at home at some time. The elevator stays there until a hand takes it out. With no new outings, they'd all be home together after 125 beats of 1.1 seconds. A needle that has counted 40 seconds unattended starts to wind back, and then nothing interrupts that or lengthens the cable until it's in its shaft.
-- **Only tested:** That the needle is told of the time that passes and of any input, and then gets all the way back, as it does when it's let go after a full pull, and that the figures follow the journeys, keeping to the floors, the stairs and the shaft.
+- **Proved:** If the elevator runs for 138 seconds, each resident is home at some time in them, wherever they were left and whoever else goes out. With no new outings, they'd all be home together by then. The elevator keeps running until you take it out. A needle that has counted 40 seconds unattended starts to wind back, and nothing can then interrupt that or lengthen the cable.
+- **Only tested:** That the needle counts those 40 seconds, and starts again at any input. That the needle gets all the way back, both after them and when it's let go after a full pull. That people are drawn following their journeys, keeping to the floors, the stairs and the shaft.
 
 ### While the needle is out, people take the stairs
 
-- **Proved:** Nobody goes on queuing through 1.2 seconds of frames, in whole milliseconds, with the needle out, whatever a hand does with it meanwhile. While it's out, no beat takes anyone out of a room, or puts them on or off the elevator. Nobody starts on the stairs in a frame that begins with the elevator in its shaft, or in a beat that comes after it's back. Wherever the elevator is, each beat takes someone on the stairs just one floor nearer to the one that they want, where they step off. The stairs make no friendships, since only a crossing into a room does.
-- **Only tested:** That someone who's already on their floor just walks on. The cards and the tally. That the stairs and a climber are drawn, by reading some pixels back. That the figures climb a floor in each beat, that none stands outdoors for over two seconds while the needle is out, and that each is off the stairs before it counts as home, even if all 431 queue on one floor.
+- **Proved:** While the needle is out, nobody queues for as long as 1.2 seconds, whatever you do with it. In that time, nobody leaves a room by its front door, or gets on or off the elevator. Nobody starts on the stairs while the elevator is running. Whether it's running or not, a beat takes someone on the stairs just one floor nearer to the one that they want, where they step off. The stairs make no friendships.
+- **Only tested:** That people keep going while the needle is out, and get where they're heading. That someone who's already on their floor just walks on. The cards and the tally. That the stairs and a climber are drawn, by reading some pixels back. That people are drawn climbing a floor in each beat, that none stands outdoors for over two seconds while the needle is out, and that each is off the stairs before counting as home, even if all 431 queue on one floor.
 - **Not promised:** Someone at the back of a long queue runs for the stairs, and is drawn up to two seconds behind their card. When the shaft is in a shut fold, so are the stairs, and those on them look out of each floor's pocket in turn.
 
 ### Friendships outlast the stitches
 
-- **Proved:** Two residents from different homes become friends if and only if one of them crosses into a room where the other is, or the save lists them. Friendship is mutual, and no frame or load ends one. What's saved and counted is exactly those friendships, each once. Merging that into a save drops none and invents none, the save's JSON reads back the same, and a new world that loads it has every one. The exception is a save from a newer cloth, which a merge leaves just as it is. The page only cuts a fresh cloth after a yes to a question, and the compiler checks that the one other way to `replace_world` is on reading the save. Each resident's outfit lists the pattern of every friend's home.
-- **Only tested:** That the page saves and loads when it should, with another tab open or the storage full too, and that only a save from a newer cloth replaces the world. That a save keeps its friendships if it names an encounter that this version lacks, which is dropped. That the outfits are drawn, though no test reads patchwork back from the canvas. The patches, their fading and the visits.
+- **Proved:** Two residents from different homes become friends if and only if one crosses a pleat into a room where the other is, or the save lists them. So coming in by the front door makes no friends. Friendship is mutual, never ends, and is counted once. Saving drops none and invents none, and loading that save brings every one back. Each resident's outfit lists the pattern of every friend's home.
+- **Only tested:** That the page saves and loads when it should, with another tab open or the storage full too. That a save keeps its friendships if it names an encounter that this version lacks, which is dropped. That the outfits are drawn, though no test reads patchwork back from the canvas. The patches, their fading and the visits.
 
 ### The chalk never lies
 
-- **Proved:** The chalk's pairs are the doorways of the needle's forecast. Start a pull on a flat cloth, wherever the needle is and whatever it's doing, and follow it with any frames, tugs and lettings go. Whenever the cloth is tight, it has exactly the doorways that were forecast.
-- **Only tested:** That a pull does come tight when there's chalk. That the canvas shows the marks, by reading some back. The three counts, which pairs stand out, and which knots are undone. No test reads the fading back.
+- **Proved:** The forecast that the chalk is drawn from is right. Start a pull on a flat cloth, wherever the needle is, and tug or let go as you like. Whenever the cloth is tight, it has exactly the doorways that were forecast.
+- **Only tested:** That the chalk marks each of the forecast's doorways, and no other pair. That a pull does come tight when there's chalk. That the canvas shows the marks, by reading some back. The three counts, which pairs stand out, and which knots are undone. No test reads the fading back.
 
 ### A wish is for homes that one seam can join, and only their friendship grants it
 
-- **Proved:** A seam that's tied in just a wish's two homes gives them a doorway when it's tight. In every world, three different wishes are open, or else every pair that could be. No open wish's homes have a friendship between them, and every granted one's do. After a frame, a wish that was open is granted if its homes have a friendship, and is still open if they don't.
+- **Proved:** A seam that's tied in just a wish's two homes gives them a doorway when it's tight. Three different wishes are always open, or else every pair that could be. No open wish's homes have a friendship between them, and every granted one's do. An open wish is granted in the frame in which its homes make a friendship, and no other frame closes it.
 - **Only tested:** The first three wishes, and the spread of the later ones. That a reload or another tab has the same ones open. The reasons, the celebration, the embroidery and the cards.
 
 ### A granted wish stays granted, and counts once
 
-- **Proved:** No frame or load takes a wish out of those granted, and none is listed twice. A merge into the save drops none and invents none. A new world that loads it has every one, and no others but those that the save had. As with friendships, the exception is a save from a newer cloth.
+- **Proved:** A granted wish stays granted, and is never listed twice. Saving drops none and invents none. Loading that save brings every one back, and grants none that wasn't in it.
 - **Only tested:** That the page shows that count, saves and loads it with two tabs open, and forgets it on a fresh cloth. That a wish which can't be read costs the save nothing else. An older version's tab drops the granted wishes when it saves, and a tab of this version that's open puts them back.
 
 ### Where the proofs stop
 
-They're about calls that return, and don't rule out a panic. Indexes and ranges that the compiler can't prove are checked at run time, such as that a frame counts for at most a second. The gestures, the camera, the crazes, the sample book, and choosing with its rings and pointers are only tested. The sound has been run in a test, but not listened to.
+They don't rule out a panic or a hang. Indexes and ranges that the compiler can't prove are checked as the page runs. The gestures, the camera, the crazes, the sample book, and choosing with its rings and pointers are only tested. The sound has been run in a test, but not listened to.
 
 ## The code
 
