@@ -18,7 +18,7 @@ I didn't try a real phone, another browser or the sound.
 
 - **Input:** On a fresh cloth, with a touch screen of 390 by 800, put the needle down in 6H and then 6L. Pull for 15 seconds, and let go. Once the cloth is flat, tap the middle of 6H, at (98, 390) in the window.
 - **Right answer:** The card of "6H · kitchen", which a mouse click at that point does open. README.md says "Tap a home to see who lives there and whom they know."
-- **What it did:** It showed the card of "6L · tailor's shop", three times out of three. With about ten friends for each resident, 12 of the 54 homes from G to M opened another home's card.
+- **What it did:** It showed the card of "6L · tailor's shop", three times out of three. With about ten friends for each resident, 11 of the 54 homes from G to M opened another home's card.
 - **With no friendships:** On a fresh cloth at 375 by 667, a tap on 9L at (271, 226) or on 9M at (313, 226) leaves no card open. Taps on 9K, 8L and 8M work.
 - The taps were real touch events, sent by DevTools' `Input.dispatchTouchEvent`.
 
