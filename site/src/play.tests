@@ -1,8 +1,10 @@
 import json
-import test_tabs { open_tab, wait }
+import test_tabs { BrowserTab, becomes_true, css, open_tab, wait }
 import ./life/census { living_in }
+import ./life/playing { friends_for }
+import ./life/wishes { first_wishes }
 import ./rules/helpers { room }
-import ./steps { has_blue_patch, open_page, sew, tally }
+import ./steps { granted, has_blue_patch, knot, load, open_page, open_wishes, sew, tally }
 
 with test_tabs
 
@@ -102,6 +104,62 @@ test "a hidden tab brings nothing back from before a fresh cloth, even if it sle
   wait(2s)
   expect tab.stored(:local, "memories") == later and tally(tab)[3] == 1
   expect not has_blue_patch(tab)
+}
+
+fn forget_everything(tab: BrowserTab) {
+  for target in [css(".tools > :first-child"), "Cut a fresh cloth", "Forget everything"] {
+    tab.click(target)
+  }
+}
+
+test "a fresh cloth that's cut during another window's pull is bare in both, whichever saves last" {
+  set_time_limit(4m)
+  (first, second) = (open_page(), open_page())
+  second.click("Sample book 0/24")
+  second.click("Cut a fresh cloth")
+  knot(first, ["5K", "5P"])
+  first.click("Pull")
+  wait(4s)
+  expect tally(second)[3] > 0
+  older = first.stored(:local, "memories")
+  second.click("Forget everything")
+
+  // A browser has no lock on its storage, so a save that the first had begun can land afterward.
+  if each(false, true) { second.store(:local, "memories", older) }
+  for _ in 0..2 {
+    wait(2s)
+    for tab in [first, second] {
+      expect tally(tab)[3] == 0 and granted(tab) == "0 granted"
+      expect tab.is_visible("Sample book 0/24") and open_wishes(tab) == ["5K–5P", "8C–2R", "9A–4T"]
+      tab.reload()
+    }
+  }
+}
+
+test "an older cloth's save that's put back adds nothing to the fresh one, and takes nothing away" {
+  set_time_limit(4m)
+  tab = open_page()
+  older = Memories { friendships: [friends_for(first_wishes[0])], granted: [first_wishes[0]] }
+  load(tab, older)
+  expect tally(tab)[3] == 1 and granted(tab) == "1 granted"
+  forget_everything(tab)
+  has_sewn = each(false, true)
+  if has_sewn {
+    knot(tab, ["8C", "2R"])
+    tab.click("Pull")
+    expect becomes_true(20s, () => granted(tab) == "1 granted")
+    tab.click("Let go")
+    wait(2s)
+  }
+
+  friendships = if has_sewn { tally(tab)[3] } else { 0 }
+  tab.store(:local, "memories", json.encode(older))
+  for _ in 0..2 {
+    wait(1s)
+    expect tally(tab)[3] == friendships and open_wishes(tab)[0] == "5K–5P"
+    expect granted(tab) == if has_sewn { "1 granted" } else { "0 granted" }
+    tab.reload()
+  }
 }
 
 test "a save keeps what another tab has just saved, even before this one hears of it" {
