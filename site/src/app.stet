@@ -21,8 +21,10 @@ claim never uses Block.cross except [World.advance]
 claim never uses Block.beat except [World.advance]
 claim never uses Block.set_out except [World.advance]
 
-// Any friendship that no crossing made has come from the save.
+// Any friendship that no crossing made has come from the save, by `World.remember`, which takes
+// only its own cloth's.
 claim never uses Block.restore except [play.catch_up]
+claim never uses Block.restore except [World.remember]
 
 var listener = shortcuts.Listener()
 

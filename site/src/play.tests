@@ -162,6 +162,45 @@ test "an older cloth's save that's put back adds nothing to the fresh one, and t
   }
 }
 
+fn saved_in(tab: BrowserTab) -> Memories {
+  json.decode<Memories>(tab.stored(:local, "memories") else "") catch _ { panic("there's no save") }
+}
+
+test "whichever earlier save lands last, heard or not, the newest cloth is left just as it was" {
+  set_time_limit(4m)
+  tab = open_page()
+  newest = Memories { friendships: [(9, 70), (12, 90)], encounters: [:navy], cuts: 2 }
+  load(tab, newest)
+  for earlier in [
+    Memories { friendships: [(0, 50)], encounters: [:beard] },
+    Memories { friendships: [friends_for(first_wishes[0])], granted: [first_wishes[0]], cuts: 1 },
+    Memories { cuts: 2 },
+    Memories { ..newest, encounters: [] },
+  ] {
+    for is_heard in [true, false] {
+      tab.store(:local, "memories", json.encode(earlier), is_heard: is_heard)
+      if not is_heard { tab.reload() }
+      wait(1s)
+      expect saved_in(tab) == newest
+      expect tally(tab)[3] == 2
+        and granted(tab) == "0 granted"
+        and tab.is_visible("Sample book 1/24")
+    }
+  }
+}
+
+test "a fresh cloth is newer than any that's saved, even one that this tab hasn't heard of" {
+  set_time_limit(2m)
+  tab = open_page()
+  unheard = json.encode(Memories { friendships: [(0, 50)], cuts: each(1, 3) })
+  tab.store(:local, "memories", unheard, is_heard: false)
+  forget_everything(tab)
+
+  // The window that has that cloth saves it again.
+  tab.store(:local, "memories", unheard)
+  expect tally(tab)[3] == 0 and saved_in(tab).friendships.is_empty()
+}
+
 test "a save keeps what another tab has just saved, even before this one hears of it" {
   set_time_limit(2m)
   tab = open_page()

@@ -34,30 +34,32 @@ pub fn parse(text: Str) -> Memories? {
   }
 }
 
-// Two tabs may both be making friends, so a save adds to what's there.
+// Two tabs may both be making friends, so a save adds to what's there from the same cloth.
 pub fn Memories.merge(edit self, other: Memories) {
-  claim every pair in old @friendships { @friendships.has(pair) }
-  claim if other.cuts >= old @cuts {
-    every pair in other.friendships { @friendships.has(pair) }
-  }
-
-  claim every pair in @friendships { (old @friendships).has(pair) or other.friendships.has(pair) }
-
-  // Nor does it take anything out of the sample book.
-  claim every found in old @encounters { @encounters.has(found) }
-  claim if other.cuts >= old @cuts {
-    every found in other.encounters { @encounters.has(found) }
-  }
-
-  // It keeps every granted wish, and invents none.
-  claim every wish: Wish {
-    @granted.has(wish)
-      == ((old @granted).has(wish) or (other.cuts >= old @cuts and other.granted.has(wish)))
-  }
-
-  // What was forgotten for a fresh cloth stays forgotten, and every tab can tell that it was.
+  // Of two cloths, all that's left is the newer one, whichever of them is saved last.
   claim if other.cuts < old @cuts { self == old self }
+  claim if other.cuts > old @cuts { self == other }
   claim @cuts == max(old @cuts, other.cuts)
+
+  // Of one cloth, it keeps every friendship, encounter and granted wish, and invents none.
+  spec is_same_cloth = other.cuts == old @cuts
+  claim if is_same_cloth {
+    every pair: (Int, Int) {
+      @friendships.has(pair) == ((old @friendships).has(pair) or other.friendships.has(pair))
+    }
+  }
+
+  claim if is_same_cloth {
+    every found: Encounter {
+      @encounters.has(found) == ((old @encounters).has(found) or other.encounters.has(found))
+    }
+  }
+
+  claim if is_same_cloth {
+    every wish: Wish {
+      @granted.has(wish) == ((old @granted).has(wish) or other.granted.has(wish))
+    }
+  }
 
   if other.cuts < @cuts { return }
   @cuts = other.cuts

@@ -67,7 +67,7 @@ pub type World {
   claim every method { stay_granted(old @wishes, @wishes) }
 
 pub fn World.new(seed: Int, cuts: Int = 0) -> World {
-  claim result.block.friendships.count() == 0
+  claim result.block.friendships.count() == 0 and result.found.is_empty() and result.cuts == cuts
   claim result.wishes.open == wishes.first_wishes and result.wishes.granted.is_empty()
 
   block = Block(people.map(person => person.home))
@@ -82,6 +82,7 @@ pub fn World.new(seed: Int, cuts: Int = 0) -> World {
 }
 
 pub fn World.memories(self) -> Memories {
+  claim result.cuts == @cuts
   claim every a: Int {
     every b: Int {
       lists(result.friendships, a, b) == @block.friendships.has(a, b)
@@ -97,9 +98,14 @@ pub fn World.memories(self) -> Memories {
 }
 
 pub fn World.remember(edit self, memories: Memories) {
-  claim restores(old @block, memories.friendships, @block)
-  claim @block.residents == old @block.residents
-  claim wishes.recalls(old @wishes, memories.granted, @block.friendships, @wishes)
+  // Nothing that was made on another cloth comes onto this one.
+  spec is_same_cloth = memories.cuts == old @cuts
+  claim is_same_cloth or identical(self, old self)
+  claim if is_same_cloth { restores(old @block, memories.friendships, @block) }
+  claim @block.residents == old @block.residents and @cuts == old @cuts
+  claim if is_same_cloth {
+    wishes.recalls(old @wishes, memories.granted, @block.friendships, @wishes)
+  }
 
   @block.restore(memories.friendships)
   @wishes.recall(memories.granted, @block.friendships)
@@ -117,18 +123,20 @@ fn World.bring_about(edit self, encounter: Encounter) {
 // What the page does: it merges a world's memories into the save, and a new world remembers that.
 // Nothing calls this. It's here for its claim.
 pub fn are_friends_after_reload(world: World, saved: Memories, seed: Int, a: Int, b: Int) -> Bool {
-  // Unless another tab has cut a fresh cloth, every friendship comes back, and any other was in the
-  // save already.
+  // Unless another tab has cut a fresh cloth, every friendship comes back, and any other was in
+  // this cloth's save already.
   require saved.cuts <= world.cuts
   claim if world.block.friendships.has(a, b) { result }
   claim if result {
-    world.block.friendships.has(a, b) or lists(saved.friendships, a, b)
+    world.block.friendships.has(a, b)
+      or (saved.cuts == world.cuts and lists(saved.friendships, a, b))
   }
 
-  var merged = copy saved, fresh = World(seed)
+  var merged = copy saved, fresh = World(seed, cuts: world.cuts)
   merged.merge(world.memories())
   prove lists(merged.friendships, a, b)
-    == (world.block.friendships.has(a, b) or lists(saved.friendships, a, b))
+    == (world.block.friendships.has(a, b)
+      or (saved.cuts == world.cuts and lists(saved.friendships, a, b)))
   prove not fresh.block.friendships.has(a, b)
   prove if world.block.friendships.has(a, b) { block.can_be_friends(fresh.block.residents, a, b) }
   fresh.remember(merged)
@@ -139,7 +147,9 @@ pub fn are_friends_after_reload(world: World, saved: Memories, seed: Int, a: Int
 pub fn is_granted_after_reload(world: World, saved: Memories, seed: Int, wish: Wish) -> Bool {
   require saved.cuts <= world.cuts
   claim if world.wishes.granted.has(wish) { result }
-  claim if result { world.wishes.granted.has(wish) or saved.granted.has(wish) }
+  claim if result {
+    world.wishes.granted.has(wish) or (saved.cuts == world.cuts and saved.granted.has(wish))
+  }
 
   var merged = copy saved, fresh = World(seed, cuts: world.cuts)
   merged.merge(world.memories())
