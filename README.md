@@ -48,7 +48,7 @@ The proofs are about the block as the page keeps it, and not about what's drawn.
 
 - **Time** is what the frames count, in whole milliseconds. A frame counts for at most a second, and a hidden tab has none. Journeys move on in *beats* of 1.1 seconds.
 - **The elevator is either running, or out as a needle.** It's out from the moment that you steer it, even just up or down its shaft, until it has wound back.
-- **A fresh cloth forgets everything,** in every tab, so what's promised of friendships and wishes lasts until then. It's proved that the page only cuts one after you've said yes, and that a tab with an older cloth can't add to the new one's save. That nothing else starts the block afresh is only tested.
+- **A fresh cloth forgets everything,** in every tab, so what's promised of friendships and wishes lasts until then.
 
 ### People cross a pleat exactly when its two sides touch
 
@@ -75,7 +75,7 @@ The proofs are about the block as the page keeps it, and not about what's drawn.
 
 ### Friendships outlast the stitches
 
-- **Proved:** Two residents from different homes become friends if and only if one crosses a pleat into a room where the other is, or the save lists them. So coming in by the front door makes no friends. Friendship is mutual, never ends, and is counted once. Saving drops none and invents none, and loading that save brings every one back. Each resident's outfit lists the pattern of every friend's home.
+- **Proved:** Two residents from different homes become friends if and only if one crosses a pleat into a room where the other is, or this cloth's save lists them. So coming in by the front door makes no friends. Friendship is mutual, never ends, and is counted once. Saving drops none and invents none, and loading that save brings every one back. Each resident's outfit lists the pattern of every friend's home.
 - **Only tested:** That the page saves and loads when it should, with another tab open or the storage full too. That a save keeps its friendships if it names an encounter that this version lacks, which is dropped. That the outfits are drawn, though no test reads patchwork back from the canvas. The patches, their fading and the visits.
 
 ### The chalk never lies
@@ -92,6 +92,14 @@ The proofs are about the block as the page keeps it, and not about what's drawn.
 
 - **Proved:** A granted wish stays granted, and is never listed twice. Saving drops none and invents none. Loading that save brings every one back, and grants none that wasn't in it.
 - **Only tested:** That the page shows that count, saves and loads it with two tabs open, and forgets it on a fresh cloth. That a wish which can't be read costs the save nothing else. An older version's tab drops the granted wishes when it saves, and a tab of this version that's open puts them back.
+
+### Nothing from an older cloth comes onto a fresh one
+
+Each cloth has a number, and the higher is the newer. A browser has no lock on its storage, so a window that hasn't heard of a fresh cloth can write over its save. A window that has the fresh cloth then writes it back.
+
+- **Proved:** The page only cuts a fresh cloth after you've said yes, and a new cloth starts with no friendships, encounters or granted wishes. Loading a save that has another cloth's number changes nothing in the block. When one cloth's memories are added to another's save, in either order, all that's left is the newer cloth's.
+- **Only tested:** That a fresh cloth gets a higher number than the saved one, and that other windows change to it. That a save which was written over is put back. That nothing else starts the block afresh.
+- **Not promised:** Only a window that has the fresh cloth can put it back. If an older save lands after the last of those has closed, the page can't know, and opens the older cloth. And two windows that each cut a cloth while the other's is missing from the save, as when the storage is full, may give them the same number, and then share them as one.
 
 ### Where the proofs stop
 

@@ -47,23 +47,23 @@ task save_progress {
 }
 
 // Each failure brings up a notice, so a save is only tried again as the page is left or hidden.
-task retry_save {
-  run while @saved.has_failed
-
+// That's also the last chance to notice a save that has been written over.
+task check_save {
   loop {
     await Window.wait_for(["visibilitychange", "pagehide"])
-    save()
+    if @saved.has_failed { save() } else { @saved.read_again() }
   }
 }
 
-// Takes in what an earlier visit or another tab has saved, which may be on a newer cloth.
+// Takes in what an earlier visit or another tab has saved, which may be on another cloth.
 fn catch_up() {
   memories = @saved.found else return
   if memories.cuts > @world.cuts { replace_world(memories.cuts) }
   @world.remember(memories)
 
-  // A tab that's been open since before there were wishes leaves them out when it saves.
-  if memories.cuts == @world.cuts and memories.granted.size < @world.wishes.granted.size { save() }
+  // The storage has no lock, so another tab may have written over this cloth's save before it heard
+  // of it. And one that's been open since before there were wishes leaves them out.
+  if memories.lags_behind(@world.memories()) { save() }
 }
 
 fn new_world(cuts: Int) -> World { World(Random.below(1_000_000), cuts: cuts) }
@@ -74,7 +74,9 @@ fn replace_world(cuts: Int) {
 }
 
 pub fn cut_fresh_cloth() {
-  replace_world(@world.cuts.saturating_add(1))
+  // This tab may not have heard of the latest cloth.
+  @saved.read_again()
+  replace_world(max(@world.cuts, @saved.value.cuts).saturating_add(1))
   @saved.set(@world.memories())
 }
 

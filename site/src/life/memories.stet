@@ -61,8 +61,11 @@ pub fn Memories.merge(edit self, other: Memories) {
     }
   }
 
-  if other.cuts < @cuts { return }
-  @cuts = other.cuts
+  if other.cuts != @cuts {
+    if other.cuts > @cuts { self = other }
+    return
+  }
+
   known = Set.of(@friendships)
   @friendships.extend(other.friendships.filter(pair => not known.has(pair)))
   for encounter in other.encounters {
@@ -71,6 +74,13 @@ pub fn Memories.merge(edit self, other: Memories) {
 
   counted = Set.of(@granted)
   @granted.extend(other.granted.filter(wish => not counted.has(wish)))
+}
+
+// Whether saving `other` would change these.
+pub fn Memories.lags_behind(self, other: Memories) -> Bool {
+  var merged = copy self
+  merged.merge(other)
+  merged != self
 }
 
 pub proof fn a_save_reads_back(memories: Memories) {

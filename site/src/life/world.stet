@@ -107,6 +107,7 @@ pub fn World.remember(edit self, memories: Memories) {
     wishes.recalls(old @wishes, memories.granted, @block.friendships, @wishes)
   }
 
+  if memories.cuts != @cuts { return }
   @block.restore(memories.friendships)
   @wishes.recall(memories.granted, @block.friendships)
   if @quest is some(:wish(wish)) and not @wishes.open.has(wish) { @quest = none }
