@@ -85,3 +85,50 @@ test "a tap on the home above the needle opens its card, and leaves the knot whe
   expect steps.hint(tab).starts_with("9 doorways")
   expect tab.texts(css(".home h2")) == ["6P · dance class"]
 }
+
+fn open_phone(width: Int, height: Int) -> BrowserTab {
+  tab = open_page()
+  tab.resize(width, height)
+  tab.reload()
+  wait(1s)
+  tab
+}
+
+// Taps the canvas at a point of the window.
+fn tap_at(tab: BrowserTab, x: F64, y: F64) {
+  stage = tab.bounding_box(canvas())
+  tab.finger_down(canvas(), x - stage.x, y - stage.y)
+  tab.finger_up()
+}
+
+fn open_card(tab: BrowserTab) -> List<Text> { tab.texts(css(".home h2")) }
+
+test "a tap opens its home's card, though a friend's button comes up under the finger" {
+  set_time_limit(3m)
+  tab = open_phone(390, 800)
+  for (key, times) in [("down", 9), ("up", 5), ("left", 2), ("k", 1), ("right", 4), ("p", 1)] {
+    for _ in 0..times { tab.press(key) }
+  }
+
+  wait(15s)
+  tab.tap("Let go")
+  wait(5s)
+  tap_at(tab, 98.0, 380.0)
+  wait(1s)
+  expect open_card(tab) == ["6H · kitchen"]
+  tab.tap(css(".friends button", text: "6L"))
+  expect open_card(tab) == ["6L · tailor's shop"]
+  tab.tap("Close the card")
+  expect open_card(tab) == []
+}
+
+test "a tap leaves its home's card open, though the close button comes up under the finger" {
+  set_time_limit(2m)
+  tab = open_phone(375, 667)
+  for (x, address) in [(271.0, "9L"), (313.0, "9M")] {
+    tap_at(tab, x, 215.0)
+    wait(1s)
+    expect open_card(tab).map(title => title.first_bytes(2)) == [address]
+    tab.tap("Close the card")
+  }
+}
