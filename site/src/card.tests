@@ -1,5 +1,9 @@
 import test_tabs { BrowserTab, becomes_true, css, wait }
-import ./steps { canvas, choose, is_blue, open_page, pixel, point_at_room, sew }
+import ./life/camera { Camera }
+import ./life/layout { Point, middle }
+import ./life/memories { Memories }
+import ./rules/grid
+import ./steps { canvas, choose, hint, is_blue, load, open_page, pixel, point_at_room, sew }
 
 with test_tabs
 
@@ -131,4 +135,40 @@ test "a tap leaves its home's card open, though the close button comes up under 
     expect open_card(tab).map(title => title.first_bytes(2)) == [address]
     tab.tap("Close the card")
   }
+}
+
+test "on a phone, a tap or a click on any home in view opens its card, and does nothing else" {
+  set_time_limit(4m)
+  (width, height) = each((375, 667), (640, 360))
+  tab = open_phone(width, height)
+
+  // With ten friends for each resident, the cards are full of buttons.
+  load(tab, Memories {
+    friendships: census.ids.flat_map(id => [20, 45, 70, 95, 120].map(gap => (id, id + gap))),
+  })
+
+  (stage, before) = (tab.bounding_box(canvas()), hint(tab))
+  (camera, zoom) = (Camera(Point(stage.width, stage.height)), tab.bounding_box("Zoom out"))
+  var tried = 0
+  for room in grid.rooms {
+    at = camera.to_screen(middle(room))
+    is_by_the_buttons = stage.x + at.x > zoom.x - 60.0 and stage.y + at.y > zoom.y - 10.0
+    if not camera.sees(middle(room), -10.0) or is_by_the_buttons { continue }
+    for is_tap in [false, true] {
+      if is_tap {
+        tap_at(tab, stage.x + at.x, stage.y + at.y)
+      } else {
+        tab.point_at(canvas(), at.x, at.y)
+        tab.pointer_down()
+        tab.pointer_up()
+      }
+
+      expect open_card(tab) == [name_plate(room)] and hint(tab) == before
+      tab.press("escape")
+    }
+
+    tried += 1
+  }
+
+  expect tried > 50
 }
