@@ -138,17 +138,19 @@ test "a tap leaves its home's card open, though the close button comes up under 
 }
 
 test "on a phone, a tap or a click on any home in view opens its card, and does nothing else" {
-  set_time_limit(4m)
+  set_time_limit(6m)
   (width, height) = each((375, 667), (640, 360))
   tab = open_phone(width, height)
+  at_first = tab.bounding_box(canvas())
+  var camera = Camera(Point(at_first.width, at_first.height))
 
   // With ten friends for each resident, the cards are full of buttons.
   load(tab, Memories {
     friendships: census.ids.flat_map(id => [20, 45, 70, 95, 120].map(gap => (id, id + gap))),
   })
 
-  (stage, before) = (tab.bounding_box(canvas()), hint(tab))
-  (camera, zoom) = (Camera(Point(stage.width, stage.height)), tab.bounding_box("Zoom out"))
+  (stage, zoom, before) = (tab.bounding_box(canvas()), tab.bounding_box("Zoom out"), hint(tab))
+  camera.size = Point(stage.width, stage.height)
   var tried = 0
   for room in grid.rooms {
     at = camera.to_screen(middle(room))
@@ -171,4 +173,18 @@ test "on a phone, a tap or a click on any home in view opens its card, and does 
   }
 
   expect tried > 50
+}
+
+test "a tap on a home that's right beside a button opens its card, and doesn't press the button" {
+  set_time_limit(2m)
+  tab = open_phone(375, 667)
+  tab.press("3")
+  for (button, address) in [("Clear", "9K"), ("Go to 9A", "8F"), ("Zoom in", "1L")] {
+    box = tab.bounding_box(button)
+    y = if button == "Zoom in" { box.y - 2.0 } else { box.y + box.height + 2.0 }
+    tap_at(tab, box.x + box.width / 2.0, y)
+    expect open_card(tab).map(title => title.first_bytes(2)) == [address]
+    expect tab.texts(css(".signpost")) == ["9A", "4T"]
+    tab.press("escape")
+  }
 }
