@@ -12,7 +12,7 @@ An apartment block is printed on a length of wax-print cloth, and 431 residents 
 2. **Pull the tassel,** or press Pull. When a pleat shuts, a doorway opens between every two rooms that face each other along it. Their addresses move up, clear of the pockets that those in the fold look out of.
 3. **Let go.** The stranded queue for the elevator, wearing the motifs of every home that they've met: a band each for three, and then patchwork. Their walls get a patch for each home, which fade as the wall fills so that people stand out, and later they sneak back to visit. If you sew again while they're queuing, they take the stairs.
 
-Tap a home to see who lives there and whom they know. Drag, pinch or scroll to look closer. The sample book has 24 encounters to bring about. By keyboard, the arrows steer, K ties a knot, and P pulls or lets go. Shift and the arrows look in on the homes, and the view follows either. 1, 2 and 3 choose a wish. Escape closes a card, or else clears what's chosen, or else unpicks. After 40 seconds with no input at all, the cable slips and the elevator goes back to work.
+Tap or click a home to see who lives there and whom they know. Drag, pinch or scroll to look closer. The sample book has 24 encounters to bring about. By keyboard, the arrows steer, K ties a knot, and P pulls or lets go. Shift and the arrows look in on the homes, and the view follows either. 1, 2 and 3 choose a wish. Escape closes a card, or else clears what's chosen, or else unpicks. After 40 seconds with no input at all, the cable slips and the elevator goes back to work.
 
 Left alone, people run errands, and crazes spread from room to room: dancing sets the hens laying, eggs become cake, and cake finds a table for one. Friendships are saved in the browser, until you cut a fresh cloth from the sample book. If a save fails, the page says so, and tries again at the next friendship and as you leave. A browser that's killed may lose its last minute of saves. After a reload, everyone starts at home.
 
@@ -103,7 +103,7 @@ Each cloth has a number, and the higher is the newer. A browser has no lock on i
 
 ### Where the proofs stop
 
-They don't rule out a panic or a hang. Indexes and ranges that the compiler can't prove are checked as the page runs. The gestures, the camera, the crazes, the sample book, and choosing with its rings and pointers are only tested. The sound has been run in a test, but not listened to.
+They don't rule out a panic or a hang. Indexes and ranges that the compiler can't prove are checked as the page runs. The gestures, the camera, the crazes, the sample book, and choosing with its rings and pointers are only tested. So is that a tap opens the same card as a click, for the homes in view on two emulated phones. The sound has been run in a test, but not listened to.
 
 ## The code
 

@@ -86,6 +86,10 @@ pub view Stage() {
       on.pointermove={move(event)}
       on.pointerup={lift(event)}
       on.pointercancel={cancel(event)}
+      // The browser would make a click of a tap, which could land on the card that it has opened.
+      on.touchend.prevent={}
+      // It also moves a tap to a button nearby, unless what's under the finger takes a mouse.
+      on.mousedown={}
       on.pointerleave={@hover = none}
       on.wheel.prevent={play.move_camera(gestures.wheel(event, always_zooms: true))}
     ></canvas>
