@@ -39,6 +39,21 @@ function picture() {
 }
 
 const changedPixels = () => picture().filter((pixel, i) => pixel != before[i]).length;
+
+// Every canvas that the page has made. The browser takes and gives back each one by itself.
+const pens = [], getContext = HTMLCanvasElement.prototype.getContext;
+HTMLCanvasElement.prototype.getContext = function (...options) {
+  pens.push(getContext.apply(this, options));
+  return pens.at(-1);
+};
+
+function resetAllOfWidth(width) {
+  for (const pen of pens.filter(pen => pen.canvas.width == width)) {
+    pen.canvas.dispatchEvent(new Event("contextlost"));
+    pen.reset();
+    pen.canvas.dispatchEvent(new Event("contextrestored"));
+  }
+}
 """
 
 
@@ -135,6 +150,11 @@ def check(page):
     pull(page, (-7, 8), (7, 2))
     assert page.run("text('.hint')").startswith("3 doorways are open.")
     expect_no_change(page, "a tight cloth from 8C to 2R", restart_gpu)
+
+    # Whatever the page keeps on a canvas, it can lose just that.
+    for width in json.loads(page.run("JSON.stringify([...new Set(pens.map(it => it.canvas.width))])")):
+        reset = lambda page: page.run(f"resetAllOfWidth({width})")
+        expect_no_change(page, f"the canvases that are {width} wide", reset)
 
 
 def main():
