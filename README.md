@@ -5,6 +5,7 @@ An apartment block is printed on a length of wax-print cloth, and 431 residents 
     stet run --watch    # serves the page
     stet prove          # proves the rules
     stet test           # runs the tests, some of them in Chromium
+    stet test --scripts # also runs the script in test/, which needs Python
 
 ## How to play
 
@@ -103,12 +104,14 @@ Each cloth has a number, and the higher is the newer. A browser has no lock on i
 
 ### Where the proofs stop
 
-They don't rule out a panic or a hang. Indexes and ranges that the compiler can't prove are checked as the page runs. The gestures, the camera, the crazes, the sample book, and choosing with its rings and pointers are only tested. So is that a tap opens the same card as a click, for the homes in view on two emulated phones. The sound has been run in a test, but not listened to.
+They don't rule out a panic or a hang. Indexes and ranges that the compiler can't prove are checked as the page runs. The gestures, the camera, the crazes, the sample book, and choosing with its rings and pointers are only tested. So is that a tap opens the same card as a click, for the homes in view on two emulated phones. So is that the canvas is the same, pixel for pixel, after a graphics reset, which test/graphics_reset.py brings about in Chromium. The sound has been run in a test, but not listened to.
 
 ## The code
 
 In site/src, rules/ has the rules, in whole rooms and beats. life/ turns them into smooth motion, and decides what people feel like doing and where they're shown, with no page in it. Its world.stet has the claims about a whole frame. draw/ paints the canvas. play.stet has the page's state, and the files beside it have the views.
 
 The page uses Stet's look, icons, dialog, shortcuts, extra/gestures and extra/zoomable's buttons. It leaves `Zoomable` itself, which enlarges markup and takes every drag, where the canvas has to be redrawn sharp and share its drags with the needle. It leaves toasts, since the gossip never stops and would cover the cloth, and a wish is celebrated on the cloth itself.
+
+What doesn't move is drawn once, on sheets that aren't on the page. If the browser resets its graphics, they're all drawn again in the first frame after the canvas comes back.
 
 If frames are slow, as they are with no GPU, the breeze stops and the folds are drawn more coarsely. For someone who prefers reduced motion, there's no breeze and no automatic close-up, though the residents still move, and the view shifts if the cloth or its knots would leave it.

@@ -54,6 +54,8 @@ pub fn Doll.new(id: Int) -> Doll {
   Doll { id, sheet }
 }
 
+pub fn Doll.is_wiped(self) -> Bool { tools.is_wiped(@sheet) }
+
 // Where one of `count` patterns goes: its band from the top, and how far across that it starts,
 // from 0 to 1. Once each band has a pattern, they're cut into patchwork.
 fn panel(index: Int, count: Int) -> (Int, F64) {

@@ -40,6 +40,8 @@ pub type Emblems { sheets: List<Pen> }
 
 pub fn Emblems.new() -> Emblems { Emblems { sheets: Craze.all.map(print_emblem) } }
 
+pub fn Emblems.is_wiped(self) -> Bool { @sheets.any(tools.is_wiped) }
+
 fn print_emblem(craze: Craze) -> Pen {
   sheet = new_sheet(sheet_size, sheet_size, 3.0)
   sheet.translate(sheet_size / 2.0, sheet_size / 2.0)

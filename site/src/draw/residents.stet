@@ -19,6 +19,8 @@ pub type Troupe { dolls: List<Doll> }
 
 pub fn Troupe.new() -> Troupe { Troupe { dolls: census.ids.map(id => Doll(id)) } }
 
+pub fn Troupe.is_wiped(self) -> Bool { @dolls.any(doll => doll.is_wiped()) }
+
 pub fn Troupe.dress(edit self, friendships: Friendships) {
   for id in census.ids { @dolls[id].dress(outfit(id, friendships)) }
 }

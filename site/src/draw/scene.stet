@@ -46,6 +46,7 @@ pub fn Scene.new(pen: Pen, is_still: Bool) -> Scene {
 }
 
 pub fn Scene.draw(edit self, world: World, drape: Drape, camera: Camera, attention: Attention) {
+  @replace_wiped_sheets()
   @show_keepsakes(world)
   @clear(camera.size)
   picture = Picture(world.figures, world.needle.cloth, drape)
@@ -73,6 +74,17 @@ pub fn Scene.draw(edit self, world: World, drape: Drape, camera: Camera, attenti
   if attention.hovered is some(room) and attention.hand?.grip != :tassel {
     at = camera.to_screen(drape.place(eyelet(room) - Point(0.0, 28.0)))
     labels.draw(@pen, name_plate(room), at - Point(0.0, 16.0), camera.size.x)
+  }
+}
+
+// Starts over after a graphics reset, once the browser has given the canvas back.
+fn Scene.replace_wiped_sheets(edit self) {
+  if not (tools.is_wiped(@print.sheet) or @troupe.is_wiped() or @emblems.is_wiped()) { return }
+
+  // Some browsers can't say.
+  is_lost = @pen.is_context_lost() catch _ { false }
+  if not is_lost {
+    self = Scene { ..Scene(@pen, @is_still), is_thrifty: @is_thrifty }
   }
 }
 

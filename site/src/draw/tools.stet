@@ -20,6 +20,10 @@ pub fn new_sheet(width: F64, height: F64, density: F64) -> Pen {
   pen
 }
 
+// After a browser resets its graphics, it gives each sheet back blank, with a new canvas's
+// settings.
+pub fn is_wiped(sheet: Pen) -> Bool { sheet.line_cap != :round }
+
 pub fn fill(pen: Pen, dye: Str, outline: Str) {
   pen.fill_style = dye
   pen.fill(Path2D(outline), :evenodd)
