@@ -48,8 +48,8 @@ fn face_at(body: Body) -> Point {
 
 pub type Doll { id: Int, sheet: Pen, worn: List<Pattern> = [] }
 
-pub fn Doll.new(id: Int) -> Doll {
-  sheet = new_sheet(2.0 * half_width, height, density)
+pub fn Doll.new(id: Int, avoids_gpu: Bool) -> Doll {
+  sheet = new_sheet(2.0 * half_width, height, density, avoids_gpu: avoids_gpu)
   sheet.translate(half_width, height)
   Doll { id, sheet }
 }

@@ -17,7 +17,9 @@ import ./tools { Pen, dot, line, placed, stamp, stroke }
 
 pub type Troupe { dolls: List<Doll> }
 
-pub fn Troupe.new() -> Troupe { Troupe { dolls: census.ids.map(id => Doll(id)) } }
+pub fn Troupe.new(avoids_gpu: Bool = false) -> Troupe {
+  Troupe { dolls: census.ids.map(id => Doll(id, avoids_gpu)) }
+}
 
 pub fn Troupe.is_wiped(self) -> Bool { @dolls.any(doll => doll.is_wiped()) }
 

@@ -83,9 +83,13 @@ fn Scene.replace_wiped_sheets(edit self) {
 
   // Some browsers can't say.
   is_lost = @pen.is_context_lost() catch _ { false }
-  if not is_lost {
-    self = Scene { ..Scene(@pen, @is_still), is_thrifty: @is_thrifty }
-  }
+  if is_lost { return }
+
+  // A slow GPU takes seconds to draw so many small sheets.
+  @troupe = Troupe(avoids_gpu: true)
+  @print = Print()
+  @emblems = Emblems()
+  @friendships_shown = none
 }
 
 fn Scene.show_keepsakes(edit self, world: World) {

@@ -9,11 +9,12 @@ pub type Pen = CanvasRenderingContext2D
 pub type Shape = (Str, Str)
 
 // Makes a canvas that isn't on the page, with `density` pixels to each unit.
-pub fn new_sheet(width: F64, height: F64, density: F64) -> Pen {
+pub fn new_sheet(width: F64, height: F64, density: F64, avoids_gpu: Bool = false) -> Pen {
   canvas = document.create_element("canvas")
   canvas.width = (width * density).ceil()
   canvas.height = (height * density).ceil()
-  pen = canvas.get_context("2d") else panic("the browser has no 2D canvas")
+  pen = canvas.get_context("2d", will_read_frequently: if avoids_gpu { true } else { none })
+    else panic("the browser has no 2D canvas")
   pen.scale(density, density)
   pen.line_cap = :round
   pen.line_join = :round
