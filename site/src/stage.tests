@@ -1,4 +1,4 @@
-import test_tabs { BrowserTab, css, wait }
+import test_tabs { BrowserTab, TestColor, css, open_blank_tab, wait }
 import ./life/census { living_in, people }
 import ./life/drape { Drape }
 import ./life/figures
@@ -224,4 +224,49 @@ test "any key, pointer or scroll keeps a seam, even in the book, but an open boo
   expect hint(tab).starts_with("Pull the tassel!")
   wait(22s)
   expect hint(tab).starts_with("Drag the elevator")
+}
+
+// A small window's frames are quick to draw.
+fn open_sharp_page(frame_rate: Int) -> BrowserTab {
+  tab = open_blank_tab()
+  tab.resize(320, 400, pixel_ratio: 2.0)
+  tab.set_frame_rate(frame_rate)
+  tab.visit("/")
+  tab
+}
+
+// The print's colors along the roof, where nobody goes. The whole cloth has to be in view.
+fn roof(tab: BrowserTab) -> List<TestColor> {
+  List
+    .filled_by(8, i => pixel(tab, 200.0 + 90.0 * F64(i), 120.0))
+    .map(((across, down)) => tab.color_at(canvas(), across, down))
+}
+
+fn has_breeze(tab: BrowserTab) -> Bool {
+  while tab.is_enabled("Zoom out") { tab.click("Zoom out") }
+  wait(1s)
+  before = roof(tab)
+  wait(1s)
+  roof(tab) != before
+}
+
+test "at a frame a second, the breeze stops and the canvas turns coarse within half a minute" {
+  set_time_limit(2m)
+  tab = open_sharp_page(1)
+  expect has_breeze(tab) and tab.attribute(canvas(), "width") == "640"
+  wait(25s)
+  expect tab.attribute(canvas(), "width") == "320" and not has_breeze(tab)
+}
+
+test "a tab that's hidden for a minute and shown for a second, 20 times, keeps its breeze and detail" {
+  set_time_limit(6m)
+  tab = open_sharp_page(60)
+  for _ in 0..20 {
+    tab.hide()
+    wait(1m)
+    tab.show()
+    wait(1s)
+  }
+
+  expect tab.attribute(canvas(), "width") == "640" and has_breeze(tab)
 }

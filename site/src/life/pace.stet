@@ -27,3 +27,10 @@ test "only a run of slow frames is a strain" {
   for _ in 0..50 { pace.note_frame(0.016) }
   expect pace.is_strained()
 }
+
+test "frames of 0.7 seconds are a strain within half a minute, and those of 2 within a minute" {
+  (seconds, frames) = each((0.7, 42), (2.0, 30))
+  var pace = Pace {}
+  for _ in 0..frames { pace.note_frame(seconds) }
+  expect pace.is_strained()
+}
