@@ -6,7 +6,7 @@ const pause = 0.4
 
 const tolerated_frames = 15
 
-pub data Pace { slow_frames: Int = 0 }
+pub data Pace { slow_frames: Size = 0 }
 
 // It stays strained, since going back to the finer drawing would only slow it again.
 pub fn Pace.is_strained(self) -> Bool { @slow_frames > tolerated_frames }
@@ -14,6 +14,22 @@ pub fn Pace.is_strained(self) -> Bool { @slow_frames > tolerated_frames }
 pub fn Pace.note_frame(edit self, seconds: F64) {
   if @is_strained() or seconds > pause { return }
   @slow_frames = if seconds > slow_frame { @slow_frames + 1 } else { max(0, @slow_frames - 1) }
+}
+
+// Notes these frames as the page does. Nothing calls this. It's here for its claim.
+pub fn is_strained_by(start: Pace, frames: [F64]) -> Bool {
+  // Twenty frames in a row that each take a twentieth of a second, or any longer, are a strain.
+  spec are_slow = every seconds in frames { seconds >= 0.05 }
+  claim if frames.size >= 20 and are_slow { result }
+
+  var pace = start
+  for at, seconds in frames {
+    invariant if are_slow { pace.is_strained() or pace.slow_frames >= at }
+
+    pace.note_frame(seconds)
+  }
+
+  pace.is_strained()
 }
 
 test "only a run of slow frames is a strain" {
