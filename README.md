@@ -102,6 +102,11 @@ Each cloth has a number, and the higher is the newer. A browser has no lock on i
 - **Only tested:** That a fresh cloth gets a higher number than the saved one, and that other windows change to it. That a save which was written over is put back. That nothing else starts the block afresh.
 - **Not promised:** Only a window that has the fresh cloth can put it back. If an older save lands after the last of those has closed, the page can't know, and opens the older cloth. And two windows that each cut a cloth while the other's is missing from the save, as when the storage is full, may give them the same number, and then share them as one.
 
+### A slow machine gets the coarser drawing
+
+- **Proved:** Twenty frames in a row that each take a twentieth of a second or longer are counted as too slow. A frame that's marked as coming after a hidden tab doesn't count toward that, and nor does one at 30 a second or faster.
+- **Only tested:** That the page marks those frames, and that the breeze stops and the canvas turns coarse when frames are too slow.
+
 ### Where the proofs stop
 
 They don't rule out a panic or a hang. Indexes and ranges that the compiler can't prove are checked as the page runs. The gestures, the camera, the crazes, the sample book, and choosing with its rings and pointers are only tested. So is that a tap opens the same card as a click, for the homes in view on two emulated phones. So is that the canvas is the same, pixel for pixel, after a graphics reset, which test/graphics_reset.py brings about in Chromium. The sound has been run in a test, but not listened to.
@@ -114,4 +119,4 @@ The page uses Stet's look, icons, dialog, shortcuts, extra/gestures and extra/zo
 
 What doesn't move is drawn once, on sheets that aren't on the page. If the browser resets its graphics, they're all drawn again in the first frame after the canvas comes back.
 
-If frames are slow, as they are with no GPU, the breeze stops and the folds are drawn more coarsely. For someone who prefers reduced motion, there's no breeze and no automatic close-up, though the residents still move, and the view shifts if the cloth or its knots would leave it.
+If frames are slow, as they are with no GPU, the breeze stops, the folds are drawn more coarsely, and the canvas has one pixel for each of the window's. That takes 16 frames of over 45 milliseconds, however long they are, and each quick frame cancels one. A gap in which the tab was hidden doesn't count. For someone who prefers reduced motion, there's no breeze and no automatic close-up, though the residents still move, and the view shifts if the cloth or its knots would leave it.

@@ -90,6 +90,13 @@ task notice_input {
   }
 }
 
+task notice_hiding {
+  loop {
+    await Window.wait_for(["visibilitychange"])
+    @pace.was_hidden = true
+  }
+}
+
 pub fn start(size: Point, prefers_stillness: Bool) {
   catch_up()
   @camera = Camera(size)

@@ -111,6 +111,9 @@ test "the camera closes in on the knots, and comes back out afterward" {
 fn look_closely(tab: BrowserTab) {
   tab.resize(2000, 1300, pixel_ratio: 2.0)
   wait(2s)
+
+  // At a frame a second, the drawing turns coarse after 16 seconds.
+  expect tab.attribute(canvas(), "width") == "4000"
 }
 
 // Whether the canvas has the brown of someone's skin here, or else the cream of an animal's head.
@@ -260,7 +263,9 @@ test "at a frame a second, the breeze stops and the canvas turns coarse within h
 
 test "a tab that's hidden for a minute and shown for a second, 20 times, keeps its breeze and detail" {
   set_time_limit(6m)
-  tab = open_sharp_page(60)
+
+  // At a frame a second, every frame that it has comes after a minute's gap.
+  tab = open_sharp_page(each(60, 1))
   for _ in 0..20 {
     tab.hide()
     wait(1m)

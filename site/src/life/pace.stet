@@ -1,18 +1,25 @@
 // Notices a device that can't keep up, such as one with no graphics processor.
 
-// These are in seconds. A longer gap than `pause` means that the tab was hidden.
+// This is in seconds.
 const slow_frame = 0.045
-const pause = 0.4
 
 const tolerated_frames = 15
 
-pub data Pace { slow_frames: Size = 0 }
+pub data Pace {
+  slow_frames: Size = 0,
+  // Whether the tab has been hidden since the last frame, so that the gap isn't the device's fault.
+  was_hidden: Bool = false,
+}
 
 // It stays strained, since going back to the finer drawing would only slow it again.
 pub fn Pace.is_strained(self) -> Bool { @slow_frames > tolerated_frames }
 
 pub fn Pace.note_frame(edit self, seconds: F64) {
-  if @is_strained() or seconds > pause { return }
+  // Neither a hidden tab nor a frame of a thirtieth of a second brings a strain any nearer.
+  claim if old @was_hidden or seconds <= 0.034 { @slow_frames <= old @slow_frames }
+
+  was_hidden = replace(edit @was_hidden, false)
+  if @is_strained() or was_hidden { return }
   @slow_frames = if seconds > slow_frame { @slow_frames + 1 } else { max(0, @slow_frames - 1) }
 }
 
@@ -24,7 +31,8 @@ pub fn is_strained_by(start: Pace, frames: [F64]) -> Bool {
 
   var pace = start
   for at, seconds in frames {
-    invariant if are_slow { pace.is_strained() or pace.slow_frames >= at }
+    invariant at == 0 or not pace.was_hidden
+    invariant if are_slow { pace.is_strained() or pace.slow_frames >= at - 1 }
 
     pace.note_frame(seconds)
   }
@@ -35,7 +43,9 @@ pub fn is_strained_by(start: Pace, frames: [F64]) -> Bool {
 test "only a run of slow frames is a strain" {
   var pace = Pace {}
   for _ in 0..50 {
-    for seconds in [0.1, 0.033, 5.0] { pace.note_frame(seconds) }
+    for seconds in [0.1, 0.033] { pace.note_frame(seconds) }
+    pace.was_hidden = true
+    pace.note_frame(5.0)
   }
 
   expect not pace.is_strained()
