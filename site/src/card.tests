@@ -137,9 +137,7 @@ test "a tap leaves its home's card open, though the close button comes up under 
   }
 }
 
-test "on a phone, a tap or a click on any home in view opens its card, and does nothing else" {
-  set_time_limit(6m)
-  (width, height) = each((375, 667), (640, 360))
+fn tap_and_click_every_home(width: Int, height: Int) {
   tab = open_phone(width, height)
   at_first = tab.bounding_box(canvas())
   var camera = Camera(Point(at_first.width, at_first.height))
@@ -173,6 +171,16 @@ test "on a phone, a tap or a click on any home in view opens its card, and does 
   }
 
   expect tried > 50
+}
+
+test "on an upright phone, a tap or a click on any home opens its card, and does nothing else" {
+  set_time_limit(6m)
+  tap_and_click_every_home(375, 667)
+}
+
+test "on a phone on its side, a tap or a click on any home opens its card, and does nothing else" {
+  set_time_limit(6m)
+  tap_and_click_every_home(640, 360)
 }
 
 test "a tap on a home that's right beside a button opens its card, and doesn't press the button" {
