@@ -1,11 +1,13 @@
-import test_tabs { css, open_tab, wait }
+import test_tabs { BoundingBox, BrowserTab, css, open_tab, wait }
 import ./life/census { living_in }
 import ./life/keepsakes { patch_places }
 import ./life/memories { Memories }
 import ./life/patterns { pattern_of }
 import ./rules/grid
 import ./rules/helpers { room }
-import ./steps { color_in, has_blue_patch, hint, is_blue, load, open_page, sew, tally }
+import ./steps {
+  canvas, color_in, has_blue_patch, hint, is_blue, load, open_page, open_phone, sew, tally,
+}
 
 with test_tabs
 
@@ -115,4 +117,40 @@ test "fifteen indigo patches on a cream wall still show, but far paler than the 
   }
 
   expect [50.0, 52.0, 54.0].any(y => color_in(tab, "9A", 29.0, y).0 < 110)
+}
+
+fn is_inside(box: BoundingBox, frame: BoundingBox) -> Bool {
+  frame.x <= box.x
+    and box.x + box.width <= frame.x + frame.width
+    and frame.y <= box.y
+    and box.y + box.height <= frame.y + frame.height
+}
+
+// Whether the page fits a window of this size, and leaves the cloth half its height.
+fn fits(tab: BrowserTab, width: Int, height: Int) -> Bool {
+  screen = BoundingBox { x: 0.0, y: 0.0, width: F64(width), height: F64(height) }
+  tab.bounding_box(canvas()).height >= screen.height / 2.0
+    and not tab.overflows_horizontally(css("html"))
+    and tab.bounding_boxes(css("h1, .tally, .tools button, .gossip span, .controls > *"))
+      .all(box => is_inside(box, screen))
+}
+
+test "on a small phone on its side, there's room to choose a wish, sew, and read the chalk" {
+  set_time_limit(2m)
+  (width, height) = each((568, 320), (512, 300))
+  tab = open_phone(width, height)
+  expect fits(tab, width, height)
+  for position, title in ["5K–5P", "8C–2R", "9A–4T"] {
+    tab.tap(css(".wish:nth-of-type({position + 1})"))
+    expect tab.texts(css(".legend span")) == [title]
+  }
+
+  for key in ["right", "k", "right", "right", "right", "right", "k"] { tab.press(key) }
+  wait(1s)
+  expect fits(tab, width, height) and tab.texts(css(".signpost")).has("9A")
+  (cloth, counts) = (tab.bounding_box(canvas()), tab.bounding_box(css(".counts")))
+  expect is_inside(counts, cloth) and not tab.overflows_horizontally(css(".counts"))
+  for box in tab.bounding_boxes(css(".signpost, .legend, .stage button")) {
+    expect is_inside(box, cloth) and not box.overlaps(counts)
+  }
 }

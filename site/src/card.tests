@@ -3,7 +3,7 @@ import ./life/camera { Camera }
 import ./life/layout { Point, middle }
 import ./life/memories { Memories }
 import ./rules/grid
-import ./steps { canvas, choose, hint, is_blue, load, open_page, pixel, point_at_room, sew }
+import ./steps { canvas, choose, hint, is_blue, load, open_page, open_phone, pixel, point_at_room, sew }
 
 with test_tabs
 
@@ -88,14 +88,6 @@ test "a tap on the home above the needle opens its card, and leaves the knot whe
   wait(3s)
   expect steps.hint(tab).starts_with("9 doorways")
   expect tab.texts(css(".home h2")) == ["6P · dance class"]
-}
-
-fn open_phone(width: Int, height: Int) -> BrowserTab {
-  tab = open_page()
-  tab.resize(width, height)
-  tab.reload()
-  wait(1s)
-  tab
 }
 
 // Taps the canvas at a point of the window.

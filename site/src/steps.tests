@@ -19,6 +19,14 @@ pub fn open_page(is_still: Bool = true) -> BrowserTab {
   tab
 }
 
+pub fn open_phone(width: Int, height: Int) -> BrowserTab {
+  tab = open_page()
+  tab.resize(width, height)
+  tab.reload()
+  wait(1s)
+  tab
+}
+
 // Where a point of the flat cloth is on the canvas. The cloth is 2400 by 1200, and takes 97% of the
 // width.
 pub fn pixel(tab: BrowserTab, x: F64, y: F64) -> (F64, F64) {
