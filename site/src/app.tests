@@ -1,5 +1,6 @@
 import test_tabs { BoundingBox, BrowserTab, css, open_tab, wait }
 import ./life/census { living_in }
+import ./life/encounters { Encounter }
 import ./life/keepsakes { patch_places }
 import ./life/memories { Memories }
 import ./life/patterns { pattern_of }
@@ -153,4 +154,33 @@ test "on a small phone on its side, there's room to choose a wish, sew, and read
   for box in tab.bounding_boxes(css(".signpost, .legend, .stage button")) {
     expect is_inside(box, cloth) and not box.overlaps(counts)
   }
+}
+
+test "in any window from 512 by 300 up, the page fits and the cloth has half the height" {
+  set_time_limit(6m)
+  tab = open_page()
+
+  // A long game in the middle of a pull has the widest tally and the longest hint.
+  if each(false, true) {
+    load(tab, Memories {
+      friendships: List.filled_by(12_000, i => (i % 400, i % 400 + 1 + i / 400)),
+      encounters: Encounter.all,
+    })
+
+    sew(tab, 9, 14)
+    tab.click("Pull")
+    wait(8s)
+    expect hint(tab).starts_with("9 doorways")
+  }
+
+  // These lie on both sides of each size at which the layout changes.
+  var misfits = List<(Int, Int)>()
+  for width in [512, 575, 576, 640, 735, 736, 991, 992, 1280] {
+    for height in [300, 360, 479, 480, 527, 528, 575, 576] {
+      tab.resize(width, height)
+      if not fits(tab, width, height) { misfits.push((width, height)) }
+    }
+  }
+
+  expect misfits == []
 }
