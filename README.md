@@ -17,6 +17,8 @@ Tap or click a home to see who lives there and whom they know. Drag, pinch or sc
 
 Left alone, people run errands, and crazes spread from room to room: dancing sets the hens laying, eggs become cake, and cake finds a table for one. Friendships are saved in the browser, until you cut a fresh cloth from the sample book. If a save fails, the page says so, and tries again at the next friendship and as you leave. A browser that's killed may lose its last minute of saves. After a reload, everyone starts at home.
 
+In any window from 512 by 300 up, the page fits, and the cloth has at least half the height. In a short one, the wishes go down the left, and scroll if they must.
+
 ### The stairs
 
 - The needle is out from its first stitch until it has wound back into its shaft. In that time, anyone who's queuing, or who comes to a queue, takes the stairs instead. That goes for people and animals, heading home or on an outing. A queue sets off at the next beat, within 1.1 seconds, so it stays put if the needle is back before then.
@@ -109,7 +111,11 @@ Each cloth has a number, and the higher is the newer. A browser has no lock on i
 
 ### Where the proofs stop
 
-They don't rule out a panic or a hang. Indexes and ranges that the compiler can't prove are checked as the page runs. The gestures, the camera, the crazes, the sample book, and choosing with its rings and pointers are only tested. So is that a tap opens the same card as a click, for the homes in view on two emulated phones. So is that the canvas is the same, pixel for pixel, after a graphics reset, which test/graphics_reset.py brings about in Chromium. The sound has been run in a test, but not listened to.
+They don't rule out a panic or a hang. Indexes and ranges that the compiler can't prove are checked as the page runs. The gestures, the camera, the crazes, the sample book, and choosing with its rings and pointers are only tested. The sound has been run in a test, but not listened to. These are only tested too, in Chromium:
+
+- A tap on a home opens the same card as a click, and does nothing else. That's tried on the homes in view of two emulated phones.
+- After a graphics reset, the canvas is as it was, pixel for pixel. test/graphics_reset.py restarts the browser's GPU process to see that.
+- The page fits, and the cloth has half the height, in 72 sizes of window.
 
 ## The code
 

@@ -29,7 +29,7 @@ main > header {
   padding: 0.6rem 1.5rem;
 }
 
-h1 { margin: 0 auto 0 0; font-size: 1.7rem; white-space: nowrap }
+h1 { margin: 0 auto 0 0; font-size: 1.7rem }
 h2, h3 { font-family: var(--font-heading) }
 h1 em { color: var(--gold); font-weight: 400 }
 
@@ -188,7 +188,7 @@ dialog.book { width: min(60rem, 100vw - 1.5rem); max-width: none }
 
 @media (width < 62rem) {
   main > header, main > footer { flex-wrap: wrap; gap: 0.2rem 0.5rem; padding: 0.5rem 0.75rem }
-  h1 { flex: 1; font-size: clamp(1rem, 4.2vw, 1.5rem); line-height: 1.1; white-space: normal }
+  h1 { flex: 1; font-size: clamp(1rem, 4.2vw, 1.5rem); line-height: 1.1 }
   .tally { order: 1; justify-content: space-between; gap: 0; width: 100% }
   .tally dt { font-size: 0.72rem }
   .tally dd { font-size: 0.9rem }
@@ -213,18 +213,32 @@ dialog.book { width: min(60rem, 100vw - 1.5rem); max-width: none }
   .wishes .wish { font-size: min(0.78rem, 3.2vw); line-height: 1.05 }
 }
 
-/* A phone on its side has width to spare, so the wishes go down the left. */
-@media (height < 30rem) and (width >= 36rem) {
-  main { grid-template: auto minmax(0, 1fr) auto / 10rem minmax(0, 1fr) }
-  main > header, main > footer { grid-column: 1 / -1 }
-  .wishes { flex-direction: column; gap: 0.2rem; padding: 0 0.3rem 0.2rem; overflow-y: auto }
-  .wishes h2 { display: flex; align-items: baseline; justify-content: space-between }
-  .wishes .wish { flex: 1 0 auto; flex-direction: column; padding: 0.3rem; font-size: 0.75rem; text-align: center }
-  .wish small { position: static; border-radius: 4px }
-}
-
-@media (height < 30rem) {
+/* In these windows, the rows above would leave the cloth less than half the height. */
+@media (height < 30rem), (32rem <= width < 62rem) and (height < 33rem), (32rem <= width < 36rem) and (height < 36rem) {
   main > header, main > footer { flex-wrap: nowrap; padding-block: 0.2rem }
   .tally { order: 0; gap: 0.75rem; width: auto }
   .gossip { flex: 1 }
+
+  /* A phone on its side has width to spare, so the wishes go down the left. */
+  @media (width >= 32rem) {
+    main { grid-template: auto minmax(0, 1fr) auto / 10rem minmax(0, 1fr) }
+    main > header, main > footer { grid-column: 1 / -1 }
+    .wishes { flex-direction: column; gap: 0.2rem; padding: 0 0.3rem 0.2rem; overflow-y: auto }
+    .wishes h2 { display: flex; align-items: baseline; justify-content: space-between; width: auto }
+    .wishes .wish { flex: 1 0 auto; flex-direction: column; padding: 0.3rem; font-size: 0.75rem; text-align: center }
+    .wish small { position: static; border-radius: 4px }
+  }
+
+  /* A small one needs smaller words, to keep the header and the footer to a row each. */
+  @media (32rem <= width < 46rem) {
+    main > header, main > footer { padding-inline: 0.5rem }
+    h1 { font-size: 1rem }
+    .tally { gap: 0.4rem }
+    .tally div { flex-direction: column-reverse; align-items: center; gap: 0; line-height: 1.2 }
+    .tools button:not(.icon), .controls .ghost { padding-inline: 0.5rem; font-size: 0.85rem }
+    .gossip { display: grid; align-content: center; height: 3.4rem; font-size: 0.8rem; line-height: 1.05 }
+    .gossip b { padding-block: 0 }
+    .controls { flex: 1.9 }
+    .hint { font-size: 0.8rem; line-height: 1.05 }
+  }
 }
