@@ -11,17 +11,17 @@ An apartment block is printed on a length of wax-print cloth, and 431 residents 
 
 1. **Drag the elevator sideways.** It stitches every home that it passes, and ties a knot in any home where you put it down. Putting it down in the shaft unpicks the whole seam. To choose who meets, put it down in one home and then in another, on any floors, with at least one column between them to fold. The shaft counts as a column. If two knots are in the same column or in neighboring ones, such as 1D and then 9D, the later one holds. The earlier is drawn undone, with a tag that names the later one, and a line names the latest two that are too close. With more knots, each meets the next one to its left and right. Beyond your knots, the seam gathers every few rooms.
 2. **Pull the tassel,** or press Pull. When a pleat shuts, a doorway opens between every two rooms that face each other along it. Their addresses move up, clear of the pockets that those in the fold look out of.
-3. **Let go.** The stranded queue for the elevator, wearing the motifs of every home that they've met: a band each for three, and then patchwork. Their walls get a patch for each home, which fade as the wall fills so that people stand out, and later they sneak back to visit. If you sew again while they're queuing, they take the stairs.
+3. **Let go.** The stranded queue for the elevator, wearing the motifs of every home that they've met: a band each for three, and then patchwork. Their walls get a patch for each home, which fade as the wall fills so that people stand out, and later they sneak back to visit. Someone who's stranded on their own floor walks to the shaft first. If you sew again while they're queuing, they take the stairs.
 
-Tap or click a home to see who lives there and whom they know. Drag, pinch or scroll to look closer. The sample book has 24 encounters to bring about. By keyboard, the arrows steer, K ties a knot, and P pulls or lets go. Shift and the arrows look in on the homes, and the view follows either. 1, 2 and 3 choose a wish. Escape closes a card, or else clears what's chosen, or else unpicks. After 40 seconds with no input at all, the cable slips and the elevator goes back to work.
+Tap or click a home to see who lives there and whom they know. Drag, pinch or scroll to look closer, though a pinch that begins on the shaft or the needle sews. The sample book has 24 encounters to bring about. By keyboard, the arrows steer, K ties a knot, and P pulls or lets go. K and P need a Latin keyboard layout. Shift and the arrows look in on the homes, and the view follows either. 1, 2 and 3 choose a wish. Escape closes a card, or else clears what's chosen, or else unpicks. After 40 seconds with no input at all, the cable slips and the elevator goes back to work.
 
-Left alone, people run errands, and crazes spread from room to room: dancing sets the hens laying, eggs become cake, and cake finds a table for one. Friendships are saved in the browser, until you cut a fresh cloth from the sample book. If a save fails, the page says so, and tries again at the next friendship and as you leave. A browser that's killed may lose its last minute of saves. After a reload, everyone starts at home.
+Left alone, people run errands, and crazes spread from room to room: dancing sets the hens laying, eggs become cake, and cake finds a table for one. Friendships are saved in the browser, until you cut a fresh cloth from the sample book. If a save fails, the page says so, and tries again at the next friendship and as you leave. That notice may cover the buttons until it's dismissed. A save that can't be read is passed over with no message. A browser that's killed may lose its last minute of saves. After a reload, everyone starts at home.
 
 In any window from 512 by 300 up, the page fits, and the cloth has at least half the height. In a short one, the wishes go down the left, and scroll if they must.
 
 ### The stairs
 
-- The needle is out from its first stitch until it has wound back into its shaft. In that time, anyone who's queuing, or who comes to a queue, takes the stairs instead. That goes for people and animals, heading home or on an outing. A queue sets off at the next beat, within 1.1 seconds, so it stays put if the needle is back before then.
+- The needle is out as soon as it's steered, even within its shaft, until it has wound back into its shaft. In that time, anyone who's queuing, or who comes to a queue, takes the stairs instead. That goes for people and animals, heading home or on an outing. A queue sets off at the next beat, within 1.1 seconds, so it stays put if the needle is back before then.
 - The stairs run up both sides of the shaft, where the queues stand, and everyone takes those on their own side. One floor takes as long as walking past one home. At the floor that they want, they go on along the gallery, as if they'd stepped out of the elevator. Someone who's already on that floor just walks on.
 - Whoever has started on the stairs finishes on foot, even if the elevator comes back.
 - Their card says that they're "taking the stairs home", or "taking the stairs to 1G", even if they're sneaking to a friend. They count as on the way, and make no friends there.
