@@ -100,14 +100,14 @@ The proofs are about the block as the page keeps it, and not about what's drawn.
 
 Each cloth has a number, and the higher is the newer. A browser has no lock on its storage, so a window that hasn't heard of a fresh cloth can write over its save. A window that has the fresh cloth then writes it back.
 
-- **Proved:** The page only cuts a fresh cloth after you've said yes, and a new cloth starts with no friendships, encounters or granted wishes. Loading a save that has another cloth's number changes nothing in the block. When one cloth's memories are added to another's save, in either order, all that's left is the newer cloth's.
-- **Only tested:** That a fresh cloth gets a higher number than the saved one, and that other windows change to it. That a save which was written over is put back. That nothing else starts the block afresh.
+- **Proved:** The page only cuts a fresh cloth after you've said yes, and a new cloth starts with no friendships, encounters or granted wishes. A cloth takes in nothing from a save that has another cloth's number. When one cloth's memories are added to another's save, in either order, all that's left is the newer cloth's.
+- **Only tested:** That a fresh cloth gets a higher number than the saved one and keeps it, and that other windows change to it. That a save which was written over is put back. That nothing else starts the block afresh.
 - **Not promised:** Only a window that has the fresh cloth can put it back. If an older save lands after the last of those has closed, the page can't know, and opens the older cloth. And two windows that each cut a cloth while the other's is missing from the save, as when the storage is full, may give them the same number, and then share them as one.
 
 ### A slow machine gets the coarser drawing
 
 - **Proved:** Twenty frames in a row that each take a twentieth of a second or longer are counted as too slow. A frame that's marked as coming after a hidden tab doesn't count toward that, and nor does one at 30 a second or faster.
-- **Only tested:** That the page marks those frames, and that the breeze stops and the canvas turns coarse when frames are too slow.
+- **Only tested:** That the page marks those frames, and that the breeze stops and the canvas turns coarse just when frames are too slow.
 
 ### Where the proofs stop
 
