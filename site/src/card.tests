@@ -3,7 +3,9 @@ import ./life/camera { Camera }
 import ./life/layout { Point, middle }
 import ./life/memories { Memories }
 import ./rules/grid
-import ./steps { canvas, choose, hint, is_blue, load, open_page, open_phone, pixel, point_at_room, sew }
+import ./steps {
+  canvas, choose, hint, is_blue, load, open_page, open_phone, pixel, point_at_room, sew,
+}
 
 with test_tabs
 
