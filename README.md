@@ -17,7 +17,7 @@ Tap or click a home to see who lives there and whom they know. Drag, pinch or sc
 
 Left alone, people run errands, and crazes spread from room to room: dancing sets the hens laying, eggs become cake, and cake finds a table for one. Friendships are saved in the browser, until you cut a fresh cloth from the sample book. If a save fails, the page says so, and tries again at the next friendship and as you leave. That notice may cover the buttons until it's dismissed. A save that can't be read is passed over with no message. A browser that's killed may lose its last minute of saves. After a reload, everyone starts at home.
 
-In any window from 512 by 300 up, the page fits, and the cloth has at least half the height. In a short one, the wishes go down the left, and scroll if they must.
+In any window from 512 by 300 up, the page fits, and the cloth has at least half the height. In a short one, the wishes go down the left, and scroll if they must. At 568 by 320, the pointer to a low home on the left, such as 3D, covers the start of the chalk's counts.
 
 ### The stairs
 
@@ -123,6 +123,6 @@ In site/src, rules/ has the rules, in whole rooms and beats. life/ turns them in
 
 The page uses Stet's look, icons, dialog, shortcuts, extra/gestures and extra/zoomable's buttons. It leaves `Zoomable` itself, which enlarges markup and takes every drag, where the canvas has to be redrawn sharp and share its drags with the needle. It leaves toasts, since the gossip never stops and would cover the cloth, and a wish is celebrated on the cloth itself.
 
-What doesn't move is drawn once, on sheets that aren't on the page. If the browser resets its graphics, they're all drawn again in the first frame after the canvas comes back.
+What doesn't move is drawn once, on sheets that aren't on the page. If the browser resets its graphics, they're all drawn again in the first frame after the canvas comes back. That may take as long as loading does.
 
 If frames are slow, as they are with no GPU, the breeze stops, the folds are drawn more coarsely, and the canvas has one pixel for each of the window's. That takes 16 frames of over 45 milliseconds, however long they are, and each quick frame cancels one. A gap in which the tab was hidden doesn't count. For someone who prefers reduced motion, there's no breeze and no automatic close-up, though the residents still move, and the view shifts if the cloth or its knots would leave it.
