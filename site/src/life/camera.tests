@@ -1,5 +1,5 @@
 import ../rules/grid { Room }
-import ../rules/helpers { sewn_through }
+import ../rules/helpers { Stops, sewn_through }
 
 test "zooming keeps the point under the pointer where it is" {
   var camera = Camera(Point(1200.0, 600.0))
@@ -35,7 +35,6 @@ test "the cloth stays in the middle while all of it is in view" {
   expect (camera.shot.center - Shot {}.center).length() < 0.001
 }
 
-type Stops = List<Room> where 1 <= it.size <= 5
 type Pixels = Int where 250 <= it <= 2500
 type Zoom = Int where 1 <= it <= 8
 

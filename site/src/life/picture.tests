@@ -1,5 +1,5 @@
-import ../rules/grid { Room }
-import ../rules/helpers { room, sewn_through }
+import ../rules/grid
+import ../rules/helpers { Stops, room, sewn_through }
 import ./census { Body, people }
 import ./households
 import ./playing { pulled, run }
@@ -113,8 +113,6 @@ test "nobody's head is covered by a needle that's pulled while it's over the sha
     expect faults(world) == []
   }
 }
-
-type Stops = List<Room> where 1 <= it.size <= 5
 
 test "wherever the knots are, nobody's head is covered" (stops: Stops, seed: u8) {
   set_time_limit(2m)

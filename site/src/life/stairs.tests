@@ -1,12 +1,27 @@
 import ../rules/helpers { room }
+import ../rules/resident { Place }
 import ./census { living_in, people }
 import ./households
 import ./playing { home_at, pulled, run }
 import ./whereabouts { absence, whereabouts }
 import ./wishes { first_wishes }
-import ./world { World, caught_out }
+import ./world { World, send_out }
 
 const kojo = living_in(room(10, 4))[0]
+
+// A world in which someone has gone on an outing, and has got as far as this place on a journey to
+// `goal`.
+fn caught_out(id: Int, outing: Str, place: Place, goal: Str) -> World {
+  var world = World(1)
+  send_out(edit world, id, home_at(outing))
+  while world.block.residents[id].place != place
+      or world.block.residents[id].goal != home_at(goal) {
+    if world.time > 138.0 { panic("they never got there") }
+    world.advance(0.1)
+  }
+
+  world
+}
 
 fn tie(edit world: World, address: Str) {
   world.needle.steer(layout.middle(home_at(address)))

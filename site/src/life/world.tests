@@ -1,9 +1,9 @@
 import json
-import ../rules/helpers { room }
+import ../rules/helpers { Stops, room }
 import ./census { living_in }
 import ./drape { strip_at }
 import ./picture { Picture }
-import ./playing { home_at, pulled, run }
+import ./playing { pulled, run }
 import ../rules/grid
 
 test "left alone, the block keeps its elevator busy, but makes no friendships" {
@@ -147,8 +147,6 @@ test "a friend who sneaks back to visit doesn't stand in their host's place" {
   }
 }
 
-type Stops = List<grid.Room> where 1 <= it.size <= 5
-
 test "whoever comes in, by whichever door, nobody in a room stays hidden" (stops: Stops, seed: u8) {
   set_time_limit(3m)
   var world = pulled(stops, seed: seed)
@@ -205,16 +203,5 @@ test "whenever the needle leaves or comes back, everyone keeps to the floors and
   }
 }
 
-// A world in which someone has gone on an outing, and has got as far as this place on a journey to
-// `goal`.
-pub fn caught_out(id: Int, outing: Str, place: resident.Place, goal: Str) -> World {
-  var world = World(1)
-  world.block.set_out(id, home_at(outing))
-  while world.block.residents[id].place != place
-      or world.block.residents[id].goal != home_at(goal) {
-    if world.time > 138.0 { panic("they never got there") }
-    world.advance(0.1)
-  }
-
-  world
-}
+// Only this file has the right to reach into a world's block, so other tests start outings by this.
+pub fn send_out(edit world: World, id: Int, goal: grid.Room) { world.block.set_out(id, goal) }

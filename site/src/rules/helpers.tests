@@ -1,6 +1,9 @@
 import ./cloth { Cloth }
 import ./grid { Cell, Room, shaft_column }
 
+// The homes to knot, for tests that try many seams.
+pub type Stops = List<Room> where 1 <= it.size <= 5
+
 pub fn room(column: Int, floor: Int) -> Room { Cell { column, floor } }
 
 // Sews from the shaft to each room in turn, and ties a knot in each.
