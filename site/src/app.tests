@@ -26,21 +26,23 @@ test "the whole cloth is in view at first, and zooming in fills the stage with i
 test "the tally follows everyone out through the doorways and into the queue" {
   set_time_limit(2m)
   tab = open_page()
-  expect tally(tab)[1] == 0 and tally(tab)[3] == 0
+  expect tally(tab).visiting == 0 and tally(tab).friendships == 0
   sew(tab, 9, 14)
 
   // One person is out on an errand. They get there on foot, and are still there at the end.
-  expect tally(tab) == [430, 0, 1, 0]
+  expect tally(tab) == steps.Tally { at_home: 430, visiting: 0, on_the_way: 1, friendships: 0 }
   tab.click("Pull")
   wait(10s)
-  [at_home, visiting, traveling, friendships] = tally(tab)[..] else panic("a figure is missing")
-  expect at_home + visiting + traveling == 431
+  pulled = tally(tab)
+  expect pulled.at_home + pulled.visiting + pulled.on_the_way == 431
 
   // Five hens meet four dancers, and someone crosses each of the other eight doorways.
-  expect visiting >= 13 and friendships >= 28
+  expect pulled.visiting >= 13 and pulled.friendships >= 28
   tab.click("Let go")
   wait(7s)
-  expect tally(tab)[1] == 1 and tally(tab)[2] >= visiting and tally(tab)[3] == friendships
+  dropped = tally(tab)
+  expect dropped.visiting == 1 and dropped.on_the_way >= pulled.visiting
+  expect dropped.friendships == pulled.friendships
 }
 
 test "the committee's blue pattern stays on the bathroom's wall after the stitches have gone" {
@@ -114,10 +116,10 @@ test "fifteen indigo patches on a cream wall still show, but far paler than the 
   // The wall's red is 246, and indigo's is 31. The diner and the table hide part of the lower rows.
   for i, place in patch_places(15) {
     if i >= 5 and i % 5 != 1 { continue }
-    expect 140 < color_in(tab, "9A", place.center.x - 7.0, place.center.y - 7.5).0 < 200
+    expect 140 < color_in(tab, "9A", place.center.x - 7.0, place.center.y - 7.5).r < 200
   }
 
-  expect [50.0, 52.0, 54.0].any(y => color_in(tab, "9A", 29.0, y).0 < 110)
+  expect [50.0, 52.0, 54.0].any(y => color_in(tab, "9A", 29.0, y).r < 110)
 }
 
 fn is_inside(box: BoundingBox, frame: BoundingBox) -> Bool {

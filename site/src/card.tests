@@ -4,7 +4,8 @@ import ./life/layout { Point, middle }
 import ./life/memories { Memories }
 import ./rules/grid
 import ./steps {
-  canvas, choose, hint, is_blue, load, open_page, open_phone, pixel, point_at_room, sew,
+  canvas, choose, color_on_cloth, hint, is_blue, load, open_card, open_page, open_phone,
+  point_at_room, sew,
 }
 
 with test_tabs
@@ -17,8 +18,7 @@ test "the card follows the bather to the committee and all the way home" {
   set_time_limit(3m)
   tab = open_page()
   choose(tab, 10, 4)
-  expect tab.texts(css(".home h2")) == ["5K · bathtub"]
-    and tab.is_visible("They don't know anyone yet.")
+  expect open_card(tab) == ["5K · bathtub"] and tab.is_visible("They don't know anyone yet.")
   sew(tab, 9, 14)
   tab.click("Pull")
   expect soon_says(tab, " is visiting 5P.")
@@ -34,7 +34,7 @@ test "the card follows the bather to the committee and all the way home" {
   expect tab.texts(css(".friends button")) == ["5P"]
     and tab.name_of(css(".friends svg")) == "blue keys"
   tab.click(css(".friends button"))
-  expect tab.texts(css(".home h2")) == ["5P · committee"] and tab.count(css(".home li")) == 4
+  expect open_card(tab) == ["5P · committee"] and tab.count(css(".home li")) == 4
 }
 
 test "the card knows when its home is in a fold, and a drag chooses nothing" {
@@ -73,8 +73,8 @@ test "a rider who's carried off in the needle looks out of its window" {
 // Of nine pixels in the window of a needle that's pulled tight at 5P, how many are its own gold.
 fn bare_window(tab: BrowserTab) -> Int {
   List
-    .filled_by(9, i => pixel(tab, 1615.0 + 5.0 * F64(i % 3), 582.0 + 5.0 * F64(i / 3)))
-    .map(((across, down)) => tab.color_at(canvas(), across, down))
+    .filled_by(9, i => Point(1615.0 + 5.0 * F64(i % 3), 582.0 + 5.0 * F64(i / 3)))
+    .map(at => color_on_cloth(tab, at))
     .count(color => (color.r, color.g, color.b) == (247, 187, 60))
 }
 
@@ -89,7 +89,7 @@ test "a tap on the home above the needle opens its card, and leaves the knot whe
   tab.click("Pull")
   wait(3s)
   expect steps.hint(tab).starts_with("9 doorways")
-  expect tab.texts(css(".home h2")) == ["6P · dance class"]
+  expect open_card(tab) == ["6P · dance class"]
 }
 
 // Taps the canvas at a point of the window.
@@ -98,8 +98,6 @@ fn tap_at(tab: BrowserTab, x: F64, y: F64) {
   tab.finger_down(canvas(), x - stage.x, y - stage.y)
   tab.finger_up()
 }
-
-fn open_card(tab: BrowserTab) -> List<Text> { tab.texts(css(".home h2")) }
 
 test "a tap opens its home's card, though a friend's button comes up under the finger" {
   set_time_limit(3m)

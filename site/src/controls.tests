@@ -1,5 +1,5 @@
 import test_tabs { BrowserTab, css, wait }
-import ./steps { open_page }
+import ./steps { open_card, open_page }
 
 with test_tabs
 
@@ -42,7 +42,7 @@ test "the keys can open a home's card" {
   for key in ["down", "down", "right"] { tab.press(key) }
   wait(1s)
   tab.press("shift+down")
-  expect tab.texts(css(".home h2")) == ["2K · playroom"]
+  expect open_card(tab) == ["2K · playroom"]
 }
 
 test "in a narrow window, the view follows a needle that's steered by the keys" {
@@ -77,13 +77,13 @@ test "the keys reach every home's card, and bring that home into view, without t
   for floor in 0..9 {
     along = if floor % 2 == 0 { "shift+right" } else { "shift+left" }
     for door in 0..18 {
-      for plate in tab.texts(css(".home h2")) { plates.add(plate) }
+      for plate in open_card(tab) { plates.add(plate) }
       tab.press(if door < 17 { along } else { "shift+up" })
     }
   }
 
   wait(2s)
-  expect plates.size == 162 and tab.texts(css(".home h2")) == ["9T · tailor's shop"]
+  expect plates.size == 162 and open_card(tab) == ["9T · tailor's shop"]
   expect shows_right_edge(tab)
 
   // Escape closes the card before it unpicks anything.

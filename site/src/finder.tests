@@ -7,9 +7,9 @@ fn legend(tab: BrowserTab) -> List<Text> { tab.texts(css(".legend span")) }
 
 // A ring passes just beyond the home's right wall, and is brighter than any dye.
 fn ring_round(tab: BrowserTab, address: Str) -> Str {
-  (red, green, blue) =
-    [28.0, 38.0, 48.0, 58.0].map(y => color_in(tab, address, 126.0, y)).sorted_by(it => -it.2)[0]
-  if blue < 220 or green < 170 { "none" } else if red > 200 { "white" } else { "blue" }
+  color =
+    [28.0, 38.0, 48.0, 58.0].map(y => color_in(tab, address, 126.0, y)).sorted_by(it => -it.b)[0]
+  if color.b < 220 or color.g < 170 { "none" } else if color.r > 200 { "white" } else { "blue" }
 }
 
 test "an encounter rings its two kinds, a knot narrows them down, and a wish takes their place" {

@@ -4,7 +4,9 @@ import ./life/census { living_in }
 import ./life/playing { friends_for }
 import ./life/wishes { first_wishes }
 import ./rules/helpers { room }
-import ./steps { granted, has_blue_patch, knot, load, open_page, open_wishes, sew, tally }
+import ./steps {
+  first_three, granted, has_blue_patch, knot, load, open_page, open_wishes, saved_in, sew, tally,
+}
 
 with test_tabs
 
@@ -14,22 +16,22 @@ test "friendships outlast a reload, and go only when a fresh cloth is confirmed"
   sew(tab, 9, 14)
   tab.click("Pull")
   wait(12s)
-  friendships = tally(tab)[3]
+  friendships = tally(tab).friendships
   tab.reload()
   wait(2s)
-  expect tally(tab)[1] == 0 and tally(tab)[3] == friendships and has_blue_patch(tab)
+  expect tally(tab).visiting == 0 and tally(tab).friendships == friendships and has_blue_patch(tab)
 
   tab.click("Sample book 3/24")
   tab.click("Cut a fresh cloth")
   tab.click("Cancel")
-  expect tally(tab)[3] == friendships
+  expect tally(tab).friendships == friendships
   tab.click("Cut a fresh cloth")
   tab.click("Forget everything")
   wait(2s)
-  expect tally(tab)[3] == 0 and not has_blue_patch(tab)
+  expect tally(tab).friendships == 0 and not has_blue_patch(tab)
   tab.reload()
   wait(2s)
-  expect tally(tab)[3] == 0 and tab.is_visible("Sample book 0/24")
+  expect tally(tab).friendships == 0 and tab.is_visible("Sample book 0/24")
 }
 
 test "another tab's friendships are added to these, and nonsense is ignored" {
@@ -37,20 +39,20 @@ test "another tab's friendships are added to these, and nonsense is ignored" {
   tab = open_page()
   tab.store(:local, "memories", `{"friendships": [[0, 50]], "encounters": ["beard"]}`)
   tab.store(:local, "memories", `{"friendships": [[9, 70], [0, 1], [4, 4], [-1, 3], [2, 431]]}`)
-  expect tally(tab)[3] == 2 and tab.is_visible("Sample book 1/24")
+  expect tally(tab).friendships == 2 and tab.is_visible("Sample book 1/24")
   tab.store(:local, "memories", "not JSON")
-  expect tally(tab)[3] == 2
+  expect tally(tab).friendships == 2
 }
 
 test "a fresh cloth in another tab is a fresh cloth here, and a save that's just empty isn't" {
   set_time_limit(2m)
   tab = open_page()
   tab.store(:local, "memories", `{"friendships": [[0, 50]]}`)
-  expect tally(tab)[3] == 1
+  expect tally(tab).friendships == 1
   tab.store(:local, "memories", `{"friendships": []}`)
-  expect tally(tab)[3] == 1
+  expect tally(tab).friendships == 1
   tab.store(:local, "memories", `{"friendships": [], "cuts": 1}`)
-  expect tally(tab)[3] == 0
+  expect tally(tab).friendships == 0
 }
 
 test "two tabs share what's made on a fresh cloth, even one that couldn't be saved at first" {
@@ -64,9 +66,9 @@ test "two tabs share what's made on a fresh cloth, even one that couldn't be sav
   tab.press("p")
   wait(5s)
   tab.press("p")
-  pairs = json.decode<Memories>(tab.stored(:local, "memories") else "").friendships
+  pairs = saved_in(tab).friendships
   expect pairs.size > 0 and not pairs.has((0, 50))
-  expect tally(tab)[3] == pairs.size and tally(other)[3] == pairs.size
+  expect tally(tab).friendships == pairs.size and tally(other).friendships == pairs.size
 }
 
 test "a tab that hasn't heard of a fresh cloth finds out when it saves" {
@@ -76,7 +78,7 @@ test "a tab that hasn't heard of a fresh cloth finds out when it saves" {
   tab.click("Pull")
   tab.store(:local, "memories", `{"friendships": [[0, 50]], "cuts": 1}`, is_heard: false)
   wait(6s)
-  expect tally(tab)[3] == 1 and tab.is_disabled("Unpick")
+  expect tally(tab).friendships == 1 and tab.is_disabled("Unpick")
 }
 
 // What a tab saves once it has cut a fresh cloth, and two residents have met on it.
@@ -102,7 +104,7 @@ test "a hidden tab brings nothing back from before a fresh cloth, even if it sle
   tab.store(:local, "memories", later)
   tab.show()
   wait(2s)
-  expect tab.stored(:local, "memories") == later and tally(tab)[3] == 1
+  expect tab.stored(:local, "memories") == later and tally(tab).friendships == 1
   expect not has_blue_patch(tab)
 }
 
@@ -120,7 +122,7 @@ test "a fresh cloth that's cut during another window's pull is bare in both, whi
   knot(first, ["5K", "5P"])
   first.click("Pull")
   wait(4s)
-  expect tally(second)[3] > 0
+  expect tally(second).friendships > 0
   older = first.stored(:local, "memories")
   second.click("Forget everything")
 
@@ -129,8 +131,8 @@ test "a fresh cloth that's cut during another window's pull is bare in both, whi
   for _ in 0..2 {
     wait(2s)
     for tab in [first, second] {
-      expect tally(tab)[3] == 0 and granted(tab) == "0 granted"
-      expect tab.is_visible("Sample book 0/24") and open_wishes(tab) == ["5K–5P", "8C–2R", "9A–4T"]
+      expect tally(tab).friendships == 0 and granted(tab) == "0 granted"
+      expect tab.is_visible("Sample book 0/24") and open_wishes(tab) == first_three
       tab.reload()
     }
   }
@@ -141,7 +143,7 @@ test "an older cloth's save that's put back adds nothing to the fresh one, and t
   tab = open_page()
   older = Memories { friendships: [friends_for(first_wishes[0])], granted: [first_wishes[0]] }
   load(tab, older)
-  expect tally(tab)[3] == 1 and granted(tab) == "1 granted"
+  expect tally(tab).friendships == 1 and granted(tab) == "1 granted"
   forget_everything(tab)
   has_sewn = each(false, true)
   if has_sewn {
@@ -152,18 +154,14 @@ test "an older cloth's save that's put back adds nothing to the fresh one, and t
     wait(2s)
   }
 
-  friendships = if has_sewn { tally(tab)[3] } else { 0 }
+  friendships = if has_sewn { tally(tab).friendships } else { 0 }
   tab.store(:local, "memories", json.encode(older))
   for _ in 0..2 {
     wait(1s)
-    expect tally(tab)[3] == friendships and open_wishes(tab)[0] == "5K–5P"
+    expect tally(tab).friendships == friendships and open_wishes(tab)[0] == "5K–5P"
     expect granted(tab) == if has_sewn { "1 granted" } else { "0 granted" }
     tab.reload()
   }
-}
-
-fn saved_in(tab: BrowserTab) -> Memories {
-  json.decode<Memories>(tab.stored(:local, "memories") else "") catch _ { panic("there's no save") }
 }
 
 test "whichever earlier save lands last, heard or not, the newest cloth is left just as it was" {
@@ -182,7 +180,7 @@ test "whichever earlier save lands last, heard or not, the newest cloth is left 
       if not is_heard { tab.reload() }
       wait(1s)
       expect saved_in(tab) == newest
-      expect tally(tab)[3] == 2
+      expect tally(tab).friendships == 2
         and granted(tab) == "0 granted"
         and tab.is_visible("Sample book 1/24")
     }
@@ -198,7 +196,7 @@ test "a fresh cloth is newer than any that's saved, even one that this tab hasn'
 
   // The window that has that cloth saves it again.
   tab.store(:local, "memories", unheard)
-  expect tally(tab)[3] == 0 and saved_in(tab).friendships.is_empty()
+  expect tally(tab).friendships == 0 and saved_in(tab).friendships.is_empty()
 }
 
 test "a save keeps what another tab has just saved, even before this one hears of it" {
@@ -210,13 +208,13 @@ test "a save keeps what another tab has just saved, even before this one hears o
   wait(8s)
   tab.click("Let go")
   wait(2s)
-  pairs = json.decode<Memories>(tab.stored(:local, "memories") else "").friendships
+  pairs = saved_in(tab).friendships
   expect pairs[..2] == [(0, 50), (50, 0)] and pairs.size > 20
 
   // Those two are one friendship.
   tab.reload()
   wait(2s)
-  expect tally(tab)[3] == pairs.size - 1
+  expect tally(tab).friendships == pairs.size - 1
 }
 
 test "a save from a version with more encounters still has its friendships" {
@@ -225,7 +223,7 @@ test "a save from a version with more encounters still has its friendships" {
   tab.store(:local, "memories", `{"friendships": [[0, 50]], "encounters": ["beard", "picnic"]}`)
   tab.reload()
   wait(2s)
-  expect tally(tab)[3] == 1 and tab.is_visible("Sample book 1/24")
+  expect tally(tab).friendships == 1 and tab.is_visible("Sample book 1/24")
 }
 
 type Departure = reload | close | switch_away
@@ -238,7 +236,7 @@ test "however the page is left, it saves the friendships that were made while th
   tab.click("Pull")
   wait(6s)
   tab.click("Let go")
-  friendships = tally(tab)[3]
+  friendships = tally(tab).friendships
   tab.set_storage_full(false)
   match each(Departure.all) {
     :reload => tab.reload()
@@ -247,5 +245,5 @@ test "however the page is left, it saves the friendships that were made while th
     :switch_away => tab.hide()
   }
 
-  expect friendships > 0 and tally(open_page())[3] == friendships
+  expect friendships > 0 and tally(open_page()).friendships == friendships
 }

@@ -8,9 +8,9 @@ fn counts(tab: BrowserTab) -> List<Text> { tab.texts(css(".counts")) }
 // The chalk that's on a home's right wall. It's speckled, so this takes the brightest of three
 // spots.
 fn chalk_on(tab: BrowserTab, address: Str) -> Str {
-  (red, green, blue) =
-    [40.0, 48.0, 68.0].map(y => color_in(tab, address, 112.0, y)).sorted_by(it => -it.1)[0]
-  if is_gold((red, green, blue)) and green > 180 { return "gold" }
+  color = [40.0, 48.0, 68.0].map(y => color_in(tab, address, 112.0, y)).sorted_by(it => -it.g)[0]
+  (red, green, blue) = (color.r, color.g, color.b)
+  if is_gold(color) and green > 180 { return "gold" }
   if green > 180 and green > red + 40 { return "green" }
   if min(red, min(green, blue)) > 170 and blue >= red - 10 { "white" } else { "none" }
 }
@@ -63,6 +63,6 @@ test "a knot that's too close to a later one is drawn undone, and the page names
 }
 
 fn has_loose_end(tab: BrowserTab, address: Str) -> Bool {
-  (red, green, blue) = color_in(tab, address, 18.0, 62.0)
-  red > 220 and green < 120 and blue > green
+  color = color_in(tab, address, 18.0, 62.0)
+  color.r > 220 and color.g < 120 and color.b > color.g
 }

@@ -4,11 +4,14 @@ import ./life/drape { Drape }
 import ./life/figures
 import ./life/picture { Picture, lifted_plates }
 import ./rules/helpers { room, sewn_through }
-import ./steps { canvas, hint, is_spread_out, open_page, pixel, point_at_room, room_pixel, sew }
+import ./steps { canvas, color_on_cloth, hint, open_page, point_at_room, room_pixel, sew }
 
 with test_tabs
 
 const open_doors = "9 doorways are open. Let go to strand everyone where they stand."
+
+// Whether the cloth reaches as far to the left as it does when it's flat.
+fn is_spread_out(tab: BrowserTab) -> Bool { color_on_cloth(tab, Point(30.0, 600.0)).a == 255 }
 
 test "dragging the tassel gathers the cloth, and letting go drops it" {
   set_time_limit(2m)
@@ -71,8 +74,7 @@ test "a second finger can't take the tassel, and an interrupted touch lets go" {
 // Of twelve pixels in a row across the seam between columns 10 and 14, how many are warm in color.
 fn warm_pixels(tab: BrowserTab, y: F64, spacing: F64) -> Int {
   List
-    .filled_by(12, i => pixel(tab, 1560.0 + (F64(i) - 5.5) * spacing, y))
-    .map(((across, down)) => tab.color_at(canvas(), across, down))
+    .filled_by(12, i => color_on_cloth(tab, Point(1560.0 + (F64(i) - 5.5) * spacing, y)))
     .count(color => color.r > color.b)
 }
 
@@ -118,15 +120,13 @@ fn look_closely(tab: BrowserTab) {
 
 // Whether the canvas has the brown of someone's skin here, or else the cream of an animal's head.
 fn has_face(tab: BrowserTab, id: Int, at: Point) -> Bool {
-  (x, y) = pixel(tab, at.x, at.y)
-  color = tab.color_at(canvas(), x, y)
+  color = color_on_cloth(tab, at)
   if people[id].body.is_animal() { return color.r > 170 and color.g > 160 and color.b > 150 }
   color.b < color.g < color.r and 80 < color.r < 190
 }
 
 fn is_cream(tab: BrowserTab, at: Point) -> Bool {
-  (x, y) = pixel(tab, at.x, at.y)
-  color = tab.color_at(canvas(), x, y)
+  color = color_on_cloth(tab, at)
   color.r > 200 and color.g > 190 and color.b > 170
 }
 
@@ -240,9 +240,7 @@ fn open_sharp_page(frame_rate: Int) -> BrowserTab {
 
 // The print's colors along the roof, where nobody goes. The whole cloth has to be in view.
 fn roof(tab: BrowserTab) -> List<TestColor> {
-  List
-    .filled_by(8, i => pixel(tab, 200.0 + 90.0 * F64(i), 120.0))
-    .map(((across, down)) => tab.color_at(canvas(), across, down))
+  List.filled_by(8, i => color_on_cloth(tab, Point(200.0 + 90.0 * F64(i), 120.0)))
 }
 
 fn has_breeze(tab: BrowserTab) -> Bool {

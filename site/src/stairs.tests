@@ -4,13 +4,12 @@ import ./life/layout { Point, gallery_y }
 import ./life/memories { Memories }
 import ./life/stairs { tread }
 import ./rules/grid { Side }
-import ./steps { canvas, choose, granted, knot, load, open_page, pixel, point_at_room }
+import ./steps { choose, color_on_cloth, granted, knot, load, open_page, point_at_room }
 
 with test_tabs
 
 fn is_rust_or_orange(tab: BrowserTab, at: Point) -> Bool {
-  (x, y) = pixel(tab, at.x, at.y)
-  color = tab.color_at(canvas(), x, y)
+  color = color_on_cloth(tab, at)
   Int(color.r) > Int(color.g) + 50 and color.g > color.b
 }
 
@@ -46,8 +45,7 @@ fn open_with_kojo_queuing() -> BrowserTab {
 fn is_green_passing(tab: BrowserTab, floor: Int) -> Bool {
   [-12.0, 0.0, 12.0].any(lower => {
     feet = tread(:right, gallery_y(floor) + lower)
-    (x, y) = pixel(tab, feet.x, feet.y - 32.0)
-    color = tab.color_at(canvas(), x, y)
+    color = color_on_cloth(tab, feet - Point(0.0, 32.0))
     color.g > color.r and color.g > color.b
   })
 }

@@ -1,6 +1,6 @@
 // Steps that the page tests share.
 import json
-import test_tabs { BrowserTab, css, open_blank_tab, wait }
+import test_tabs { BrowserTab, TestColor, css, open_blank_tab, wait }
 import ./life/layout { Point, corner }
 import ./life/memories { Memories }
 import ./life/playing { home_at }
@@ -79,21 +79,41 @@ pub fn load(tab: BrowserTab, memories: Memories) {
   wait(2s)
 }
 
+// The wishes that a fresh cloth begins with.
+pub const first_three: List<Text> = ["5K–5P", "8C–2R", "9A–4T"]
+
 pub fn open_wishes(tab: BrowserTab) -> List<Text> { tab.texts(css(".wish b")) }
 pub fn granted(tab: BrowserTab) -> Text { tab.texts(css(".wishes h2 small"))[0] }
 
 pub fn hint(tab: BrowserTab) -> Text { tab.texts(css(".hint"))[0] }
 
-// Whether the cloth reaches as far to the left as it does when it's flat.
-pub fn is_spread_out(tab: BrowserTab) -> Bool {
-  (x, y) = pixel(tab, 30.0, 600.0)
-  tab.color_at(canvas(), x, y).a == 255
+// The title of the card that's open, or else an empty list.
+pub fn open_card(tab: BrowserTab) -> List<Text> { tab.texts(css(".home h2")) }
+
+pub data Tally { at_home: Int, visiting: Int, on_the_way: Int, friendships: Int }
+
+pub fn tally(tab: BrowserTab) -> Tally {
+  figures = tab.texts(css(".tally dd")).filter_map(text => text.to_int())
+  [at_home, visiting, on_the_way, friendships] = figures[..] else panic("a figure is missing")
+  Tally { at_home, visiting, on_the_way, friendships }
 }
 
-// How many are at home, visiting and on the way, and then the number of friendships.
-pub fn tally(tab: BrowserTab) -> List<Int> {
-  tab.texts(css(".tally dd")).filter_map(text => text.to_int())
+pub fn saved_in(tab: BrowserTab) -> Memories {
+  json.decode<Memories>(tab.stored(:local, "memories") else "") catch _ { panic("there's no save") }
 }
+
+// The color at a point of the cloth.
+pub fn color_on_cloth(tab: BrowserTab, at: Point) -> TestColor {
+  (across, down) = pixel(tab, at.x, at.y)
+  tab.color_at(canvas(), across, down)
+}
+
+// The color of the flat cloth, this far from a home's top left corner.
+pub fn color_in(tab: BrowserTab, address: Str, x: F64, y: F64) -> TestColor {
+  color_on_cloth(tab, corner(home_at(address)) + Point(x, y))
+}
+
+pub fn is_gold(color: TestColor) -> Bool { color.r > 180 and color.g > 140 and color.b < 110 }
 
 // Whether a short stretch of the flat cloth is more blue than red.
 pub fn is_blue(tab: BrowserTab, x: F64, y: F64) -> Bool {
@@ -111,13 +131,3 @@ pub fn has_blue_patch(tab: BrowserTab) -> Bool {
     is_blue(tab, 1287.0, 598.0)
   }
 }
-
-// The red, green and blue of the flat cloth, this far from a home's top left corner.
-pub fn color_in(tab: BrowserTab, address: Str, x: F64, y: F64) -> (Int, Int, Int) {
-  at = corner(home_at(address)) + Point(x, y)
-  (across, down) = pixel(tab, at.x, at.y)
-  color = tab.color_at(canvas(), across, down)
-  (color.r, color.g, color.b)
-}
-
-pub fn is_gold(color: (Int, Int, Int)) -> Bool { color.0 > 180 and color.1 > 140 and color.2 < 110 }

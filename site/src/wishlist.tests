@@ -3,12 +3,11 @@ import ./life/memories { Memories }
 import ./life/playing { friends_for }
 import ./life/wishes { all_wishes, first_wishes }
 import ./steps {
-  canvas, choose, color_in, granted, is_gold, knot, load, open_page, open_wishes, tally,
+  canvas, choose, color_in, first_three, granted, is_gold, knot, load, open_page, open_wishes,
+  tally,
 }
 
 with test_tabs
-
-const first_three: List<Text> = ["5K–5P", "8C–2R", "9A–4T"]
 
 fn embroidered(tab: BrowserTab) -> List<Str> {
   ["7C", "8C", "2R", "5K"].filter(address => is_gold(color_in(tab, address, 38.0, 93.0)))
@@ -63,7 +62,7 @@ test "a save from before there were wishes keeps its friendship, and has none gr
   for _ in 0..2 {
     tab.reload()
     wait(1s)
-    expect tally(tab)[3] == 1 and granted(tab) == "0 granted"
+    expect tally(tab).friendships == 1 and granted(tab) == "0 granted"
     expect open_wishes(tab)[..2] == first_three[1..] and not first_three.has(open_wishes(tab)[2])
   }
 }
