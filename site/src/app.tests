@@ -7,7 +7,7 @@ import ./life/patterns { pattern_of }
 import ./rules/grid
 import ./rules/helpers { room }
 import ./steps {
-  canvas, color_in, has_blue_patch, hint, is_blue, load, open_page, open_phone, sew, tally,
+  canvas, color_in, has_blue_patch, hint, is_blue, knot, load, open_page, open_phone, tally,
 }
 
 with test_tabs
@@ -17,17 +17,17 @@ test "the whole cloth is in view at first, and zooming in fills the stage with i
   tab = open_tab("/")
   tab.set_frame_rate(2)
   wait(1s)
-  expect tab.is_disabled("Zoom out") and tab.color_at(css("canvas"), 4.0, 200.0).a == 0
+  expect tab.is_disabled("Zoom out") and tab.color_at(canvas(), 4.0, 200.0).a == 0
   tab.click("Zoom in")
   wait(1s)
-  expect tab.is_enabled("Zoom out") and tab.color_at(css("canvas"), 4.0, 200.0).a == 255
+  expect tab.is_enabled("Zoom out") and tab.color_at(canvas(), 4.0, 200.0).a == 255
 }
 
 test "the tally follows everyone out through the doorways and into the queue" {
   set_time_limit(2m)
   tab = open_page()
   expect tally(tab).visiting == 0 and tally(tab).friendships == 0
-  sew(tab, 9, 14)
+  knot(tab, ["5P"])
 
   // One person is out on an errand. They get there on foot, and are still there at the end.
   expect tally(tab) == steps.Tally { at_home: 430, visiting: 0, on_the_way: 1, friendships: 0 }
@@ -49,7 +49,7 @@ test "the committee's blue pattern stays on the bathroom's wall after the stitch
   set_time_limit(2m)
   tab = open_page()
   expect not has_blue_patch(tab)
-  sew(tab, 9, 14)
+  knot(tab, ["5P"])
   tab.click("Pull")
   wait(8s)
   tab.click("Let go")
@@ -59,20 +59,18 @@ test "the committee's blue pattern stays on the bathroom's wall after the stitch
 
 test "on a phone nothing overflows, and a finger held at the edge sews on past it" {
   set_time_limit(2m)
-  tab = open_page()
-  tab.resize(360, 740)
-  tab.reload()
-  wait(2s)
-  expect not tab.overflows_horizontally(css("html"))
-  height = tab.bounding_box(css("canvas")).height
-  tab.finger_down(css("canvas"), 180.0, height / 2.0)
+  tab = open_phone(360, 740)
   wait(1s)
-  tab.finger_move(css("canvas"), 355.0, height / 2.0)
+  expect not tab.overflows_horizontally(css("html"))
+  height = tab.bounding_box(canvas()).height
+  tab.finger_down(canvas(), 180.0, height / 2.0)
+  wait(1s)
+  tab.finger_move(canvas(), 355.0, height / 2.0)
   wait(3s)
   tab.finger_up()
   tab.tap("Pull")
   wait(3s)
-  expect hint(tab).starts_with("18 doorways") and tab.bounding_box(css("canvas")).height == height
+  expect hint(tab).starts_with("18 doorways") and tab.bounding_box(canvas()).height == height
 }
 
 test "an orange diner who knows someone on the committee wears a blue hem" {
@@ -87,13 +85,11 @@ test "an orange diner who knows someone on the committee wears a blue hem" {
 
 test "on a phone with reduced motion, a cloth that's gathered from end to end is still in view" {
   set_time_limit(2m)
-  tab = open_page()
-  tab.resize(360, 740)
-  tab.reload()
+  tab = open_phone(360, 740)
   for (from, to) in [(180.0, 2.0), (50.0, 358.0)] {
     wait(1s)
-    tab.finger_down(css("canvas"), from, 250.0)
-    tab.finger_move(css("canvas"), to, 250.0)
+    tab.finger_down(canvas(), from, 250.0)
+    tab.finger_move(canvas(), to, 250.0)
     wait(4s)
     tab.finger_up()
   }
@@ -101,7 +97,7 @@ test "on a phone with reduced motion, a cloth that's gathered from end to end is
   tab.tap("Pull")
   wait(3s)
   expect hint(tab).starts_with("9 doorways")
-  expect tab.color_at(css("canvas"), 180.0, 250.0).a == 255
+  expect tab.color_at(canvas(), 180.0, 250.0).a == 255
 }
 
 test "fifteen indigo patches on a cream wall still show, but far paler than the diner's clothes" {
@@ -169,7 +165,7 @@ test "in any window from 512 by 300 up, the page fits and the cloth has half the
       encounters: Encounter.all,
     })
 
-    sew(tab, 9, 14)
+    knot(tab, ["5P"])
     tab.click("Pull")
     wait(8s)
     expect hint(tab).starts_with("9 doorways")

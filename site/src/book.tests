@@ -1,5 +1,5 @@
 import test_tabs { css, wait }
-import ./steps { open_page, sew }
+import ./steps { knot, open_page }
 
 with test_tabs
 
@@ -14,7 +14,7 @@ test "the book fills in just the encounters that a pull brings about" {
   tab.press("escape")
   expect tab.is_disabled("Unpick")
 
-  sew(tab, 9, 14)
+  knot(tab, ["5P"])
   tab.click("Pull")
   wait(12s)
   tab.click("Sample book 3/24")

@@ -4,8 +4,8 @@ import ./life/layout { Point, middle }
 import ./life/memories { Memories }
 import ./rules/grid
 import ./steps {
-  canvas, choose, color_on_cloth, hint, is_blue, load, open_card, open_page, open_phone,
-  point_at_room, sew,
+  canvas, click_home, color_on_cloth, drag_to, hint, is_blue, knot, load, open_card, open_page,
+  open_phone, point_at_home,
 }
 
 with test_tabs
@@ -17,9 +17,9 @@ fn soon_says(tab: BrowserTab, words: Str) -> Bool {
 test "the card follows the bather to the committee and all the way home" {
   set_time_limit(3m)
   tab = open_page()
-  choose(tab, 10, 4)
+  click_home(tab, "5K")
   expect open_card(tab) == ["5K · bathtub"] and tab.is_visible("They don't know anyone yet.")
-  sew(tab, 9, 14)
+  knot(tab, ["5P"])
   tab.click("Pull")
   expect soon_says(tab, " is visiting 5P.")
   tab.click("Let go")
@@ -40,10 +40,11 @@ test "the card follows the bather to the committee and all the way home" {
 test "the card knows when its home is in a fold, and a drag chooses nothing" {
   set_time_limit(2m)
   tab = open_page()
-  sew(tab, 3, 5)
+  point_at_home(tab, "5D")
+  drag_to(tab, "5F")
   expect tab.count(css(".home")) == 0
-  choose(tab, 11, 7)
-  sew(tab, 9, 14)
+  click_home(tab, "8L")
+  knot(tab, ["5P"])
   tab.click("Pull")
   wait(2s)
   expect tab.texts(css(".home li"))
@@ -56,15 +57,15 @@ test "the card knows when its home is in a fold, and a drag chooses nothing" {
 test "a rider who's carried off in the needle looks out of its window" {
   set_time_limit(3m)
   tab = open_page()
-  choose(tab, 10, 4)
-  sew(tab, 9, 14)
+  click_home(tab, "5K")
+  knot(tab, ["5P"])
   tab.click("Pull")
   expect soon_says(tab, " is visiting 5P.")
   expect bare_window(tab) == 9
   tab.click("Let go")
   expect soon_says(tab, "queuing for the elevator home.")
     and soon_says(tab, "riding the elevator home.")
-  sew(tab, 9, 14)
+  knot(tab, ["5P"])
   tab.click("Pull")
   wait(4s)
   expect soon_says(tab, "in the needle, holding on.") and bare_window(tab) <= 4
@@ -81,8 +82,8 @@ fn bare_window(tab: BrowserTab) -> Int {
 test "a tap on the home above the needle opens its card, and leaves the knot where it is" {
   set_time_limit(2m)
   tab = open_page()
-  sew(tab, 9, 14)
-  point_at_room(tab, 14, 5, below: 15.0)
+  knot(tab, ["5P"])
+  point_at_home(tab, "6P", below: 15.0)
   tab.pointer_down()
   wait(1s)
   tab.pointer_up()

@@ -1,5 +1,5 @@
 import test_tabs { BrowserTab, css, wait }
-import ./steps { open_card, open_page }
+import ./steps { canvas, open_card, open_page, open_phone }
 
 with test_tabs
 
@@ -47,23 +47,18 @@ test "the keys can open a home's card" {
 
 test "in a narrow window, the view follows a needle that's steered by the keys" {
   set_time_limit(2m)
-  tab = open_page()
-  tab.resize(360, 740)
-  tab.reload()
-  wait(1s)
+  tab = open_phone(360, 740)
   expect not shows_right_edge(tab)
   for _ in 0..9 { tab.press("right") }
   wait(2s)
   expect shows_right_edge(tab)
 }
 
-fn shows_right_edge(tab: BrowserTab) -> Bool { tab.color_at(css("canvas"), 358.0, 250.0).a == 0 }
+fn shows_right_edge(tab: BrowserTab) -> Bool { tab.color_at(canvas(), 358.0, 250.0).a == 0 }
 
 test "the keys reach every home's card, and bring that home into view, without touching the seam" {
   set_time_limit(3m)
-  tab = open_page()
-  tab.resize(360, 740)
-  tab.reload()
+  tab = open_phone(360, 740)
   for key in ["left", "left", "left", "k"] { tab.press(key) }
   wait(1s)
 

@@ -1,5 +1,5 @@
 import test_tabs { BrowserTab, css, wait }
-import ./steps { color_in, hint, knot, open_page }
+import ./steps { color_in, hint, knot, open_page, open_phone }
 
 with test_tabs
 
@@ -70,9 +70,7 @@ test "choosing and clearing work by pointer, touch and keyboard, on a flat or a 
 
 test "on a phone, a pointer leads to each of a wish's homes that's out of view" {
   set_time_limit(2m)
-  tab = open_page()
-  tab.resize(390, 800)
-  tab.reload()
+  tab = open_phone(390, 800)
   for key in ["left", "left", "left", "k"] { tab.press(key) }
   wait(1s)
   tab.tap(css(".wish:nth-of-type(3)"))

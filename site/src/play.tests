@@ -5,7 +5,8 @@ import ./life/playing { friends_for }
 import ./life/wishes { first_wishes }
 import ./rules/helpers { room }
 import ./steps {
-  first_three, granted, has_blue_patch, knot, load, open_page, open_wishes, saved_in, sew, tally,
+  first_three, forget_everything, granted, has_blue_patch, knot, load, open_page, open_wishes,
+  saved_in, tally,
 }
 
 with test_tabs
@@ -13,7 +14,7 @@ with test_tabs
 test "friendships outlast a reload, and go only when a fresh cloth is confirmed" {
   set_time_limit(2m)
   tab = open_page()
-  sew(tab, 9, 14)
+  knot(tab, ["5P"])
   tab.click("Pull")
   wait(12s)
   friendships = tally(tab).friendships
@@ -60,9 +61,10 @@ test "two tabs share what's made on a fresh cloth, even one that couldn't be sav
   (tab, other) = (open_page(), open_page())
   tab.store(:local, "memories", `{"friendships": [[0, 50]]}`)
   tab.set_storage_full(true)
-  for label in ["Sample book 0/24", "Cut a fresh cloth", "Forget everything"] { tab.click(label) }
+  expect tab.is_visible("Sample book 0/24")
+  forget_everything(tab)
   tab.set_storage_full(false)
-  sew(tab, 9, 14)
+  knot(tab, ["5P"])
   tab.press("p")
   wait(5s)
   tab.press("p")
@@ -74,7 +76,7 @@ test "two tabs share what's made on a fresh cloth, even one that couldn't be sav
 test "a tab that hasn't heard of a fresh cloth finds out when it saves" {
   set_time_limit(2m)
   tab = open_page()
-  sew(tab, 9, 14)
+  knot(tab, ["5P"])
   tab.click("Pull")
   tab.store(:local, "memories", `{"friendships": [[0, 50]], "cuts": 1}`, is_heard: false)
   wait(6s)
@@ -84,7 +86,8 @@ test "a tab that hasn't heard of a fresh cloth finds out when it saves" {
 // What a tab saves once it has cut a fresh cloth, and two residents have met on it.
 fn save_after_fresh_cloth() -> Text {
   tab = open_tab("/", browser: "elsewhere")
-  for label in ["Sample book 0/24", "Cut a fresh cloth", "Forget everything"] { tab.click(label) }
+  expect tab.is_visible("Sample book 0/24")
+  forget_everything(tab)
   text = tab.stored(:local, "memories") else panic("nothing was saved")
   tab.close()
   text.replace(`"friendships":[]`, `"friendships":[[9,70]]`)
@@ -106,12 +109,6 @@ test "a hidden tab brings nothing back from before a fresh cloth, even if it sle
   wait(2s)
   expect tab.stored(:local, "memories") == later and tally(tab).friendships == 1
   expect not has_blue_patch(tab)
-}
-
-fn forget_everything(tab: BrowserTab) {
-  for target in [css(".tools > :first-child"), "Cut a fresh cloth", "Forget everything"] {
-    tab.click(target)
-  }
 }
 
 test "a fresh cloth that's cut during another window's pull is bare in both, whichever saves last" {
@@ -202,7 +199,7 @@ test "a fresh cloth is newer than any that's saved, even one that this tab hasn'
 test "a save keeps what another tab has just saved, even before this one hears of it" {
   set_time_limit(2m)
   tab = open_page()
-  sew(tab, 9, 14)
+  knot(tab, ["5P"])
   tab.click("Pull")
   tab.store(:local, "memories", `{"friendships": [[0, 50], [50, 0]]}`, is_heard: false)
   wait(8s)
@@ -232,7 +229,7 @@ test "however the page is left, it saves the friendships that were made while th
   set_time_limit(2m)
   tab = open_page()
   tab.set_storage_full(true)
-  sew(tab, 9, 14)
+  knot(tab, ["5P"])
   tab.click("Pull")
   wait(6s)
   tab.click("Let go")

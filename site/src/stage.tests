@@ -4,7 +4,9 @@ import ./life/drape { Drape }
 import ./life/figures
 import ./life/picture { Picture, lifted_plates }
 import ./rules/helpers { room, sewn_through }
-import ./steps { canvas, color_on_cloth, hint, open_page, point_at_room, room_pixel, sew }
+import ./steps {
+  cable_pixel, canvas, color_on_cloth, drag_to, hint, knot, open_page, point_at_home,
+}
 
 with test_tabs
 
@@ -17,13 +19,13 @@ test "dragging the tassel gathers the cloth, and letting go drops it" {
   set_time_limit(2m)
   tab = open_page()
   expect tab.is_disabled("Pull") and is_spread_out(tab)
-  sew(tab, 9, 14)
-  point_at_room(tab, 14, 4, below: 62.0)
+  knot(tab, ["5P"])
+  point_at_home(tab, "5P", below: 62.0)
   tab.pointer_down()
-  point_at_room(tab, 14, 4, below: 120.0)
+  point_at_home(tab, "5P", below: 120.0)
   wait(3s)
   expect hint(tab).starts_with("Tighter") and not is_spread_out(tab)
-  point_at_room(tab, 14, 4, below: 200.0)
+  point_at_home(tab, "5P", below: 200.0)
   wait(2s)
   expect hint(tab) == open_doors
   tab.pointer_up()
@@ -34,9 +36,9 @@ test "dragging the tassel gathers the cloth, and letting go drops it" {
 test "a seam that's too short says so, and can be carried on" {
   set_time_limit(2m)
   tab = open_page()
-  sew(tab, 9, 10)
+  knot(tab, ["5K"])
   expect hint(tab) == "Keep going sideways. A pleat takes three homes." and tab.is_disabled("Pull")
-  sew(tab, 10, 12)
+  drag_to(tab, "5M")
   tab.click("Pull")
   wait(3s)
   expect hint(tab) == open_doors
@@ -58,8 +60,8 @@ test "the keys sew a slanted pleat, which has fewer doorways" {
 test "a second finger can't take the tassel, and an interrupted touch lets go" {
   set_time_limit(2m)
   tab = open_page()
-  sew(tab, 9, 14)
-  (x, y) = room_pixel(tab, 14, 4)
+  knot(tab, ["5P"])
+  (x, y) = cable_pixel(tab, room(14, 4))
   tab.finger_down(canvas(), x, y + 62.0)
   tab.finger_move(canvas(), x, y + 200.0)
   tab.finger_down(canvas(), x, y + 62.0, finger: 2)
@@ -81,8 +83,8 @@ fn warm_pixels(tab: BrowserTab, y: F64, spacing: F64) -> Int {
 test "a shut seam shows a lit doorway, a joined table and faces, until the cable slips" {
   set_time_limit(3m)
   tab = open_page()
-  sew(tab, 9, 14)
-  point_at_room(tab, 14, 4, below: 62.0)
+  knot(tab, ["5P"])
+  point_at_home(tab, "5P", below: 62.0)
   tab.pointer_down()
   tab.pointer_up()
   tab.hover("Unpick")
@@ -100,7 +102,7 @@ test "a shut seam shows a lit doorway, a joined table and faces, until the cable
 test "the camera closes in on the knots, and comes back out afterward" {
   set_time_limit(2m)
   tab = open_page(is_still: false)
-  sew(tab, 9, 14)
+  knot(tab, ["5P"])
   tab.click("Pull")
   wait(4s)
   expect tab.is_enabled("Zoom out")
@@ -181,10 +183,10 @@ test "someone in a fold that's half shut is still drawn there" {
   set_time_limit(2m)
   tab = open_page()
   look_closely(tab)
-  sew(tab, 9, 16)
-  point_at_room(tab, 16, 4, below: 62.0)
+  knot(tab, ["5R"])
+  point_at_home(tab, "5R", below: 62.0)
   tab.pointer_down()
-  point_at_room(tab, 16, 4, below: 62.0 + 55.0)
+  point_at_home(tab, "5R", below: 62.0 + 55.0)
   wait(2s)
   var cloth = sewn_through([room(16, 4)])
   cloth.pull(500)
@@ -197,9 +199,9 @@ test "someone in a fold that's half shut is still drawn there" {
 test "a seam waits while someone reads the name plates, looking for the next home to knot" {
   set_time_limit(3m)
   tab = open_page()
-  sew(tab, 9, 14)
-  for column in 0..9 {
-    point_at_room(tab, column, 2)
+  knot(tab, ["5P"])
+  for address in ["3A", "3B", "3C", "3D", "3E", "3F", "3G", "3H", "3J"] {
+    point_at_home(tab, address)
     wait(5s)
   }
 
@@ -209,7 +211,7 @@ test "a seam waits while someone reads the name plates, looking for the next hom
 test "any key, pointer or scroll keeps a seam, even in the book, but an open book alone doesn't" {
   set_time_limit(4m)
   tab = open_page()
-  sew(tab, 9, 14)
+  knot(tab, ["5P"])
 
   // A small window's frames are quick to draw.
   tab.resize(320, 400)

@@ -4,7 +4,9 @@ import ./life/layout { Point, gallery_y }
 import ./life/memories { Memories }
 import ./life/stairs { tread }
 import ./rules/grid { Side }
-import ./steps { choose, color_on_cloth, granted, knot, load, open_page, point_at_room }
+import ./steps {
+  click_home, color_on_cloth, granted, knot, load, open_page, point_at_home, point_at_shaft,
+}
 
 with test_tabs
 
@@ -32,7 +34,7 @@ fn card(tab: BrowserTab) -> Text { tab.texts(css(".home li"))[0] }
 // Strands Kojo in 1S, and waits with his card open until he's at the head of that floor's queue.
 fn open_with_kojo_queuing() -> BrowserTab {
   tab = open_page()
-  choose(tab, 10, 4)
+  click_home(tab, "5K")
   knot(tab, ["5K", "1S"])
   tab.click("Pull")
   expect becomes_true(25s, () => card(tab) == "Kojo is visiting 1S.")
@@ -54,9 +56,9 @@ test "Kojo's card says that he's taking the stairs, and he's drawn passing each 
   set_time_limit(3m)
   tab = open_with_kojo_queuing()
   tab.set_frame_rate(5)
-  point_at_room(tab, 9, 4)
+  point_at_shaft(tab)
   tab.pointer_down()
-  point_at_room(tab, 11, 4)
+  point_at_home(tab, "5L")
   tab.pointer_up()
   expect becomes_true(2s, () => card(tab) == "Kojo is taking the stairs home.")
 

@@ -4,6 +4,7 @@ import test_tabs { BrowserTab, TestColor, css, open_blank_tab, wait }
 import ./life/layout { Point, corner }
 import ./life/memories { Memories }
 import ./life/playing { home_at }
+import ./rules/grid { Cell }
 
 pub fn canvas() -> Text { css("canvas") }
 
@@ -28,48 +29,53 @@ pub fn open_phone(width: Int, height: Int) -> BrowserTab {
 }
 
 // Where a point of the flat cloth is on the canvas. The cloth is 2400 by 1200, and takes 97% of the
-// width.
+// width. This and `cable_pixel` check the page's own layout and camera, so they mustn't use those.
 pub fn pixel(tab: BrowserTab, x: F64, y: F64) -> (F64, F64) {
   stage = tab.bounding_box(canvas())
   scale = 0.97 * stage.width / 2400.0
   (stage.width / 2.0 + (x - 1200.0) * scale, stage.height / 2.0 + (y - 600.0) * scale)
 }
 
-// A pixel near the ceiling of a room, where the cable runs.
-pub fn room_pixel(tab: BrowserTab, column: Int, floor: Int) -> (F64, F64) {
-  pixel(tab, 120.0 + 120.0 * F64(column), 987.0 - 100.0 * F64(floor))
+// A pixel near the ceiling of a home or of the shaft, where the cable runs.
+pub fn cable_pixel(tab: BrowserTab, cell: Cell) -> (F64, F64) {
+  pixel(tab, 120.0 + 120.0 * F64(cell.column), 987.0 - 100.0 * F64(cell.floor))
 }
 
-pub fn point_at_room(tab: BrowserTab, column: Int, floor: Int, below: F64 = 0.0) {
-  (x, y) = room_pixel(tab, column, floor)
+pub fn point_at_home(tab: BrowserTab, address: Str, below: F64 = 0.0) {
+  (x, y) = cable_pixel(tab, home_at(address))
   tab.point_at(canvas(), x, y + below)
 }
 
-pub fn choose(tab: BrowserTab, column: Int, floor: Int) {
-  point_at_room(tab, column, floor)
+// This is on the fifth floor.
+pub fn point_at_shaft(tab: BrowserTab) {
+  (x, y) = cable_pixel(tab, Cell { column: 9, floor: 4 })
+  tab.point_at(canvas(), x, y)
+}
+
+pub fn click_home(tab: BrowserTab, address: Str) {
+  point_at_home(tab, address)
   tab.pointer_down()
   tab.pointer_up()
 }
 
-// Drags the needle along the fifth floor.
-pub fn sew(tab: BrowserTab, from: Int, to: Int) {
-  point_at_room(tab, from, 4)
+// Drags whatever is under the mouse.
+pub fn drag_to(tab: BrowserTab, address: Str) {
   tab.pointer_down()
   wait(1s)
-  point_at_room(tab, to, 4)
+  point_at_home(tab, address)
   tab.pointer_up()
   wait(1s)
 }
 
 // Takes the needle from the shaft on the fifth floor, and puts it down at each address in turn.
 pub fn knot(tab: BrowserTab, addresses: [Str]) {
-  point_at_room(tab, 9, 4)
-  for home in addresses.map(home_at) {
-    tab.pointer_down()
-    wait(1s)
-    point_at_room(tab, home.column, home.floor)
-    tab.pointer_up()
-    wait(1s)
+  point_at_shaft(tab)
+  for address in addresses { drag_to(tab, address) }
+}
+
+pub fn forget_everything(tab: BrowserTab) {
+  for target in [css(".tools > :first-child"), "Cut a fresh cloth", "Forget everything"] {
+    tab.click(target)
   }
 }
 

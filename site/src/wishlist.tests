@@ -3,8 +3,8 @@ import ./life/memories { Memories }
 import ./life/playing { friends_for }
 import ./life/wishes { all_wishes, first_wishes }
 import ./steps {
-  canvas, choose, color_in, first_three, granted, is_gold, knot, load, open_page, open_wishes,
-  tally,
+  canvas, click_home, color_in, first_three, forget_everything, granted, is_gold, knot, load,
+  open_page, open_wishes, tally,
 }
 
 with test_tabs
@@ -36,16 +36,13 @@ test "a granted wish is celebrated, counted and embroidered, and that lasts unti
   wait(2s)
   expect open_wishes(tab) == open and tab.texts(css(".wish i")) == reasons
   expect granted(tab) == "1 granted" and embroidered(tab) == ["8C", "2R"] and not has_banner(tab)
-  choose(tab, 2, 7)
+  click_home(tab, "8C")
   expect tab.texts(css(".wished")) == ["They wished to meet 2R, and they did."]
   tab.click(css(".friends button"))
   expect tab.texts(css(".wished")) == ["They wished to meet 8C, and they did."]
   tab.click("Close the card")
 
-  for target in [css(".tools > :first-child"), "Cut a fresh cloth", "Forget everything"] {
-    tab.click(target)
-  }
-
+  forget_everything(tab)
   wait(2s)
   expect open_wishes(tab) == first_three and granted(tab) == "0 granted" and embroidered(tab) == []
 }
