@@ -85,3 +85,16 @@ test "the keys reach every home's card, and bring that home into view, without t
   tab.press("escape")
   expect tab.count(css(".home")) == 0 and steps.hint(tab).starts_with("Pull the tassel!")
 }
+
+test "the down arrow takes the needle out within its shaft, and K sends it back to work" {
+  set_time_limit(2m)
+  tab = open_page()
+  tab.press("down")
+  expect steps.hint(tab) == "Keep going sideways. A pleat takes three homes."
+  expect tab.texts(css(".counts")) == ["0 doorways, 0 wishes and 0 new encounters"]
+  expect tab.is_enabled("Unpick") and tab.is_disabled("Pull")
+  tab.press("k")
+  wait(3s)
+  expect steps.hint(tab) == "Drag the elevator sideways, out of its shaft."
+  expect tab.is_disabled("Unpick")
+}

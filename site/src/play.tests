@@ -1,11 +1,11 @@
 import json
-import test_tabs { BrowserTab, becomes_true, css, open_tab, wait }
+import test_tabs { BrowserTab, becomes_true, css, open_tab, role, wait }
 import ./life/census { living_in }
 import ./life/playing { friends_for }
 import ./life/wishes { first_wishes }
 import ./rules/helpers { room }
 import ./steps {
-  first_three, forget_everything, granted, has_blue_patch, knot, load, open_page, open_wishes,
+  first_three, forget_everything, granted, has_blue_patch, hint, knot, load, open_page, open_wishes,
   saved_in, tally,
 }
 
@@ -234,6 +234,7 @@ test "however the page is left, it saves the friendships that were made while th
   wait(6s)
   tab.click("Let go")
   friendships = tally(tab).friendships
+  expect tab.texts(role(:alert)).any(text => not text.is_empty())
   tab.set_storage_full(false)
   match each(Departure.all) {
     :reload => tab.reload()
@@ -243,4 +244,48 @@ test "however the page is left, it saves the friendships that were made while th
   }
 
   expect friendships > 0 and tally(open_page()).friendships == friendships
+}
+
+test "a fresh cloth's save has nothing but its number" {
+  set_time_limit(2m)
+  tab = open_page()
+  forget_everything(tab)
+  expect tab.stored(:local, "memories")
+    == `{"friendships":[],"encounters":[],"cuts":1,"granted":[]}`
+}
+
+fn open_with_save(text: Str) -> BrowserTab {
+  tab = open_page()
+  tab.store(:local, "memories", text, is_heard: false)
+  tab.reload()
+  wait(2s)
+  tab
+}
+
+test "a second cloth's save opens with its friendship, its encounter and its own next wish" {
+  set_time_limit(2m)
+  tab = open_with_save(
+    `{"friendships":[[209,220]],"encounters":["point_of_order"],"cuts":1,"granted":`
+      + `[{"left":{"column":10,"floor":4},"right":{"column":14,"floor":4}}]}`
+  )
+  expect tally(tab).friendships == 1 and granted(tab) == "1 granted"
+  expect tab.is_visible("Sample book 1/24") and open_wishes(tab) == ["8C–2R", "9A–4T", "8G–5P"]
+  expect tab.texts(css(".wish i"))[2] == "The chair has a medal to pin on the sleeper."
+  expect hint(tab) == "Tap a home to see who they know, or sew again."
+}
+
+test "a save that's cut short is passed over with no message, and the next one is kept" {
+  set_time_limit(2m)
+  tab = open_with_save(`{"friendships":[[1,200],[2,`)
+  expect tally(tab).friendships == 0 and open_wishes(tab) == first_three
+  expect tab.texts(role(:alert)).all(text => text.is_empty())
+  knot(tab, ["5K", "5P"])
+  tab.click("Pull")
+  wait(12s)
+  tab.click("Let go")
+  wait(2s)
+  friendships = tally(tab).friendships
+  tab.reload()
+  wait(2s)
+  expect friendships > 0 and tally(tab).friendships == friendships and granted(tab) == "1 granted"
 }

@@ -5,7 +5,7 @@ import ./life/figures
 import ./life/picture { Picture, lifted_plates }
 import ./rules/helpers { room, sewn_through }
 import ./steps {
-  cable_pixel, canvas, color_on_cloth, drag_to, hint, knot, open_page, point_at_home,
+  cable_pixel, canvas, color_on_cloth, drag_to, hint, knot, open_page, open_phone, point_at_home,
 }
 
 with test_tabs
@@ -71,6 +71,23 @@ test "a second finger can't take the tassel, and an interrupted touch lets go" {
   tab.cancel_touch()
   wait(3s)
   expect is_spread_out(tab)
+}
+
+test "a pinch that begins on the shaft sews" {
+  set_time_limit(2m)
+  tab = open_phone(390, 800)
+
+  // The shaft's fifth floor is in the middle of a phone's canvas.
+  stage = tab.bounding_box(canvas())
+  (x, y) = (stage.width / 2.0, stage.height / 2.0)
+  tab.finger_down(canvas(), x, y)
+  tab.finger_down(canvas(), x + 40.0, y, finger: 2)
+  tab.finger_move(canvas(), x - 100.0, y)
+  tab.finger_move(canvas(), x + 140.0, y, finger: 2)
+  tab.finger_up()
+  tab.finger_up(finger: 2)
+  wait(3s)
+  expect tab.is_enabled("Unpick")
 }
 
 // Of twelve pixels in a row across the seam between columns 10 and 14, how many are warm in color.
