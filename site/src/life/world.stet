@@ -1,4 +1,6 @@
-// Everything that goes on in the block, from one frame to the next.
+// Everything that goes on in the block, from one frame to the next. To follow a frame, start at
+// `World.advance`. A function's own claims have to stand at its top, but what's proved from them,
+// about many frames or a reload, is in proofs/.
 import random { Rng }
 import ../rules/block { Block, has_no_queues, loses_nothing, none_start_on_stairs, restores }
 import ../rules/elevator
@@ -21,7 +23,7 @@ import ./outings
 import ./quest { Quest }
 import ./wishes { Celebration, Wish, Wishes, agree, none_expire, stay_granted }
 
-part proofs/timing
+part proofs/getting_home, proofs/queuing, proofs/reloading, proofs/timing
 
 pub const beat_seconds = 1.1
 
@@ -121,72 +123,6 @@ fn World.bring_about(edit self, encounter: Encounter) {
   if @quest == :encounter(encounter) { @quest = none }
 }
 
-// What the page does: it merges a world's memories into the save, and a new world remembers that.
-// Nothing calls this. It's here for its claim.
-pub fn are_friends_after_reload(world: World, saved: Memories, seed: Int, a: Int, b: Int) -> Bool {
-  // Unless another tab has cut a fresh cloth, every friendship comes back, and any other was in
-  // this cloth's save already.
-  require saved.cuts <= world.cuts
-  claim if world.block.friendships.has(a, b) { result }
-  claim if result {
-    world.block.friendships.has(a, b)
-      or (saved.cuts == world.cuts and lists(saved.friendships, a, b))
-  }
-
-  var merged = copy saved, fresh = World(seed, cuts: world.cuts)
-  merged.merge(world.memories())
-  prove lists(merged.friendships, a, b)
-    == (world.block.friendships.has(a, b)
-      or (saved.cuts == world.cuts and lists(saved.friendships, a, b)))
-  prove not fresh.block.friendships.has(a, b)
-  prove if world.block.friendships.has(a, b) { block.can_be_friends(fresh.block.residents, a, b) }
-  fresh.remember(merged)
-  fresh.block.friendships.has(a, b)
-}
-
-// The same for a wish. Nothing calls this either.
-pub fn is_granted_after_reload(world: World, saved: Memories, seed: Int, wish: Wish) -> Bool {
-  require saved.cuts <= world.cuts
-  claim if world.wishes.granted.has(wish) { result }
-  claim if result {
-    world.wishes.granted.has(wish) or (saved.cuts == world.cuts and saved.granted.has(wish))
-  }
-
-  var merged = copy saved, fresh = World(seed, cuts: world.cuts)
-  merged.merge(world.memories())
-  prove every a: Int {
-    every b: Int {
-      if world.block.friendships.has(a, b) {
-        lists(merged.friendships, a, b) and block.can_be_friends(fresh.block.residents, a, b)
-      }
-    }
-  }
-
-  fresh.remember(merged)
-  prove if world.wishes.granted.has(wish) { wishes.is_met(wish, fresh.block.friendships) }
-  fresh.wishes.granted.has(wish)
-}
-
-spec fn time_until(beats: Size, since_beat: F64) -> F64 { F64(beats) * beat_seconds - since_beat }
-
-// An upper limit on how long someone who's away will take to get home, while the elevator runs.
-spec fn seconds_from_home(world: World, id: Int) -> F64 {
-  require 0 <= id < people.size
-  claim world.block.residents[id].is_home() or 0.0 < result <= 137.5
-
-  time_until(beats_from_home(world.block.residents[id], world.block.stop), world.since_beat)
-}
-
-// Whether everyone who was away is a beat nearer home.
-spec fn are_nearer_home(before: Block, after: Block) -> Bool {
-  after.residents.size == before.residents.size and every id, was in before.residents {
-    was.is_home()
-      or beats_from_home(after.residents[id], after.stop) < beats_from_home(was, before.stop)
-  }
-}
-
-spec fn has_moved_on(start: F64, seconds: F64, now: F64) -> Bool { now >= start + seconds - 1e-9 }
-
 pub fn World.advance(edit self, seconds: FrameTime) {
   // Only a crossing takes anyone through a wall, or makes a friendship.
   claim moves_fairly(old @block, @block)
@@ -270,58 +206,6 @@ pub fn World.advance(edit self, seconds: FrameTime) {
   }
 
   proof a_frame_counts_down(old @since_beat, seconds, has_beaten, @since_beat, steps)
-}
-
-pub type Milliseconds = Int where 1 <= it <= 1000
-
-// Plays these frames as the page does. Nothing calls this. It's here for its claim.
-pub fn is_ever_home(take world: World, id: Int, frames: [Milliseconds]) -> Bool {
-  require 0 <= id < people.size
-
-  // Wherever they are, and whoever else goes out, everyone is home at some time within 138 seconds.
-  claim if world.needle.phase == :in_shaft and frames.sum() >= 138_000 { result }
-
-  spec is_running = world.needle.phase == :in_shaft
-  for at, frame in frames {
-    spec elapsed = frames[..at].sum()
-
-    invariant if is_running { world.needle.phase == :in_shaft }
-    invariant if is_running and not world.block.residents[id].is_home() {
-      is_in_time(seconds_from_home(world, id), elapsed)
-    }
-
-    if world.block.residents[id].is_home() { return true }
-    spec before = seconds_from_home(world, id)
-    world.advance(F64(frame) / 1000.0)
-    proof stays_in_time(before, seconds_from_home(world, id), frames[..at].sum(), frame)
-  }
-
-  world.block.residents[id].is_home()
-}
-
-// Plays these frames, with a hand doing whatever it likes to the needle before each one. Nothing
-// calls this. It's here for its claim.
-pub fn queues_in_vain(
-  take world: World,
-  id: Int,
-  frames: [Milliseconds],
-  needles: [Needle],
-) -> Bool {
-  require 0 <= id < people.size, needles.size == frames.size
-
-  // Nobody goes on queuing for 1.2 seconds with the needle out.
-  claim if result { frames.sum() < 1200 }
-
-  for at, frame in frames {
-    invariant has_counted(world.since_beat, frames[..at].sum())
-
-    world.needle = needles[at]
-    world.advance(F64(frame) / 1000.0)
-    is_queuing = world.block.residents[id].place is :queuing(_)
-    if world.needle.phase == :in_shaft or not is_queuing { return false }
-  }
-
-  true
 }
 
 fn World.step(edit self, seconds: FrameTime) {

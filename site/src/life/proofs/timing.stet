@@ -1,6 +1,13 @@
 // Shows that a frame's steps add up to its length, in spite of rounding, and hold at most one beat.
 part of world
 
+// The length of a frame, in claims that add many of them up.
+pub type Milliseconds = Int where 1 <= it <= 1000
+
+spec fn time_until(beats: Size, since_beat: F64) -> F64 { F64(beats) * beat_seconds - since_beat }
+
+spec fn has_moved_on(start: F64, seconds: F64, now: F64) -> Bool { now >= start + seconds - 1e-9 }
+
 spec fn part_of(seconds: FrameTime, done: Size, steps: Size) -> F64 {
   if done == 0 { 0.0 } else if done == steps { seconds } else { F64(done) * (seconds / F64(steps)) }
 }
@@ -86,20 +93,4 @@ proof fn counts_down(start: F64, seconds: FrameTime, since_beat: F64, before: Si
   claim if after < before and (since_beat + beat_seconds - start - seconds).abs() <= 1e-10 {
     is_nearer
   }
-}
-
-// Each millisecond counts for a little less than itself, which makes up for rounding.
-spec fn is_in_time(limit: F64, elapsed: Int) -> Bool {
-  0 <= elapsed < 138_000 and 0.0 < limit <= 137.5 - F64(elapsed) * 0.000999
-}
-
-proof fn stays_in_time(before: F64, after: F64, elapsed: Int, frame: Milliseconds) {
-  claim if is_in_time(before, elapsed) and 0.0 < after <= before - F64(frame) / 1000.0 + 1e-9 {
-    is_in_time(after, elapsed + frame)
-  }
-}
-
-// Whether this many milliseconds have all gone toward the next beat.
-spec fn has_counted(since_beat: F64, elapsed: Int) -> Bool {
-  0 <= elapsed < 1200 and F64(elapsed) * 0.000999 <= since_beat < beat_seconds
 }
