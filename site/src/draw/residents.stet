@@ -3,6 +3,7 @@ import browser
 import math
 import ../life/camera { Camera }
 import ../life/census { Body, people }
+import ../life/doings
 import ../life/drape { Drape }
 import ../life/keepsakes { outfit }
 import ../life/layout { Point }
@@ -90,7 +91,7 @@ fn Troupe.draw_resident(self, pen: Pen, world: World, id: Int) {
   @dolls[id].draw(pen, pose.sunk)
   if body.is_animal() { return }
 
-  if world.pastime(id) is some(:sleep | :doze) { close_eyes(pen, id) }
+  if doings.pastime(world, id) is some(:sleep | :doze) { close_eyes(pen, id) }
   if pose.prop is some(outline) {
     placed(pen, pose.front_hand.x, pose.front_hand.y, 1.0, () => stamp(pen, [(gold, outline)]))
   }
@@ -104,11 +105,15 @@ table size_of(body: Body) -> F64 {
 
 fn pose_of(world: World, id: Int) -> Pose {
   own_time = world.time * (0.85 + F64(id % 7) / 20.0) + F64(id) * 1.7
-  match world.pastime(id) {
+  match doings.pastime(world, id) {
     // Dancers keep time with each other.
     some(:dance) => poses.of(:dance, world.time)
     some(pastime) => poses.of(pastime, own_time)
-    none => if world.is_sneaking(id) { poses.sneaking(own_time) } else { poses.walking(own_time) }
+    none => if doings.is_sneaking(world, id) {
+      poses.sneaking(own_time)
+    } else {
+      poses.walking(own_time)
+    }
   }
 }
 

@@ -1,4 +1,5 @@
 import ../rules/grid { Room }
+import ./doings
 import ./households { address }
 import ./world { World }
 
@@ -13,7 +14,7 @@ pub fn whereabouts(world: World, id: Int) -> Text {
       is_folded = not cloth.is_flat() and cloth.pleats.any(pleat => pleat.folds(room.column))
       if is_folded { "{place}, snug in a fold" } else { place }
     }
-    :leaving(_) | :arriving(_) => if world.is_sneaking(id) {
+    :leaving(_) | :arriving(_) => if doings.is_sneaking(world, id) {
       "sneaking {goal}"
     } else {
       "on the way {goal}"

@@ -3,24 +3,23 @@
 // about many frames or a reload, is in proofs/.
 import random { Rng }
 import ../rules/block { Block, has_no_queues, loses_nothing, none_start_on_stairs, restores }
-import ../rules/elevator
 import ../rules/friendships { lists }
 import ../rules/resident { beats_from_home, is_one_move, longest_way_home }
-import ./census { Pastime, people }
+import ./breeze { Breeze }
+import ./census { people }
 import ./commotion { Commotion }
-import ./crazes { own_craze }
 import ./crossings { moves_by_doorways, moves_fairly, records_meetings }
 import ./drape { Drape }
 import ./encounters { Encounter }
 import ./figures { Figure }
 import ./households { address }
-import ./layout { Point, easing, room_height, shaft_x, top_of }
 import ./memories { Memories }
 import ./mingling { Mingling }
 import ./needle { Needle }
 import ./news { News }
 import ./outings
 import ./quest { Quest }
+import ./shaft
 import ./wishes { Celebration, Wish, Wishes, agree, none_expire, stay_granted }
 
 part proofs/getting_home, proofs/queuing, proofs/reloading, proofs/timing
@@ -37,8 +36,6 @@ const longest_step = 0.1
 
 // The chance, in each beat, that some household gets carried away.
 const eruption_chance = 0.2
-
-const calm_breeze = 2.5
 
 pub type World {
   pub readonly block: Block,
@@ -57,8 +54,7 @@ pub type World {
   rng: Rng,
   pub readonly time: F64 = 0.0,
   since_beat: F64 = 0.0,
-  // The extra ripple in a cloth that has just been let go.
-  flutter: F64 = 0.0,
+  breeze: Breeze = Breeze(),
 }
   // Everyone in the census is always in the block, and has the same home in every world.
   claim @block.residents.size == people.size and @figures.size == people.size
@@ -74,7 +70,7 @@ pub fn World.new(seed: Int, cuts: Int = 0) -> World {
 
   block = Block(people.map(person => person.home))
   World {
-    needle: Needle(landing(block.stop)),
+    needle: Needle(shaft.landing(block.stop)),
     block,
     wishes: Wishes(cuts),
     cuts,
@@ -330,45 +326,14 @@ fn World.start_outings(edit self, were_outdoors: [Int]) {
 
 fn World.move_needle(edit self, seconds: F64) {
   before = @needle.cloth.tightness()
-  @needle.advance(seconds, @car())
-  slackening = max(0.0, before - @needle.cloth.tightness())
-  @flutter += 22.0 * slackening - @flutter * easing(1.8, seconds)
-}
-
-// The elevator waits at each stop for the first part of a beat, and then goes on to the next.
-fn World.car(self) -> Point {
-  (from, to) = (landing(@block.stop), landing(elevator.next(@block.stop)))
-  share = ((@since_beat / beat_seconds - 0.25) / 0.75).clamp(0.0, 1.0)
-  from + (to - from) * (share * share * (3.0 - 2.0 * share))
-}
-
-fn landing(stop: elevator.Stop) -> Point {
-  Point(shaft_x, top_of(elevator.floor_at(stop)) + room_height * 0.55)
+  @needle.advance(seconds, shaft.car(@block.stop, @since_beat / beat_seconds))
+  @breeze.advance(before, @needle.cloth.tightness(), seconds)
 }
 
 pub fn World.drape(self, is_still: Bool) -> Drape {
-  pucker = 2.5 * @needle.cloth.tightness()
-  Drape(@needle.cloth, @time, if is_still { 0.0 } else { calm_breeze + pucker + @flutter })
-}
-
-// What a resident is doing, or none if they're walking.
-pub fn World.pastime(self, id: Int) -> Pastime? {
-  if @figures[id].is_walking { return none }
-  person = people[id]
-  resident = @block.residents[id]
-  room = resident.room() else return :gaze
-  if @commotion.outbreaks.get(room) is some(outbreak) {
-    if not resident.is_home() or outbreak.craze != own_craze(person.household()) {
-      return outbreak.craze.pastime
-    }
-  }
-
-  if resident.is_home() or person.body.is_animal() { person.pastime } else { :argue }
-}
-
-// Whether a resident is on the way to a friend's home.
-pub fn World.is_sneaking(self, id: Int) -> Bool {
-  resident = @block.residents[id]
-  resident.room() is none
-    and @block.friendships.circles[id].any(friend => people[friend].home == resident.goal)
+  Drape(
+    @needle.cloth,
+    @time,
+    if is_still { 0.0 } else { @breeze.height(@needle.cloth.tightness()) },
+  )
 }

@@ -1,7 +1,9 @@
 import json
 import ../rules/helpers { Stops, room }
 import ./census { living_in }
+import ./doings
 import ./drape { strip_at }
+import ./layout { room_height }
 import ./picture { Picture }
 import ./playing { pulled, run }
 import ../rules/grid
@@ -83,7 +85,7 @@ test "friends later sneak back to visit" {
   for _ in 0..240 {
     world.advance(1.0)
     for id, resident in world.block.residents {
-      if world.is_sneaking(id) { sneaking.add(id) }
+      if doings.is_sneaking(world, id) { sneaking.add(id) }
       if sneaking.has(id) and resident.room() is some(at) and at != resident.home {
         visitors.add(id)
       }
