@@ -58,7 +58,7 @@ task check_save {
 // Takes in what an earlier visit or another tab has saved, which may be on another cloth.
 fn catch_up() {
   memories = @saved.found else return
-  if memories.cuts > @world.cuts { replace_world(memories.cuts) }
+  if memories.cloth_number > @world.cloth_number { replace_world(memories.cloth_number) }
   @world.remember(memories)
 
   // The storage has no lock, so another tab may have written over this cloth's save before it heard
@@ -66,17 +66,19 @@ fn catch_up() {
   if memories.lags_behind(@world.memories()) { save() }
 }
 
-fn new_world(cuts: Int) -> World { World(Random.below(1_000_000), cuts: cuts) }
+fn new_world(cloth_number: Int) -> World {
+  World(Random.below(1_000_000), cloth_number: cloth_number)
+}
 
-fn replace_world(cuts: Int) {
+fn replace_world(cloth_number: Int) {
   @hand = none
-  @world = new_world(cuts)
+  @world = new_world(cloth_number)
 }
 
 pub fn cut_fresh_cloth() {
   // This tab may not have heard of the latest cloth.
   @saved.read_again()
-  replace_world(max(@world.cuts, @saved.value.cuts).saturating_add(1))
+  replace_world(max(@world.cloth_number, @saved.value.cloth_number).saturating_add(1))
   @saved.set(@world.memories())
 }
 

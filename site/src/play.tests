@@ -164,12 +164,16 @@ test "an older cloth's save that's put back adds nothing to the fresh one, and t
 test "whichever earlier save lands last, heard or not, the newest cloth is left just as it was" {
   set_time_limit(4m)
   tab = open_page()
-  newest = Memories { friendships: [(9, 70), (12, 90)], encounters: [:navy], cuts: 2 }
+  newest = Memories { friendships: [(9, 70), (12, 90)], encounters: [:navy], cloth_number: 2 }
   load(tab, newest)
   for earlier in [
     Memories { friendships: [(0, 50)], encounters: [:beard] },
-    Memories { friendships: [friends_for(first_wishes[0])], granted: [first_wishes[0]], cuts: 1 },
-    Memories { cuts: 2 },
+    Memories {
+      friendships: [friends_for(first_wishes[0])],
+      granted: [first_wishes[0]],
+      cloth_number: 1,
+    },
+    Memories { cloth_number: 2 },
     Memories { ..newest, encounters: [] },
   ] {
     for is_heard in [true, false] {
@@ -187,7 +191,7 @@ test "whichever earlier save lands last, heard or not, the newest cloth is left 
 test "a fresh cloth is newer than any that's saved, even one that this tab hasn't heard of" {
   set_time_limit(2m)
   tab = open_page()
-  unheard = json.encode(Memories { friendships: [(0, 50)], cuts: each(1, 3) })
+  unheard = json.encode(Memories { friendships: [(0, 50)], cloth_number: each(1, 3) })
   tab.store(:local, "memories", unheard, is_heard: false)
   forget_everything(tab)
 

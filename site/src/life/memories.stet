@@ -6,20 +6,23 @@ import ./wishes { Wish }
 pub data Memories {
   friendships: List<(Int, Int)> = [],
   encounters: List<Encounter> = [],
-  // How many times a fresh cloth had been cut before these were made.
-  cuts: Int = 0,
+  // The cloth that these were made on. The first is 0, and of two cloths the higher is the newer.
+  cloth_number: Int = 0,
   granted: List<Wish> = [],
 }
 
-pub Memories is Json
+// Saves have always had the number under this key.
+pub Memories is Json { cloth_number as "cuts" }
 
 // A save as any version of the page may have written it.
-data AnySave is Json {
+data AnySave {
   friendships: List<(Int, Int)> = [],
   encounters: List<Text> = [],
-  cuts: Int = 0,
+  cloth_number: Int = 0,
   granted: List<json.Tree> = [],
 }
+
+AnySave is Json { cloth_number as "cuts" }
 
 // An encounter or a wish that this version lacks is passed over, so that it can't cost anyone their
 // friends.
@@ -29,7 +32,7 @@ pub fn parse(text: Str) -> Memories? {
   Memories {
     friendships: save.friendships,
     encounters: save.encounters.filter_map(name => Encounter.from_name(name)),
-    cuts: save.cuts,
+    cloth_number: save.cloth_number,
     granted: save.granted.filter_map(wish => json.try_decode<Wish>(json.encode(wish))),
   }
 }
@@ -37,12 +40,12 @@ pub fn parse(text: Str) -> Memories? {
 // Two tabs may both be making friends, so a save adds to what's there from the same cloth.
 pub fn Memories.merge(edit self, other: Memories) {
   // Of two cloths, all that's left is the newer one, whichever of them is saved last.
-  claim if other.cuts < old @cuts { self == old self }
-  claim if other.cuts > old @cuts { self == other }
-  claim @cuts == max(old @cuts, other.cuts)
+  claim if other.cloth_number < old @cloth_number { self == old self }
+  claim if other.cloth_number > old @cloth_number { self == other }
+  claim @cloth_number == max(old @cloth_number, other.cloth_number)
 
   // Of one cloth, it keeps every friendship, encounter and granted wish, and invents none.
-  spec is_same_cloth = other.cuts == old @cuts
+  spec is_same_cloth = other.cloth_number == old @cloth_number
   claim if is_same_cloth {
     every pair: (Int, Int) {
       @friendships.has(pair) == ((old @friendships).has(pair) or other.friendships.has(pair))
@@ -61,8 +64,8 @@ pub fn Memories.merge(edit self, other: Memories) {
     }
   }
 
-  if other.cuts != @cuts {
-    if other.cuts > @cuts { self = other }
+  if other.cloth_number != @cloth_number {
+    if other.cloth_number > @cloth_number { self = other }
     return
   }
 

@@ -2,12 +2,13 @@ test "whatever else a save names, its friendships and the encounters that this v
   friendships: List<(Int, Int)>,
   encounters: List<Encounter>,
   others: List<Text>,
-  cuts: Int,
+  cloth_number: Int,
 ) {
   unknown = others.filter(name => Encounter.from_name(name) is none)
   names = unknown + encounters.map(it => "{it.name}") + unknown
-  text = json.fill(`{"friendships": ?, "encounters": ?, "cuts": ?}`, friendships, names, cuts)
-  expect parse(text) == Memories { friendships, encounters, cuts }
+  text =
+    json.fill(`{"friendships": ?, "encounters": ?, "cuts": ?}`, friendships, names, cloth_number)
+  expect parse(text) == Memories { friendships, encounters, cloth_number }
 }
 
 test "a wish that can't be read costs the save nothing else" {

@@ -84,10 +84,10 @@ pub fn all_wishes() -> List<Wish> {
 }
 
 // Changing this order would change the open wishes of every saved cloth.
-fn in_order(cuts: Int) -> List<Wish> {
+fn in_order(cloth_number: Int) -> List<Wish> {
   claim every wish: Wish { result.has(wish) }
 
-  var wishes = all_wishes(), rng = random.new(cuts)
+  var wishes = all_wishes(), rng = random.new(cloth_number)
   rng.shuffle(edit wishes)
   first_wishes + wishes
 }
@@ -96,7 +96,7 @@ pub type Wishes {
   pub readonly open: List<Wish>,
   // These are in the order that they were granted.
   pub readonly granted: List<Wish> = [],
-  cuts: Int,
+  cloth_number: Int,
 }
   claim @open.size <= most_open and are_different(@open)
   // A granted wish counts once, and stays granted.
@@ -129,8 +129,7 @@ pub spec fn none_expire(before: Wishes, after: Wishes) -> Bool {
     and every wish in before.open { after.open.has(wish) or after.granted.has(wish) }
 }
 
-// `cuts` is the cloth's number.
-pub fn Wishes.new(cuts: Int) -> Wishes { Wishes { open: first_wishes, cuts } }
+pub fn Wishes.new(cloth_number: Int) -> Wishes { Wishes { open: first_wishes, cloth_number } }
 
 // The homes that this one wished for, and has met.
 pub fn Wishes.granted_to(self, home: Room) -> List<Room> {
@@ -202,7 +201,7 @@ fn Wishes.record(edit self, wishes: [Wish], friendships: Friendships) {
 
   if @open.any(wish => wish.has_met(friendships)) {
     @open.retain(wish => not wish.has_met(friendships))
-    top_up(edit @open, in_order(@cuts), friendships)
+    top_up(edit @open, in_order(@cloth_number), friendships)
   }
 }
 

@@ -7,13 +7,13 @@ import ./playing { friends_for, pull_through, pulled, run }
 import ./world { World }
 
 fn reloaded(world: World) -> World {
-  var fresh = World(99, cuts: world.cuts)
+  var fresh = World(99, cloth_number: world.cloth_number)
   fresh.remember(memories.parse(json.encode(world.memories())) else panic("it can't be read"))
   fresh
 }
 
 test "every fresh cloth begins with the same three wishes" {
-  wishes = World(1, cuts: each(0, 7)).wishes
+  wishes = World(1, cloth_number: each(0, 7)).wishes
   expect wishes.open.map(wish => wish.homes().map(address).join(" ")) == ["5K 5P", "8C 2R", "9A 4T"]
   expect wishes.granted == []
 }
@@ -82,8 +82,8 @@ test "the order of the wishes, which saved cloths rely on, stays as it is" {
 }
 
 test "later wishes come from every floor and column, and differ from one cloth to the next" {
-  runs = [0, 1].map(cuts => {
-    var wishes = Wishes(cuts), friendships = Friendships(people.size)
+  runs = [0, 1].map(cloth_number => {
+    var wishes = Wishes(cloth_number), friendships = Friendships(people.size)
     for _ in 0..80 {
       (a, b) = friends_for(wishes.open[0])
       friendships.add(a, b)

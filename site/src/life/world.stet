@@ -48,8 +48,8 @@ pub type World {
   pub readonly celebrations: List<Celebration> = [],
   // This is cleared when it comes about.
   pub quest: Quest? = none,
-  // How many times a fresh cloth had been cut before this one was hung.
-  pub readonly cuts: Int,
+  // A fresh cloth has a higher number than the one that it replaces.
+  pub readonly cloth_number: Int,
   mingling: Mingling,
   rng: Rng,
   pub readonly time: F64 = 0.0,
@@ -64,23 +64,25 @@ pub type World {
   claim agree(@wishes, @block.friendships)
   claim every method { stay_granted(old @wishes, @wishes) }
 
-pub fn World.new(seed: Int, cuts: Int = 0) -> World {
-  claim result.block.friendships.count() == 0 and result.found.is_empty() and result.cuts == cuts
+pub fn World.new(seed: Int, cloth_number: Int = 0) -> World {
+  claim result.block.friendships.count() == 0
+    and result.found.is_empty()
+    and result.cloth_number == cloth_number
   claim result.wishes.open == wishes.first_wishes and result.wishes.granted.is_empty()
 
   block = Block(people.map(person => person.home))
   World {
     needle: Needle(shaft.landing(block.stop)),
     block,
-    wishes: Wishes(cuts),
-    cuts,
+    wishes: Wishes(cloth_number),
+    cloth_number,
     mingling: Mingling(random.stream(seed, 0)),
     rng: random.stream(seed, 1),
   }
 }
 
 pub fn World.memories(self) -> Memories {
-  claim result.cuts == @cuts
+  claim result.cloth_number == @cloth_number
   claim every a: Int {
     every b: Int {
       lists(result.friendships, a, b) == @block.friendships.has(a, b)
@@ -90,22 +92,22 @@ pub fn World.memories(self) -> Memories {
   Memories {
     friendships: @block.friendships.history,
     encounters: Encounter.all.filter(it => @found.has(it)),
-    cuts: @cuts,
+    cloth_number: @cloth_number,
     granted: @wishes.granted,
   }
 }
 
 pub fn World.remember(edit self, memories: Memories) {
   // Nothing that was made on another cloth comes onto this one.
-  spec is_same_cloth = memories.cuts == old @cuts
+  spec is_same_cloth = memories.cloth_number == old @cloth_number
   claim is_same_cloth or identical(self, old self)
   claim if is_same_cloth { restores(old @block, memories.friendships, @block) }
-  claim @block.residents == old @block.residents and @cuts == old @cuts
+  claim @block.residents == old @block.residents and @cloth_number == old @cloth_number
   claim if is_same_cloth {
     wishes.recalls(old @wishes, memories.granted, @block.friendships, @wishes)
   }
 
-  if memories.cuts != @cuts { return }
+  if memories.cloth_number != @cloth_number { return }
   @block.restore(memories.friendships)
   @wishes.recall(memories.granted, @block.friendships)
   if @quest is some(:wish(wish)) and not @wishes.open.has(wish) { @quest = none }

@@ -6,18 +6,18 @@ part of world
 pub fn are_friends_after_reload(world: World, saved: Memories, seed: Int, a: Int, b: Int) -> Bool {
   // Unless another tab has cut a fresh cloth, every friendship comes back, and any other was in
   // this cloth's save already.
-  require saved.cuts <= world.cuts
+  require saved.cloth_number <= world.cloth_number
   claim if world.block.friendships.has(a, b) { result }
   claim if result {
     world.block.friendships.has(a, b)
-      or (saved.cuts == world.cuts and lists(saved.friendships, a, b))
+      or (saved.cloth_number == world.cloth_number and lists(saved.friendships, a, b))
   }
 
-  var merged = copy saved, fresh = World(seed, cuts: world.cuts)
+  var merged = copy saved, fresh = World(seed, cloth_number: world.cloth_number)
   merged.merge(world.memories())
   prove lists(merged.friendships, a, b)
     == (world.block.friendships.has(a, b)
-      or (saved.cuts == world.cuts and lists(saved.friendships, a, b)))
+      or (saved.cloth_number == world.cloth_number and lists(saved.friendships, a, b)))
   prove not fresh.block.friendships.has(a, b)
   prove if world.block.friendships.has(a, b) { block.can_be_friends(fresh.block.residents, a, b) }
   fresh.remember(merged)
@@ -25,13 +25,14 @@ pub fn are_friends_after_reload(world: World, saved: Memories, seed: Int, a: Int
 }
 
 pub fn is_granted_after_reload(world: World, saved: Memories, seed: Int, wish: Wish) -> Bool {
-  require saved.cuts <= world.cuts
+  require saved.cloth_number <= world.cloth_number
   claim if world.wishes.granted.has(wish) { result }
   claim if result {
-    world.wishes.granted.has(wish) or (saved.cuts == world.cuts and saved.granted.has(wish))
+    world.wishes.granted.has(wish)
+      or (saved.cloth_number == world.cloth_number and saved.granted.has(wish))
   }
 
-  var merged = copy saved, fresh = World(seed, cuts: world.cuts)
+  var merged = copy saved, fresh = World(seed, cloth_number: world.cloth_number)
   merged.merge(world.memories())
   prove every a: Int {
     every b: Int {
