@@ -69,14 +69,14 @@ pub fn Memories.merge(edit self, other: Memories) {
     return
   }
 
-  known = Set.of(@friendships)
-  @friendships.extend(other.friendships.filter(pair => not known.has(pair)))
-  for encounter in other.encounters {
-    if not @encounters.has(encounter) { @encounters.push(encounter) }
-  }
+  add_missing(edit @friendships, other.friendships)
+  add_missing(edit @encounters, other.encounters)
+  add_missing(edit @granted, other.granted)
+}
 
-  counted = Set.of(@granted)
-  @granted.extend(other.granted.filter(wish => not counted.has(wish)))
+fn add_missing<T: Key + Copy + Owned>(edit items: List<T>, others: [T]) {
+  known = Set.of(items)
+  items.extend(others.filter(item => not known.has(item)))
 }
 
 // Whether saving `other` would change these.
