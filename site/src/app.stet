@@ -6,15 +6,16 @@ import ./life/households { address }
 import ./life/world { World }
 import ./play
 import ./rules/block { Block }
+import ./saving
 import ./sound { SoundButton }
 import ./stage { Stage }
 import ./wishlist { Wishlist }
 
 // The world is only replaced for a fresh cloth, which is cut in another tab, or from the sample
 // book once the person has said yes.
-claim before play.cut_fresh_cloth() { dialog.confirm returned true }
-claim never uses play.cut_fresh_cloth except [SampleBook]
-claim never uses play.replace_world except [play.cut_fresh_cloth, play.catch_up]
+claim before saving.cut_fresh_cloth() { dialog.confirm returned true }
+claim never uses saving.cut_fresh_cloth except [SampleBook]
+claim never uses play.replace_world except [saving.cut_fresh_cloth, saving.catch_up]
 
 // The page moves people only by `World.advance`, whose claims have the rules.
 claim never uses Block.cross except [World.advance]
@@ -23,7 +24,7 @@ claim never uses Block.set_out except [World.advance]
 
 // Any friendship that no crossing made has come from the save, by `World.remember`, which takes
 // only its own cloth's.
-claim never uses Block.restore except [play.catch_up]
+claim never uses Block.restore except [saving.catch_up]
 claim never uses Block.restore except [World.remember]
 
 var listener = shortcuts.Listener()

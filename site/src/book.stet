@@ -5,6 +5,7 @@ import ./controls
 import ./life/encounters { Encounter }
 import ./life/patterns { Pattern }
 import ./play
+import ./saving
 import ./swatch { Swatch }
 
 pub view SampleBook() {
@@ -25,7 +26,7 @@ pub view SampleBook() {
       accept: "Forget everything",
       is_destructive: true,
     ) {
-      play.cut_fresh_cloth()
+      saving.cut_fresh_cloth()
       @is_open = false
     }
   }

@@ -1,5 +1,4 @@
 // The page's state, and the ways to change it.
-import storage
 import extra/gestures { Motion }
 import ./life/camera { Camera }
 import ./life/chalk { Chalk }
@@ -30,57 +29,17 @@ pub live chalk = Chalk(@world)
 pub live can_pull = not @chalk.marks.is_empty()
 pub live is_pulling = @world.needle.effort > 0.0
 
-live saved =
-  storage.slot("memories", Memories {}, from_text: memories.parse, on.outside_change: catch_up())
-
-live progress = @world.block.friendships.count() + @world.found.size + @world.wishes.granted.size
-
-fn save() {
-  memories = @world.memories()
-  @saved.change(it => it.merge(memories))
-}
-
-task save_progress {
-  restart on @progress
-
-  if @progress > 0 { save() }
-}
-
-// Each failure brings up a notice, so a save is only tried again as the page is left or hidden.
-// That's also the last chance to notice a save that has been written over.
-task check_save {
-  loop {
-    await Window.wait_for(["visibilitychange", "pagehide"])
-    if @saved.has_failed { save() } else { @saved.read_again() }
-  }
-}
-
-// Takes in what an earlier visit or another tab has saved, which may be on another cloth.
-fn catch_up() {
-  memories = @saved.found else return
-  if memories.cloth_number > @world.cloth_number { replace_world(memories.cloth_number) }
-  @world.remember(memories)
-
-  // The storage has no lock, so another tab may have written over this cloth's save before it heard
-  // of it. And one that's been open since before there were wishes leaves them out.
-  if memories.lags_behind(@world.memories()) { save() }
-}
-
 fn new_world(cloth_number: Int) -> World {
   World(Random.below(1_000_000), cloth_number: cloth_number)
 }
 
-fn replace_world(cloth_number: Int) {
+// Only this file can change the world, so saving.stet does that by these two.
+pub fn replace_world(cloth_number: Int) {
   @hand = none
   @world = new_world(cloth_number)
 }
 
-pub fn cut_fresh_cloth() {
-  // This tab may not have heard of the latest cloth.
-  @saved.read_again()
-  replace_world(max(@world.cloth_number, @saved.value.cloth_number).saturating_add(1))
-  @saved.set(@world.memories())
-}
+pub fn remember(memories: Memories) { @world.remember(memories) }
 
 // The cable doesn't slip while there's any sign that someone is there.
 pub fn attend() { @world.needle.attend() }
@@ -100,7 +59,6 @@ task notice_hiding {
 }
 
 pub fn start(size: Point, prefers_stillness: Bool) {
-  catch_up()
   @camera = Camera(size)
   @is_still = prefers_stillness
 }

@@ -8,6 +8,7 @@ import ./finder { Finder }
 import ./life/layout { Point }
 import ./life/world { longest_frame }
 import ./play
+import ./saving
 import ./slate { Slate }
 
 // The pointers that are panning and zooming.
@@ -20,6 +21,7 @@ live can_grab = @hover is some(pixel) and play.grip_under(pixel) is not none
 fn animate(canvas: HTMLCanvasElement) {
   is_still = window.match_media("(prefers-reduced-motion: reduce)").matches
   var scene = Scene(canvas.get_context("2d") else return, is_still)
+  saving.catch_up()
   play.start(size_of(canvas), is_still)
   var last_frame = await Window.next_frame()
   loop {
