@@ -62,10 +62,12 @@ def restart_gpu(page):
 
 
 def check(page):
+    canvases = page.run("pens.length")
     pull(page, (1, 5), (5, 5))
     page.press("p")
     page.run("play(8)")
     assert page.run("text('.wishes h2 small')") == "1 granted"
+    assert page.run("pens.length") == canvases, "the sheets were made again with no reset"
     expect_no_change(page, "a flat cloth with 5K–5P granted", restart_gpu)
 
     pull(page, (-7, 8), (7, 2))

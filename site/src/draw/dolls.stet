@@ -6,7 +6,8 @@ import ../life/layout { Point }
 import ../life/patterns { Pattern }
 import ./dyes { brown, cream, dyes_of, gold, ink, scarlet }
 import ./motifs
-import ./tools { Pen, box, dot, line, new_sheet, placed, stamp }
+import ./sheets { Painter, new_sheet }
+import ./tools { Pen, box, dot, line, placed, stamp }
 
 const density = 3.0
 const half_width = 26.0
@@ -48,13 +49,13 @@ fn face_at(body: Body) -> Point {
 
 pub type Doll { id: Int, sheet: Pen, worn: List<Pattern> = [] }
 
-pub fn Doll.new(id: Int, avoids_gpu: Bool) -> Doll {
-  sheet = new_sheet(2.0 * half_width, height, density, avoids_gpu: avoids_gpu)
+pub fn Doll.new(id: Int, painter: Painter) -> Doll {
+  sheet = new_sheet(2.0 * half_width, height, density, painter: painter)
   sheet.translate(half_width, height)
   Doll { id, sheet }
 }
 
-pub fn Doll.is_wiped(self) -> Bool { tools.is_wiped(@sheet) }
+pub fn Doll.is_wiped(self) -> Bool { sheets.is_wiped(@sheet) }
 
 // Where one of `count` patterns goes: its band from the top, and how far across that it starts,
 // from 0 to 1. Once each band has a pattern, they're cut into patchwork.

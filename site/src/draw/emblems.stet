@@ -8,7 +8,8 @@ import ../life/world { World }
 import ../rules/grid
 import ./dyes { cream, gold, green, ink, orange, rust, scarlet, sky }
 import ./motifs { outline }
-import ./tools { Pen, Shape, new_sheet, stamp }
+import ./sheets { new_sheet }
+import ./tools { Pen, Shape, stamp }
 
 const sheet_size = 26.0
 const swarm_size = 7
@@ -40,7 +41,7 @@ pub type Emblems { sheets: List<Pen> }
 
 pub fn Emblems.new() -> Emblems { Emblems { sheets: Craze.all.map(print_emblem) } }
 
-pub fn Emblems.is_wiped(self) -> Bool { @sheets.any(tools.is_wiped) }
+pub fn Emblems.is_wiped(self) -> Bool { @sheets.any(sheets.is_wiped) }
 
 fn print_emblem(craze: Craze) -> Pen {
   sheet = new_sheet(sheet_size, sheet_size, 3.0)

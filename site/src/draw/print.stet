@@ -8,7 +8,8 @@ import ../rules/friendships { Friendships }
 import ../rules/grid { Cell, Room, floor_count, shaft_column }
 import ./rooms
 import ./surround
-import ./tools { Pen, new_sheet, placed }
+import ./sheets { new_sheet }
+import ./tools { Pen, placed }
 import ./wax
 
 // The sheet's pixels to each unit of cloth.
@@ -39,6 +40,8 @@ pub fn Print.new() -> Print {
   print.crackle(Point {}, cloth_width, cloth_height)
   print
 }
+
+pub fn Print.is_wiped(self) -> Bool { sheets.is_wiped(@sheet) }
 
 // Reprints the rooms whose patches or embroidery have changed.
 pub fn Print.update(edit self, friendships: Friendships, wishes: Wishes) {

@@ -14,12 +14,13 @@ import ./dolls { Doll, skin }
 import ./dyes { cream, gold, ink, lamplight, orange, scarlet }
 import ./fabric { on_cloth }
 import ./poses { Pose }
+import ./sheets { Painter }
 import ./tools { Pen, dot, line, placed, stamp, stroke }
 
 pub type Troupe { dolls: List<Doll> }
 
-pub fn Troupe.new(avoids_gpu: Bool = false) -> Troupe {
-  Troupe { dolls: census.ids.map(id => Doll(id, avoids_gpu)) }
+pub fn Troupe.new(painter: Painter) -> Troupe {
+  Troupe { dolls: census.ids.map(id => Doll(id, painter)) }
 }
 
 pub fn Troupe.is_wiped(self) -> Bool { @dolls.any(doll => doll.is_wiped()) }

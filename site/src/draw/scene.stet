@@ -7,19 +7,16 @@ import ../life/hand { Hand, tassel }
 import ../life/households { name_plate }
 import ../life/layout { Point, eyelet }
 import ../life/picture { Picture }
-import ../life/wishes { Wish }
 import ../life/world { World }
 import ../rules/grid { Room }
+import ./artwork { Artwork }
 import ./cable
 import ./car
 import ./chalkwork
 import ./dyes
-import ./emblems { Emblems }
 import ./fabric
 import ./goldwork
 import ./labels
-import ./print { Print }
-import ./residents { Troupe }
 import ./seams
 import ./threads
 import ./tools { Pen, placed }
@@ -29,25 +26,21 @@ pub data Attention { hand: Hand?, chosen: Room?, hovered: Room?, chalk: Chalk }
 
 pub type Scene {
   pen: Pen,
-  print: Print,
-  troupe: Troupe,
-  emblems: Emblems,
+  artwork: Artwork,
   // Whether to give up some smoothness for speed.
   pub is_thrifty: Bool = false,
   // Whether the person prefers reduced motion.
   is_still: Bool,
-  // The friendships and the granted wishes that the print and the clothes show.
-  friendships_shown: List<(Int, Int)>? = none,
-  wishes_shown: List<Wish> = [],
 }
 
 pub fn Scene.new(pen: Pen, is_still: Bool) -> Scene {
-  Scene { pen, print: Print(), troupe: Troupe(), emblems: Emblems(), is_still }
+  Scene { pen, artwork: Artwork(doll_painter: :gpu), is_still }
 }
 
 pub fn Scene.draw(edit self, world: World, drape: Drape, camera: Camera, attention: Attention) {
-  @replace_wiped_sheets()
-  @show_keepsakes(world)
+  // After a graphics reset, a slow GPU would take seconds to draw the dolls' many small sheets.
+  if @artwork.is_wiped() and not @is_canvas_lost() { @artwork = Artwork(doll_painter: :cpu) }
+  @artwork.update(world)
   @clear(camera.size)
   picture = Picture(world.figures, world.needle.cloth, drape)
   origin = camera.to_screen(Point {})
@@ -65,8 +58,8 @@ pub fn Scene.draw(edit self, world: World, drape: Drape, camera: Camera, attenti
 
     if attention.chosen is some(room) { threads.draw(@pen, world, drape, room) }
     cable.draw_end(@pen, world.needle.cloth, drape, car.eye(world.needle, drape))
-    car.draw(@pen, world.needle, drape, () => @troupe.draw_faces(@pen, picture.riders))
-    seams.draw_faces(@pen, @troupe, picture)
+    car.draw(@pen, world.needle, drape, () => @artwork.troupe.draw_faces(@pen, picture.riders))
+    seams.draw_faces(@pen, @artwork.troupe, picture)
   })
 
   goldwork.draw_banners(@pen, camera, world.celebrations)
@@ -77,28 +70,9 @@ pub fn Scene.draw(edit self, world: World, drape: Drape, camera: Camera, attenti
   }
 }
 
-// Starts over after a graphics reset, once the browser has given the canvas back.
-fn Scene.replace_wiped_sheets(edit self) {
-  if not (tools.is_wiped(@print.sheet) or @troupe.is_wiped() or @emblems.is_wiped()) { return }
-
-  // Some browsers can't say.
-  is_lost = @pen.is_context_lost() catch _ { false }
-  if is_lost { return }
-
-  // A slow GPU takes seconds to draw so many small sheets.
-  @troupe = Troupe(avoids_gpu: true)
-  @print = Print()
-  @emblems = Emblems()
-  @friendships_shown = none
-}
-
-fn Scene.show_keepsakes(edit self, world: World) {
-  friendships = world.block.friendships
-  if @friendships_shown == friendships.history and @wishes_shown == world.wishes.granted { return }
-  @friendships_shown = friendships.history
-  @wishes_shown = world.wishes.granted
-  @print.update(friendships, world.wishes)
-  @troupe.dress(friendships)
+// After a reset, it takes the browser a moment to give the canvas back. Some browsers can't say.
+fn Scene.is_canvas_lost(self) -> Bool {
+  @pen.is_context_lost() catch _ { false }
 }
 
 // Also fits the canvas's pixels to the screen's.
@@ -120,10 +94,10 @@ fn Scene.clear(self, size: Point) {
 
 fn Scene.draw_folds(self, world: World, drape: Drape, camera: Camera, picture: Picture) {
   @pen.image_smoothing_enabled = not @is_thrifty
-  fabric.draw_folds(@pen, @print, drape, 1.0 / camera.scale())
+  fabric.draw_folds(@pen, @artwork.print, drape, 1.0 / camera.scale())
   @pen.image_smoothing_enabled = true
   cable.draw_stitches(@pen, world.needle.cloth, drape, is_folded: true)
-  @troupe.draw(@pen, world, drape, camera, picture.in_folds, () => {})
+  @artwork.troupe.draw(@pen, world, drape, camera, picture.in_folds, () => {})
 }
 
 fn Scene.draw_front(
@@ -136,10 +110,10 @@ fn Scene.draw_front(
 ) {
   cloth = world.needle.cloth
   @pen.image_smoothing_quality = if @is_thrifty and not cloth.is_flat() { :low } else { :medium }
-  fabric.draw_front(@pen, @print, drape, 1.0 / camera.scale())
+  fabric.draw_front(@pen, @artwork.print, drape, 1.0 / camera.scale())
   @pen.image_smoothing_quality = :medium
   seams.draw_doorways(@pen, cloth, drape)
-  @troupe.draw(
+  @artwork.troupe.draw(
     @pen,
     world,
     drape,
@@ -151,7 +125,7 @@ fn Scene.draw_front(
   pleats = if world.needle.phase == :rewinding { cloth.pleats } else { chalk.pleats }
   cable.draw_pleats(@pen, pleats, cloth, drape)
   cable.draw_stitches(@pen, cloth, drape, is_folded: false)
-  @emblems.draw(@pen, world, drape)
+  @artwork.emblems.draw(@pen, world, drape)
 }
 
 // The tassel, and the labels that show a newcomer what to take hold of.

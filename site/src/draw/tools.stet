@@ -3,27 +3,11 @@ import browser
 import math { tau }
 import ./dyes { cream, ink }
 
+// Change any of its settings but `miter_limit`, by which sheets.stet notices a graphics reset.
 pub type Pen = CanvasRenderingContext2D
 
 // A dye, and the outline that it fills.
 pub type Shape = (Str, Str)
-
-// Makes a canvas that isn't on the page, with `density` pixels to each unit.
-pub fn new_sheet(width: F64, height: F64, density: F64, avoids_gpu: Bool = false) -> Pen {
-  canvas = document.create_element("canvas")
-  canvas.width = (width * density).ceil()
-  canvas.height = (height * density).ceil()
-  pen = canvas.get_context("2d", will_read_frequently: if avoids_gpu { true } else { none })
-    else panic("the browser has no 2D canvas")
-  pen.scale(density, density)
-  pen.line_cap = :round
-  pen.line_join = :round
-  pen
-}
-
-// After a browser resets its graphics, it gives each sheet back blank, with a new canvas's
-// settings.
-pub fn is_wiped(sheet: Pen) -> Bool { sheet.line_cap != :round }
 
 pub fn fill(pen: Pen, dye: Str, outline: Str) {
   pen.fill_style = dye

@@ -3,7 +3,8 @@
 import browser
 import math { tau }
 import random { Rng }
-import ./tools { Pen, box, dot, line, new_sheet, placed }
+import ./sheets { new_sheet }
+import ./tools { Pen, box, dot, line, placed }
 
 // This isn't a multiple of a room's size, so that no two rooms crack alike.
 const tile_size = 530.0
