@@ -1,6 +1,7 @@
 // The wish or the encounter that has been chosen, and the homes that the chalk rings for it.
 import ../rules/grid { Room }
 import ../rules/knots { Stitch }
+import ../rules/pleats { are_far_enough_to_fold }
 import ./encounters { Encounter }
 import ./households { household_in }
 import ./wishes { Wish }
@@ -27,6 +28,5 @@ fn homes_for(encounter: Encounter, seam: [Stitch]) -> List<Room> {
 }
 
 fn are_partners(a: Room, b: Room, encounter: Encounter) -> Bool {
-  (a.column - b.column).abs() >= 2
-    and encounters.between(household_in(a), household_in(b)) == encounter
+  are_far_enough_to_fold(a, b) and encounters.between(household_in(a), household_in(b)) == encounter
 }

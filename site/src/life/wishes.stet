@@ -7,6 +7,7 @@ import ../rules/cloth { Cloth, paired_rooms_meet }
 import ../rules/friendships { Friendships }
 import ../rules/grid { Cell, Room }
 import ../rules/knots { Stitch }
+import ../rules/pleats { are_far_enough_to_fold }
 import ./census { people }
 
 const most_open = 3
@@ -76,7 +77,9 @@ pub fn all_wishes() -> List<Wish> {
         if is_done { wishes.has(wish) }
       }
 
-      if left.column + 2 <= right.column { wishes.push(Wish { left, right }) }
+      if left.column < right.column and are_far_enough_to_fold(left, right) {
+        wishes.push(Wish { left, right })
+      }
     }
   }
 

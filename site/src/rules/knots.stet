@@ -1,6 +1,6 @@
 // Chooses which of the stitched rooms stay in view and meet when the cable is pulled.
 import ./grid { Cell, Room }
-import ./pleats { are_consecutive }
+import ./pleats { are_consecutive, are_far_enough_to_fold, narrowest_pleat }
 
 // A plain run of stitches gathers into pleats this many columns wide. The last may be narrower.
 const gather_width = 4
@@ -58,7 +58,7 @@ pub fn choose(stitches: [Stitch]) -> List<Room> {
   gather(edit knots, stitches, gather_width - 1)
 
   // Even a short seam should make one pleat.
-  if knots.size < 2 { gather(edit knots, stitches, 2) }
+  if knots.size < 2 { gather(edit knots, stitches, narrowest_pleat) }
   knots
 }
 
@@ -79,7 +79,7 @@ fn tied_rooms(stitches: [Stitch]) -> List<Room> {
   for at, stitch in reverse stitches {
     invariant every knot in knots { is_tied_in(stitches[at..], knot) }
 
-    is_clear = knots.all(knot => (knot.column - stitch.cell.column).abs() >= 2)
+    is_clear = knots.all(knot => are_far_enough_to_fold(knot, stitch.cell))
     if stitch.is_tied and stitch.cell.is_room() and is_clear { knots.push(stitch.cell) }
   }
 
@@ -96,7 +96,7 @@ pub fn clashes(stitches: [Stitch]) -> List<Clash> {
   var found = List<Clash>()
   for held in tied_rooms(stitches) {
     for undone in reverse tied {
-      is_close = undone != held and (undone.column - held.column).abs() < 2
+      is_close = undone != held and not are_far_enough_to_fold(undone, held)
       if is_close and not found.any(it => it.undone == undone) {
         found.push(Clash { undone, held })
       }

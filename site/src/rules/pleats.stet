@@ -1,6 +1,14 @@
 // What a pleat is, and which rooms it brings together.
 import ./grid { Cell, Floor, Room, Side, column_count }
 
+// The central rule of sewing: two knots need a column of cloth between them to fold, so they're at
+// least this many columns apart. The types and spec functions that check it have their own words.
+pub const narrowest_pleat = 2
+
+pub fn are_far_enough_to_fold(a: Cell, b: Cell) -> Bool {
+  (a.column - b.column).abs() >= narrowest_pleat
+}
+
 pub const full_tension = 1000
 
 // How hard the cable is pulled. The cloth is flat at 0.
@@ -85,7 +93,10 @@ pub fn between(knots: [Room]) -> List<Pleat> {
     }
 
     right = knots.first_where(knot => knot.column == column) else continue
-    if previous is some(left) and left.column + 2 <= column { pleats.push(Pleat { left, right }) }
+    if previous is some(left) and are_far_enough_to_fold(left, right) {
+      pleats.push(Pleat { left, right })
+    }
+
     previous = right
   }
 
