@@ -12,7 +12,7 @@ pub view SampleBook() {
   var is_open = false
 
   fn choose(encounter: Encounter) {
-    play.seek(:encounter(encounter))
+    play.choose_quest(:encounter(encounter))
     @is_open = false
   }
 

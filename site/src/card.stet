@@ -1,4 +1,4 @@
-// The card that says who lives in the chosen home, where they've got to, and whom they know.
+// The card that says who lives in a home, where they've got to, and whom they know.
 import icons { Icon }
 import ./life/census { living_in, people }
 import ./life/households { address, name_plate }
@@ -17,7 +17,7 @@ pub view HomeCard(room: Room) {
     <header>
       <Swatch pattern={pattern_of(room)}/>
       <h2>{name_plate(room)}</h2>
-      <button class="ghost icon" aria-label="Close the card" on.click={play.choose(none)}>
+      <button class="ghost icon" aria-label="Close the card" on.click={play.close_card()}>
         <Icon name={icons.x}/>
       </button>
     </header>
@@ -37,7 +37,7 @@ pub view HomeCard(room: Room) {
       <p>"They have friends in"</p>
       <div class="friends">
         for home in @friends key home.index() {
-          <button class="plain" on.click={play.choose(home)}>
+          <button class="plain" on.click={play.show_card(home)}>
             <Swatch pattern={pattern_of(home)}/>{address(home)}
           </button>
         }

@@ -14,7 +14,7 @@ pub type Action =
   | tie
   | pull
   | wish(position: Int)
-  | unpick
+  | back_out
 
 // As a constant, this would stop the proof of app.stet's claim about asking first.
 pub fn commands() -> List<Command<Action>> {
@@ -33,7 +33,7 @@ pub fn commands() -> List<Command<Action>> {
     Command { id: :wish(1), label: "Choose or clear the second wish", keys: "2" },
     Command { id: :wish(2), label: "Choose or clear the third wish", keys: "3" },
     Command {
-      id: :unpick,
+      id: :back_out,
       label: "Close the card, clear the choice, or else unpick",
       keys: "escape",
     },
@@ -42,7 +42,7 @@ pub fn commands() -> List<Command<Action>> {
 
 // `is_repeat` is true of a key that's being held down.
 pub fn run(action: Action, is_repeat: Bool) {
-  if is_repeat and action is :tie | :pull | :wish(_) | :unpick { return }
+  if is_repeat and action is :tie | :pull | :wish(_) | :back_out { return }
   match action {
     :left => play.nudge(-1.0, 0.0)
     :right => play.nudge(1.0, 0.0)
@@ -55,11 +55,11 @@ pub fn run(action: Action, is_repeat: Bool) {
     :tie => play.tie()
     :pull => play.pull_or_let_go()
     :wish(position) => if play.world.wishes.open.get(position) is some(wish) {
-      play.seek(:wish(wish))
+      play.choose_quest(:wish(wish))
     }
-    :unpick if play.chosen is not none => play.choose(none)
-    :unpick if play.world.quest is not none => play.seek(none)
-    :unpick => play.unpick()
+    :back_out if play.card_home is not none => play.close_card()
+    :back_out if play.world.quest is not none => play.clear_quest()
+    :back_out => play.unpick()
   }
 }
 
@@ -75,7 +75,7 @@ fn hint() -> Text {
       "{doorways} open. Let go to strand everyone where they stand."
     }
     _ if play.is_pulling => "Tighter… nobody can cross until the sides touch."
-    _ if not play.can_pull => "Keep going sideways. A pleat takes three homes."
+    _ if not play.would_open_doorways => "Keep going sideways. A pleat takes three homes."
     :resting => "Pull the tassel! Or drag the needle on, and knot this home to another."
     else => "Put the needle down in a home to tie a knot there."
   }
@@ -87,7 +87,11 @@ pub view Controls() {
     <button class="ghost" disabled={not play.world.needle.cloth.is_sewn()} on.click={play.unpick()}>
       "Unpick"
     </button>
-    <button class="primary" disabled={not play.can_pull} on.click={play.pull_or_let_go()}>
+    <button
+      class="primary"
+      disabled={not play.would_open_doorways}
+      on.click={play.pull_or_let_go()}
+    >
       if play.is_pulling { "Let go" } else { "Pull" }
     </button>
   </div>

@@ -17,19 +17,19 @@ pub view Finder(quest: Quest) {
         }
       }
     }
-    <button class="small" on.click={play.seek(none)}>"Clear"</button>
+    <button class="small" on.click={play.clear_quest()}>"Clear"</button>
   </div>
 
   // They don't bob in the breeze, so that they're easy to press.
   if quest is :wish(wish) {
     for post in signposts(wish, play.world.drape(is_still: true), play.camera)
         key post.home.index() {
-      <Pointer post={post}/>
+      <SignpostButton post={post}/>
     }
   }
 }
 
-view Pointer(post: Signpost) {
+view SignpostButton(post: Signpost) {
   <button
     class="plain signpost"
     aria-label="Go to {address(post.home)}"

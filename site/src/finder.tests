@@ -68,7 +68,7 @@ test "choosing and clearing work by pointer, touch and keyboard, on a flat or a 
   }
 }
 
-test "on a phone, a pointer leads to each of a wish's homes that's out of view" {
+test "on a phone, a signpost leads to each of a wish's homes that's out of view" {
   set_time_limit(2m)
   tab = open_phone(390, 800)
   for key in ["left", "left", "left", "k"] { tab.press(key) }

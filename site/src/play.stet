@@ -17,7 +17,7 @@ pub var camera = Camera(Point(1200.0, 600.0))
 pub var hand: Hand? = none
 
 // The home whose card is open.
-pub var chosen: Room? = none
+pub var card_home: Room? = none
 
 // For someone who prefers reduced motion, there's no breeze and the camera doesn't move by itself.
 var is_still = false
@@ -26,7 +26,7 @@ pub var pace = Pace {}
 
 pub live drape = @world.drape(@is_still or @pace.is_strained())
 pub live chalk = Chalk(@world)
-pub live can_pull = not @chalk.marks.is_empty()
+pub live would_open_doorways = not @chalk.marks.is_empty()
 pub live is_pulling = @world.needle.effort > 0.0
 
 fn new_world(cloth_number: Int) -> World {
@@ -91,12 +91,16 @@ pub fn room_under(pixel: Point) -> Room? {
   if is_in_building(point) { Room.of(nearest_cell(point)) } else { none }
 }
 
-pub fn choose(room: Room?) { @chosen = room }
+// With no home, the card closes.
+pub fn show_card(home: Room?) { @card_home = home }
+pub fn close_card() { @card_home = none }
 
 // Choosing what's already chosen clears it.
-pub fn seek(quest: Quest?) {
-  @world.quest = if quest == @world.quest { none } else { quest }
+pub fn choose_quest(quest: Quest) {
+  @world.quest = if @world.quest == quest { none } else { quest }
 }
+
+pub fn clear_quest() { @world.quest = none }
 
 // Moving the view under a hand that holds the needle would steer it.
 pub fn go_to(room: Room) {
@@ -105,8 +109,8 @@ pub fn go_to(room: Room) {
 
 // Moves the card on to the next home, or opens it next to the needle.
 pub fn look(across: Step, up: Step) {
-  room = (@chosen else nearest_cell(@world.needle.position)).next_room(across, up)
-  choose(room)
+  room = (@card_home else nearest_cell(@world.needle.position)).next_room(across, up)
+  show_card(room)
   @camera.show(@drape.place(middle(room)))
 }
 
@@ -129,7 +133,7 @@ pub fn drag(pointer: Int, to: Point) {
 pub fn release(is_canceled: Bool) {
   held = @hand.take() else return
   held.release(edit @world.needle, is_canceled)
-  if held.is_tapping_home() and not is_canceled { choose(room_under(held.at)) }
+  if held.is_tapping_home() and not is_canceled { show_card(room_under(held.at)) }
 }
 
 pub fn nudge(across: F64, down: F64) {

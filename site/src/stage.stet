@@ -27,7 +27,7 @@ fn animate(canvas: HTMLCanvasElement) {
   loop {
     attention = Attention {
       hand: play.hand,
-      chosen: play.chosen,
+      card_home: play.card_home,
       hovered: @hovered_room,
       chalk: play.chalk,
     }
@@ -60,7 +60,7 @@ fn move(event: PointerEvent) {
 
 fn lift(event: PointerEvent) {
   if play.hand?.pointer == event.id { play.release(is_canceled: false) }
-  if @pointers.lift(event) { play.choose(play.room_under(Point(event.x, event.y))) }
+  if @pointers.lift(event) { play.show_card(play.room_under(Point(event.x, event.y))) }
 }
 
 fn cancel(event: PointerEvent) {
@@ -97,7 +97,7 @@ pub view Stage() {
     ></canvas>
     <Slate/>
     if play.world.quest is some(quest) { <Finder quest={quest}/> }
-    if play.chosen is some(room) { <HomeCard room={room}/> }
+    if play.card_home is some(room) { <HomeCard room={room}/> }
     <buttons.Buttons
       can_zoom_in={play.camera.can_zoom_in()}
       can_zoom_out={play.camera.can_zoom_out()}

@@ -22,7 +22,7 @@ view WishLabel(wish: Wish) {
   <button
     class="plain wish"
     aria-pressed={play.world.quest == :wish(wish)}
-    on.click={play.seek(:wish(wish))}
+    on.click={play.choose_quest(:wish(wish))}
   >
     <b>
       <Swatch pattern={pattern_of(wish.left)}/>

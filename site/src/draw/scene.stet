@@ -22,7 +22,7 @@ import ./threads
 import ./tools { Pen, placed }
 
 // What the person is holding and looking at.
-pub data Attention { hand: Hand?, chosen: Room?, hovered: Room?, chalk: Chalk }
+pub data Attention { hand: Hand?, card_home: Room?, hovered: Room?, chalk: Chalk }
 
 pub type Scene {
   pen: Pen,
@@ -56,7 +56,7 @@ pub fn Scene.draw(edit self, world: World, drape: Drape, camera: Camera, attenti
       goldwork.draw_sequins(@pen, drape, celebration, @is_still)
     }
 
-    if attention.chosen is some(room) { threads.draw(@pen, world, drape, room) }
+    if attention.card_home is some(room) { threads.draw(@pen, world, drape, room) }
     cable.draw_end(@pen, world.needle.cloth, drape, car.eye(world.needle, drape))
     car.draw(@pen, world.needle, drape, () => @artwork.troupe.draw_faces(@pen, picture.riders))
     seams.draw_faces(@pen, @artwork.troupe, picture)

@@ -51,6 +51,7 @@ pub fn Needle.can_steer(self) -> Bool {
   @cloth.is_flat() and @effort == 0.0 and @phase != :rewinding
 }
 
+// Whether the seam has a pleat to shut as it lies, before any knot that a pull would tie.
 pub fn Needle.can_pull(self) -> Bool { @cloth.can_gather() and @phase != :rewinding }
 
 // The stitches, unless they're on their way out.

@@ -1,4 +1,4 @@
-// The pointers at the screen's edge, which lead to a chosen wish's homes.
+// The signposts at the screen's edge, which lead to a chosen wish's homes.
 import ../rules/grid { Room }
 import ./camera { Camera }
 import ./drape { Drape }

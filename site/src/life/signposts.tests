@@ -1,7 +1,7 @@
 import extra/gestures { Motion }
 import ../rules/cloth { Cloth }
 
-test "just the homes that are off the screen have pointers, which are on it, apart, and aimed" {
+test "just the homes that are off the screen have signposts, which are on it, apart, and aimed" {
   size = each(Point(352.0, 187.0), Point(390.0, 530.0), Point(640.0, 290.0), Point(1366.0, 600.0))
   var camera = Camera(size)
   camera.follow(Motion { x: each(0.0, size.x), y: each(0.0, size.y), scale: each(1.0, 3.0) })
