@@ -24,7 +24,7 @@ var is_still = false
 
 pub var pace = Pace {}
 
-pub live drape = @world.drape(@is_still or @pace.is_strained())
+pub live drape = @world.drape(@is_still or @pace.is_coarse())
 pub live chalk = Chalk(@world)
 pub live would_open_doorways = not @chalk.marks.is_empty()
 pub live is_pulling = @world.needle.effort > 0.0

@@ -32,7 +32,7 @@ fn animate(canvas: HTMLCanvasElement) {
       chalk: play.chalk,
     }
 
-    scene.is_thrifty = play.pace.is_strained()
+    scene.is_coarse = play.pace.is_coarse()
     scene.draw(play.world, play.drape, play.camera, attention)
     now = await Window.next_frame()
 

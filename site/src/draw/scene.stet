@@ -28,7 +28,7 @@ pub type Scene {
   pen: Pen,
   artwork: Artwork,
   // Whether to give up some smoothness for speed.
-  pub is_thrifty: Bool = false,
+  pub is_coarse: Bool = false,
   // Whether the person prefers reduced motion.
   is_still: Bool,
 }
@@ -77,7 +77,7 @@ fn Scene.is_canvas_lost(self) -> Bool {
 
 // Also fits the canvas's pixels to the screen's.
 fn Scene.clear(self, size: Point) {
-  ratio = min(window.device_pixel_ratio, if @is_thrifty { 1.0 } else { 2.0 })
+  ratio = min(window.device_pixel_ratio, if @is_coarse { 1.0 } else { 2.0 })
   canvas = @pen.canvas
   (width, height) = ((size.x * ratio).to_int_clamped(1), (size.y * ratio).to_int_clamped(1))
   if canvas.width != width or canvas.height != height {
@@ -93,7 +93,7 @@ fn Scene.clear(self, size: Point) {
 }
 
 fn Scene.draw_folds(self, world: World, drape: Drape, camera: Camera, picture: Picture) {
-  @pen.image_smoothing_enabled = not @is_thrifty
+  @pen.image_smoothing_enabled = not @is_coarse
   fabric.draw_folds(@pen, @artwork.print, drape, 1.0 / camera.scale())
   @pen.image_smoothing_enabled = true
   cable.draw_stitches(@pen, world.needle.cloth, drape, is_folded: true)
@@ -109,7 +109,7 @@ fn Scene.draw_front(
   chalk: Chalk,
 ) {
   cloth = world.needle.cloth
-  @pen.image_smoothing_quality = if @is_thrifty and not cloth.is_flat() { :low } else { :medium }
+  @pen.image_smoothing_quality = if @is_coarse and not cloth.is_flat() { :low } else { :medium }
   fabric.draw_front(@pen, @artwork.print, drape, 1.0 / camera.scale())
   @pen.image_smoothing_quality = :medium
   seams.draw_doorways(@pen, cloth, drape)

@@ -25,7 +25,7 @@ fn queue_up(ids: [Int], floor: Floor) -> (List<Figure>, List<Resident>) {
 // Plays one of the frames that follow a beat, with the needle out.
 fn go_on_foot(edit figures: [Figure], edit residents: [Resident], frame: Int, per_beat: Int) {
   if frame % per_beat == 0 {
-    for edit resident in residents { resident = resident.went_on_foot() }
+    for edit resident in residents { resident = resident.after_beat_with_needle_out() }
   }
 
   seconds = beat_seconds / F64(per_beat)

@@ -211,10 +211,10 @@ pub fn Block.beat(edit self, cloth: Cloth) {
   }
 
   if cloth.is_sewn() {
-    @residents = @residents.map(resident => resident.went_on_foot())
+    @residents = @residents.map(resident => resident.after_beat_with_needle_out())
   } else {
     stop = @stop
-    @residents = @residents.map(resident => resident.traveled(stop))
+    @residents = @residents.map(resident => resident.after_beat_with_elevator(stop))
     @stop = elevator.next(stop)
   }
 }

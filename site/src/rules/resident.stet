@@ -92,8 +92,8 @@ pub spec fn floor_on_foot(resident: Resident) -> Int? {
   }
 }
 
-// One beat's walk along the gallery or on the stairs, which needs no elevator.
-pub fn Resident.walked(self) -> Resident {
+// One beat's walk along the gallery or on the stairs, which is the same wherever the elevator is.
+fn Resident.after_walking(self) -> Resident {
   claim result.home == @home
   claim if @place is :inside(_) { result == self }
 
@@ -117,10 +117,10 @@ pub fn Resident.walked(self) -> Resident {
 }
 
 // One beat while the needle is out, in which whoever would be left queuing goes on foot.
-pub fn Resident.went_on_foot(self) -> Resident {
+pub fn Resident.after_beat_with_needle_out(self) -> Resident {
   claim result.home == @home
 
-  later = @walked()
+  later = @after_walking()
   if later.place is :queuing(floor) { later.on_foot_from(floor) } else { later }
 }
 
@@ -131,8 +131,8 @@ fn Resident.on_foot_from(self, floor: Floor) -> Resident {
   }
 }
 
-// One beat, in which the elevator goes on from `stop`.
-pub fn Resident.traveled(self, stop: Stop) -> Resident {
+// One beat while the elevator is running, in which it goes on from `stop`.
+pub fn Resident.after_beat_with_elevator(self, stop: Stop) -> Resident {
   claim result.home == @home
   claim beats_from_home(result, elevator.next(stop)) <= max(0, beats_from_home(self, stop) - 1)
 
@@ -149,7 +149,7 @@ pub fn Resident.traveled(self, stop: Stop) -> Resident {
       ..self,
       place: :arriving(shaft_column),
     }
-    else => @walked()
+    else => @after_walking()
   }
 }
 

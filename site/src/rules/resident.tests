@@ -5,7 +5,7 @@ test "a stranded resident walks to the shaft, queues, rides by way of the lobby 
   var stop = elevator.pickup(6)
   var places = List<Place>()
   while not resident.is_home() {
-    resident = resident.traveled(stop)
+    resident = resident.after_beat_with_elevator(stop)
     stop = elevator.next(stop)
     places.push(resident.place)
   }
@@ -19,14 +19,14 @@ test "a stranded resident walks to the shaft, queues, rides by way of the lobby 
 
 test "nobody leaves the elevator or a room while the needle is out" {
   waiting = Resident { ..Resident(room(0, 0)), place: each(Place.inside(room(3, 3)), Place.riding) }
-  expect waiting.went_on_foot() == waiting
+  expect waiting.after_beat_with_needle_out() == waiting
 }
 
 // The places that someone from 3K goes through on their way home, while the needle is out.
 fn way_on_foot(from: Place) -> List<Place> {
   var resident = Resident { ..Resident(room(10, 2)), place: from }, places = List<Place>()
   while not resident.is_home() {
-    resident = resident.went_on_foot()
+    resident = resident.after_beat_with_needle_out()
     places.push(resident.place)
   }
 
@@ -51,5 +51,6 @@ test "someone who's already on their floor just walks on" {
 
 test "wherever the elevator is, someone on the stairs goes on as if it were away" {
   climber = Resident { ..Resident(room(10, 2)), place: :on_stairs(each(0..9)) }
-  expect climber.traveled(each(0..stop_count)) == climber.went_on_foot()
+  expect climber.after_beat_with_elevator(each(0..stop_count))
+    == climber.after_beat_with_needle_out()
 }
