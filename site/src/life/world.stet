@@ -22,7 +22,7 @@ import ./quest { Quest }
 import ./shaft
 import ./wishes { Celebration, Wish, Wishes, agree, none_expire, stay_granted }
 
-part proofs/getting_home, proofs/queuing, proofs/reloading, proofs/timing
+part proofs/frame, proofs/getting_home, proofs/queuing, proofs/reloading, proofs/timing
 
 pub const beat_seconds = 1.1
 
@@ -172,33 +172,9 @@ pub fn World.advance(edit self, seconds: FrameTime) {
       @since_beat,
       done,
     )
-    invariant loses_nothing(old @block, @block)
-    invariant none_expire(old @wishes, @wishes)
-    invariant records_meetings(old @block, @block)
-    invariant if has_beaten {
-      moves_fairly(old @block, @block)
-    } else {
-      moves_by_doorways(old @block, @block)
-    }
+    invariant holds_midframe(old self, self, has_beaten)
 
-    invariant if has_beaten and @needle.phase != :in_shaft { has_no_queues(@block) }
-    invariant if old @needle.phase == :in_shaft { none_start_on_stairs(old @block, @block) }
-    invariant if old @needle.phase == :in_shaft {
-      @needle.phase == :in_shaft
-        and @block.friendships == old @block.friendships
-        and if has_beaten { are_nearer_home(old @block, @block) } else { @block == old @block }
-    }
-
-    proof steps_add_up(seconds, done, steps)
-    proof one_more_step(
-      old @since_beat,
-      part_of(seconds, done, steps),
-      seconds / F64(steps),
-      part_of(seconds, done + 1, steps),
-      has_beaten,
-      @since_beat,
-      done,
-    )
+    proof a_step_keeps_time(old @since_beat, seconds, has_beaten, @since_beat, done, steps)
     spec has_beaten = has_beaten or @since_beat + seconds / F64(steps) >= beat_seconds
     @step(seconds / F64(steps))
   }

@@ -24,6 +24,31 @@ spec fn keeps_time(
   (counted - start - elapsed).abs() <= F64(done) * 1e-12
 }
 
+proof fn a_step_keeps_time(
+  start: F64,
+  seconds: FrameTime,
+  has_beaten: Bool,
+  since_beat: F64,
+  done: Size,
+  steps: Size,
+) {
+  require 0.0 <= start < beat_seconds, 0.0 <= since_beat < beat_seconds, done < steps <= 10
+  require keeps_time(start, part_of(seconds, done, steps), has_beaten, since_beat, done)
+
+  spec step = seconds / F64(steps)
+  spec later = part_of(seconds, done + 1, steps)
+  spec due = since_beat + step
+  claim 0.0 <= step <= 1.0
+  claim if due >= beat_seconds {
+    not has_beaten and keeps_time(start, later, true, due - beat_seconds, done + 1)
+  } else {
+    keeps_time(start, later, has_beaten, due, done + 1)
+  }
+
+  steps_add_up(seconds, done, steps)
+  one_more_step(start, part_of(seconds, done, steps), step, later, has_beaten, since_beat, done)
+}
+
 proof fn steps_add_up(seconds: FrameTime, done: Size, steps: Size) {
   require done < steps <= 10
 
