@@ -7,7 +7,8 @@ import ./life/patterns { pattern_of }
 import ./rules/grid
 import ./rules/helpers { room }
 import ./steps {
-  canvas, color_in, has_blue_patch, hint, is_blue, knot, load, open_page, open_phone, tally,
+  canvas, color_in, granted, has_blue_patch, hint, is_blue, knot, load, open_page, open_phone,
+  tally,
 }
 
 with test_tabs
@@ -21,6 +22,20 @@ test "the whole cloth is in view at first, and zooming in fills the stage with i
   tab.click("Zoom in")
   wait(1s)
   expect tab.is_enabled("Zoom out") and tab.color_at(canvas(), 4.0, 200.0).a == 255
+}
+
+test "the README's first introduction goes as it says" {
+  set_time_limit(2m)
+  tab = open_page()
+  tab.click(css(".wish", showing: "5K–5P"))
+  knot(tab, ["5K", "5P"])
+  expect tab.texts(css(".counts")) == ["9 doorways, 1 wish and 3 new encounters"]
+  tab.click("Pull")
+  wait(8s)
+  expect hint(tab).starts_with("9 doorways are open.") and granted(tab) == "1 granted"
+  tab.click("Let go")
+  wait(7s)
+  expect tab.is_disabled("Unpick") and tally(tab).on_the_way > 10
 }
 
 test "the tally follows everyone out through the doorways and into the queue" {
