@@ -1,4 +1,4 @@
-import ../rules/helpers { room, sewn_through }
+import ../rules/helpers { room }
 import ./census { living_in }
 
 test "those who wait for the elevator stand in line on their own side, facing it" {

@@ -4,7 +4,7 @@
 import random { Rng }
 import ../rules/block { Block, has_no_queues, loses_nothing, none_start_on_stairs, restores }
 import ../rules/friendships { lists }
-import ../rules/resident { beats_from_home, is_one_move, longest_way_home }
+import ../rules/resident { beats_from_home, longest_way_home }
 import ./breeze { Breeze }
 import ./census { people }
 import ./commotion { Commotion }
